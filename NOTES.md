@@ -1,0 +1,28 @@
+# Notes
+
+## Open questions
+- **How do pictures arrive?** SPEC.md doesn't say. They come on standard input, each after a line
+  that gives its frame number, depth and size, so any camera needs only a small feeder.
+- **What if the camera can't replay?** A stream that skips a frame is refused, since the frame lost
+  to a full disk or a kill is likelier to be a large one. If it's gone for good, the sample so far
+  stands, and the rest of the tow needs a new survey.
+- **Is the bound in pictures or in bytes?** In pictures. A bound in bytes would favor small ones.
+- **What if there are more bands than the capacity has places?** Intake stops at the first picture
+  of the band that doesn't fit, since some band would be left with nothing to represent it.
+- **Should a stray depth reading open a band?** It does, even one above the surface, and the
+  others' shares shrink for good. A feeder has to correct the readings that it doesn't believe.
+
+## Rules that must always hold
+1. Each band keeps exactly the best-ranked of the pictures that it has seen, and a picture's size
+   or contents never affect its chance.
+2. The sample never exceeds the capacity, and no band that has been seen is left without a picture.
+3. Every picture is counted exactly once, whatever is replayed.
+4. The same seed and input give the same sample, with or without kills and power cuts.
+5. No picture is removed until its replacement, and the selection that names it, are durable.
+6. When a write fails, intake stops and says so, and no later picture gets ahead of the failed one.
+
+## Other rules
+- Bands get equal shares: the capacity divided by the number of bands, rounded down. A sparse
+  band's spare places aren't lent to the others.
+- A depth on the border of two bands belongs to the deeper one.
+- If two ranks tie, the earlier picture wins.
