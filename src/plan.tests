@@ -1,0 +1,18 @@
+const example = Plan { seed: 7, capacity: 10, band_width: 2.5 }
+
+test "a rank is the start of what sha256sum gives for SEED:FRAME" {
+  expect example.rank_of(1) == 0xd7a0cee7b61eb0e3
+  expect example.rank_of(42) == 0x6fb44d7d504d375b
+  expect Plan { ..example, seed: 8 }.rank_of(1) == 0xd24bf172c29e6cc8
+}
+
+test "a depth on a border belongs to the deeper band" {
+  expect example.band_of(-0.001) == -1
+  expect example.band_of(0) == 0
+  expect example.band_of(2.499) == 0
+  expect example.band_of(2.5) == 1
+}
+
+test "shares are equal, and rounded down" {
+  expect [1, 2, 3, 10].map(band_count => example.share(band_count)) == [10, 5, 3, 1]
+}
