@@ -1,0 +1,43 @@
+// One depth band: how many pictures it has seen, and the best-ranked of them.
+import ./plan { Depth, Frame }
+
+// What's known of a picture, apart from its bytes. `checksum` is their CRC-32C.
+pub data Picture { frame: Frame, depth: Depth, rank: u64, size: Size, checksum: u32 }
+
+pub type Band { pub readonly seen: Size = 0, pub readonly kept: List<Picture> = [] }
+  claim every i in 1..@kept.size { @kept[i - 1].rank <= @kept[i].rank }
+
+pub fn Band.new() -> Band { Band {} }
+
+// Whether this band is what you'd get by storing all of `arrivals`, and then choosing the best.
+pub spec fn Band.is_sample_of(self, arrivals: [Picture], share: Int) -> Bool {
+  share >= 0 and @seen == arrivals.size and @kept == by_rank(arrivals)[..min(share, arrivals.size)]
+}
+
+// Sorts the pictures, best first. Those that tie stay in the order of their arrival.
+spec fn by_rank(arrivals: [Picture]) -> [Picture] {
+  claim result.size == arrivals.size and is_permutation(result, arrivals)
+  claim every i in 1..result.size { result[i - 1].rank <= result[i].rank }
+
+  newest = arrivals.last() else return []
+  others = by_rank(arrivals[..arrivals.size - 1])
+  at = others.find_where(other => other.rank > newest.rank) else others.size
+  others[..at] + [newest] + others[at..]
+}
+
+// How many of the kept pictures a newcomer of this rank would come after.
+pub fn Band.place_of(self, rank: u64) -> Size { @kept.partition_point(other => other.rank <= rank) }
+
+pub fn Band.add(edit self, picture: Picture, share: Size) {
+  claim every arrivals: [Picture] {
+    if (old self).is_sample_of(arrivals, share) { @is_sample_of(arrivals + [picture], share) }
+  }
+
+  place = @place_of(picture.rank)
+  @seen += 1
+  @kept.insert(place, picture)
+  @kept.truncate(share)
+}
+
+// Shares only ever shrink. A larger one couldn't be filled fairly, as the runners-up are gone.
+pub fn Band.shrink_to(edit self, share: Size) { @kept.truncate(share) }
