@@ -1,5 +1,5 @@
 // One depth band: how many pictures it has seen, and the best-ranked of them.
-import ./plan { Depth, Frame }
+import ./plans { Depth, Frame }
 
 // What's known of a picture, apart from its bytes. `checksum` is their CRC-32C.
 pub data Picture { frame: Frame, depth: Depth, rank: u64, size: Size, checksum: u32 }

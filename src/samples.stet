@@ -1,0 +1,111 @@
+// The selection across all bands. It decides what to keep, and knows nothing of files.
+import ./bands { Band, Picture }
+import ./plans { Depth, Frame, Plan }
+
+// `last` is the newest picture that has been counted, whether or not it was kept.
+pub type Sample {
+  pub readonly plan: Plan,
+  pub readonly bands: Map<Int, Band> = Map(),
+  pub readonly last: Picture? = none,
+}
+  claim @bands.size <= @plan.capacity
+
+  // Every band is represented, and has its full share if it has seen that many.
+  claim every _, band in @bands {
+    band.kept.size >= 1 and band.kept.size == min(band.seen, @plan.capacity / @bands.size)
+  }
+
+pub data TooManyBands { frame: Frame, depth: Depth }
+
+pub TooManyBands is Shown {
+  fn text(self) -> LogLine {
+    "frame {@frame}, at {@depth} m, would open more bands than the capacity has places"
+  }
+}
+
+pub fn Sample.new(plan: Plan) -> Sample {
+  claim result.plan == plan and result.is_sample_of([])
+
+  Sample { plan }
+}
+
+// Whether every band has the best of its pictures in `stream`, as if it had had today's share from
+// the start.
+pub spec fn Sample.is_sample_of(self, stream: [Picture]) -> Bool {
+  (every picture in stream { @bands.has(@plan.band_of(picture.depth)) })
+    and every index, band in @bands {
+      band.is_sample_of(in_band(stream, @plan, index), @plan.share(@bands.size))
+    }
+}
+
+spec fn in_band(stream: [Picture], plan: Plan, index: Int) -> [Picture] {
+  stream.filter(picture => plan.band_of(picture.depth) == index)
+}
+
+// How many pictures have been counted. They're the frames from 1 to that number.
+pub fn Sample.seen(self) -> Size { @last?.frame else 0 }
+
+pub fn Sample.survivors(self) -> List<Picture> {
+  claim result.size <= @plan.capacity
+
+  var survivors = List<Picture>()
+  for _, band in @bands {
+    invariant @bands.is_empty()
+      or survivors.size <= (@bands.size - _rest.size()) * @plan.share(@bands.size)
+
+    survivors.extend(band.kept)
+  }
+
+  survivors
+}
+
+// Whether `add` would keep the next picture. It's decided before any of its bytes are read.
+pub fn Sample.would_keep(self, depth: Depth, rank: u64) -> Bool {
+  band = @bands.get(@plan.band_of(depth)) else return @bands.size < @plan.capacity
+  band.place_of(rank) < @plan.share(@bands.size)
+}
+
+pub fn Sample.add(edit self, picture: Picture) {
+  require picture.frame == @seen() + 1
+  claim @plan == old @plan
+  claim fails
+    == (old @bands.size == @plan.capacity and not (old @bands).has(@plan.band_of(picture.depth)))
+  claim if fails { identical(self, old self) } else { @last == picture }
+  claim every stream: [Picture] {
+    if succeeds and (old self).is_sample_of(stream) { @is_sample_of(stream + [picture]) }
+  }
+
+  index = @plan.band_of(picture.depth)
+  is_new = not @bands.has(index)
+  band_count = if is_new { @bands.size + 1 } else { @bands.size }
+  if band_count > @plan.capacity {
+    fail TooManyBands { frame: picture.frame, depth: picture.depth }
+  }
+
+  share = @plan.share(band_count)
+  if is_new { shrink_all(edit @bands, share) }
+  prove every stream: [Picture] {
+    if is_new and (old self).is_sample_of(stream) { in_band(stream, @plan, index) == [] }
+  }
+
+  prove if old @bands.size > 0 { share <= @plan.share(old @bands.size) }
+  prove every stream: [Picture] {
+    if (old self).is_sample_of(stream) {
+      every other, band in @bands { band.is_sample_of(in_band(stream, @plan, other), share) }
+    }
+  }
+
+  @bands.get_or_insert(index, Band()).add(picture, share)
+  @last = picture
+}
+
+fn shrink_all(edit by_index: Map<Int, Band>, share: Size) {
+  claim by_index.keys() == (old by_index).keys()
+  claim every index, was in old by_index {
+    by_index.get(index) is some(band)
+      and band.seen == was.seen
+      and band.kept == was.kept.first_items(share)
+  }
+
+  for _, edit band in by_index { band.shrink_to(share) }
+}
