@@ -1,11 +1,14 @@
 // One depth band: how many pictures it has seen, and the best-ranked of them.
-import ./plans { Depth, Frame }
+import bytes { Bytes }
+import ./plans { Depth, Frame, Share }
 
 // What's known of a picture, apart from its bytes. `checksum` is their CRC-32C.
 pub data Picture { frame: Frame, depth: Depth, rank: u64, size: Size, checksum: u32 }
 
 pub type Band { pub readonly seen: Size = 0, pub readonly kept: List<Picture> = [] }
   claim every i in 1..@kept.size { @kept[i - 1].rank <= @kept[i].rank }
+
+pub Band is Bytes
 
 pub fn Band.new() -> Band { Band {} }
 
@@ -28,7 +31,7 @@ spec fn by_rank(arrivals: [Picture]) -> [Picture] {
 // How many of the kept pictures a newcomer of this rank would come after.
 pub fn Band.place_of(self, rank: u64) -> Size { @kept.partition_point(other => other.rank <= rank) }
 
-pub fn Band.add(edit self, picture: Picture, share: Size) {
+pub fn Band.add(edit self, picture: Picture, share: Share) {
   claim every arrivals: [Picture] {
     if (old self).is_sample_of(arrivals, share) { @is_sample_of(arrivals + [picture], share) }
   }
@@ -40,4 +43,4 @@ pub fn Band.add(edit self, picture: Picture, share: Size) {
 }
 
 // Shares only ever shrink. A larger one couldn't be filled fairly, as the runners-up are gone.
-pub fn Band.shrink_to(edit self, share: Size) { @kept.truncate(share) }
+pub fn Band.shrink_to(edit self, share: Share) { @kept.truncate(share) }

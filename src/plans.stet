@@ -7,12 +7,18 @@ pub type Meters = Decimal(3)
 // No sea is deeper than this. A sensor near the surface may read below zero.
 pub type Depth = Meters where -11_000 <= it <= 11_000
 pub type BandWidth = Meters where 0 < it <= 11_000
-pub type Capacity = Size where it >= 1
+pub type Capacity = Int where it >= 1
+pub type Share = Int where it >= 0
 
 // A picture's place in the survey's stream.
 pub type Frame = Size where it >= 1
 
-pub data Plan { seed: u64, capacity: Capacity, band_width: BandWidth }
+// What the pictures' file names end with, after the dot.
+pub type Extension = Text
+  where not it.is_empty() and it.bytes.all(byte => byte.is_letter() or byte.is_digit()),
+    "must be letters and digits"
+
+pub data Plan { seed: u64, capacity: Capacity, band_width: BandWidth, extension: Extension = "jpg" }
 
 // A lower rank is better. Changing this would change the sample of every survey that's under way.
 pub fn Plan.rank_of(self, frame: Frame) -> u64 {
@@ -26,8 +32,11 @@ pub fn Plan.band_of(self, depth: Depth) -> Int {
   depth.units.floor_div(@band_width.units)
 }
 
+// The depth at which a band begins, which is where the one above it ends.
+pub fn Plan.top_of(self, band: Int) -> Meters { Meters.units(band * @band_width.units) }
+
 // How many pictures each band may keep.
-pub fn Plan.share(self, band_count: Int) -> Size {
+pub fn Plan.share(self, band_count: Int) -> Share {
   require band_count >= 1
   claim result * band_count <= @capacity < (result + 1) * band_count
 

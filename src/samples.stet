@@ -1,6 +1,7 @@
 // The selection across all bands. It decides what to keep, and knows nothing of files.
+import bytes { Bytes }
 import ./bands { Band, Picture }
-import ./plans { Depth, Frame, Plan }
+import ./plans { Depth, Frame, Plan, Share }
 
 // `last` is the newest picture that has been counted, whether or not it was kept.
 pub type Sample {
@@ -14,6 +15,8 @@ pub type Sample {
   claim every _, band in @bands {
     band.kept.size >= 1 and band.kept.size == min(band.seen, @plan.capacity / @bands.size)
   }
+
+pub Sample is Bytes { is_saved = true }
 
 pub data TooManyBands { frame: Frame, depth: Depth }
 
@@ -99,7 +102,7 @@ pub fn Sample.add(edit self, picture: Picture) {
   @last = picture
 }
 
-fn shrink_all(edit by_index: Map<Int, Band>, share: Size) {
+fn shrink_all(edit by_index: Map<Int, Band>, share: Share) {
   claim by_index.keys() == (old by_index).keys()
   claim every index, was in old by_index {
     by_index.get(index) is some(band)

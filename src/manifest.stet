@@ -1,0 +1,36 @@
+// The manifest is one file that holds the plan, the counts and the selection. It's replaced whole,
+// so the three always agree, and a reader needs no lock.
+import bytes
+import crc
+import error
+import io
+import ./samples { Sample }
+
+const checksum_size = 4
+
+pub fn exists_in(top: Path) -> Bool { io.exists(path_in(top)) }
+
+pub fn load(top: Path) -> Sample {
+  contents = io.read(path_in(top)) catch io.Error { reason: :missing, .. } {
+    fail error.other("there's no survey in {top.display()}")
+  }
+
+  decode(contents) else fail error.other("the manifest in {top.display()} is damaged")
+}
+
+// It's durable when this returns.
+pub fn save(top: Path, sample: Sample) { io.save(path_in(top), encode(sample)) }
+
+fn path_in(top: Path) -> Path { "{top}/manifest" }
+
+fn encode(sample: Sample) -> List<u8> {
+  var contents = bytes.encode(sample)
+  contents.put_be32(crc.crc32c(0, contents))
+  contents
+}
+
+fn decode(contents: [u8]) -> Sample? {
+  body = try contents.slice(0, contents.size - checksum_size)
+  if contents.be32(body.size) != crc.crc32c(0, body) { return none }
+  bytes.try_decode<Sample>(body)
+}
