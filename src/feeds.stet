@@ -1,0 +1,76 @@
+// Reads the camera's stream. Each picture is a line, FRAME DEPTH SIZE, and then SIZE bytes.
+import crc
+import io
+import ./plans { Depth, Frame, Meters }
+
+// Far more than any header needs. Without it, a wrong SIZE could make a line of a whole picture.
+const max_header_bytes = 256
+
+pub data Header { frame: Frame, depth: Depth, size: Size }
+
+pub type Feed { input: io.Reader, previous: Frame? = none }
+
+pub type FeedError =
+  | bad_header(offset: Int)
+  | out_of_order(frame: Frame, previous: Frame)
+  | cut_short(frame: Frame)
+  | unreadable(io.Error)
+
+pub FeedError is Shown {
+  fn text(self) -> LogLine {
+    match self {
+      :bad_header(offset) => "expected FRAME DEPTH SIZE, as in `1 12.345 80000`, at byte {offset}"
+      :out_of_order(frame, previous) => "frame {frame} can't follow frame {previous}"
+      :cut_short(frame) => "the input ends inside frame {frame}"
+      :unreadable(cause) => "{cause}"
+    }
+  }
+}
+
+pub fn Feed.new(take input: io.Reader) -> Feed { Feed { input } }
+
+// Returns none at the end of the input.
+pub fn Feed.read_header(edit self) -> Header? {
+  offset = @input.position()
+  next_line = @input.read_until('\n', max_header_bytes) catch e {
+    fail if e.reason is :too_large { FeedError.bad_header(offset) } else { FeedError.unreadable(e) }
+  }
+
+  line = try next_line
+
+  // A header that the end of the input cut off may still look like one.
+  has_newline = @input.position() - offset > line.size
+  if not has_newline { fail FeedError.bad_header(offset) }
+  header = parse_header(line) else fail FeedError.bad_header(offset)
+  if @previous is some(previous) and header.frame != previous + 1 {
+    fail FeedError.out_of_order(header.frame, previous)
+  }
+
+  @previous = header.frame
+  header
+}
+
+// Passes on the picture that follows `header` a piece at a time, and returns its checksum.
+pub fn Feed.read_body<E>(edit self, header: Header, add: fn([u8]) fails E) -> u32 {
+  var remaining = header.size, checksum: u32 = 0
+  while remaining > 0 {
+    available = @input.fill(1) catch e { fail FeedError.unreadable(e) }
+    if available == 0 { fail FeedError.cut_short(header.frame) }
+    piece = @input.buffered().first_items(remaining)
+    add(piece)
+    checksum = crc.crc32c(checksum, piece)
+    remaining -= piece.size
+    @input.skip(piece.size)
+  }
+
+  checksum
+}
+
+fn parse_header(line: [u8]) -> Header? {
+  [frame, depth, size] = (try line.utf8()).words().list() else return none
+  Header {
+    frame: try Frame.of(try frame.to_int()),
+    depth: try Depth.of(try Meters.read(depth)),
+    size: try Size.of(try size.to_int()),
+  }
+}

@@ -1,0 +1,59 @@
+import system { FakeDisk, FakeStdin }
+
+with Fs, Disk, FileInfo, FileControl = FakeDisk.new(), Stdin = FakeStdin.new([])
+
+// Describes each picture as "FRAME DEPTH CONTENTS".
+fn read_all(stream: [u8]) -> List<Text> {
+  Stdin.input = stream
+  var feed = Feed(io.stdin()), pictures = List<Text>()
+  while feed.read_header() is some(header) {
+    var body = List<u8>()
+    checksum = feed.read_body(header, piece => body.extend(piece))
+    expect body.size == header.size and checksum == crc.crc32c(0, body)
+    pictures.push("{header.frame} {header.depth} {body.utf8_lossy()}")
+  }
+
+  pictures
+}
+
+test "pictures may hold any bytes, or none" {
+  expect read_all("").is_empty()
+  expect read_all("8 1.5 3\na\nb9 -0.02 0\r\n10 11000 1\nc")
+    == ["8 1.500 a\nb", "9 -0.020 ", "10 11000.000 c"]
+}
+
+test "a picture may be larger than one read" {
+  body = "0123456789".repeat(20_000)
+  expect read_all("1 2 {body.size}\n{body}2 2 1\nx") == ["1 2.000 {body}", "2 2.000 x"]
+}
+
+test "a bad header is refused with its offset" {
+  too_long = "2".repeat(300)
+  header: Str = each(
+    "\n",
+    "2 3\n",
+    "2 3 1 1\n",
+    "0 3 1\n",
+    "2 nan 1\n",
+    "2 11000.001 1\n",
+    "2 3.0001 1\n",
+    "2 3 -1\n",
+    "2 3 9223372036854775807\n",
+    "2 3 0",
+    too_long,
+  )
+  expect read_all("1 3 1\nx{header}") fails :bad_header(7)
+}
+
+test "frames can't be skipped, repeated or reordered" {
+  frame = each(4, 5, 7)
+  expect read_all("5 3 1\nx{frame} 3 1\nx") fails :out_of_order(_, 5)
+}
+
+test "half a picture is refused" { expect read_all("1 3 4\nab") fails :cut_short(1) }
+
+test "damaged input never panics" (position: u8, byte: u8) {
+  var stream = copy "1 2.5 3\nabc2 -7 10\n0123456789".bytes
+  stream[Int(position) % stream.size] = byte
+  _ = read_all(stream) catch FeedError(_) {}
+}
