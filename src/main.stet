@@ -2,11 +2,13 @@
 import cli
 import io
 import ./plans { BandWidth, Capacity, Extension, Plan }
+import ./recorder
 import ./surveys
 
 // Keeps a fair, bounded sample of a survey's pictures for each depth band.
 type Command =
   | init(folder: cli.File, InitOptions)  // start a survey in an empty folder
+  | record(folder: cli.File)             // take in pictures from standard input
 
 data InitOptions {
   seed: u64,                     // the same seed gives the same sample
@@ -25,6 +27,7 @@ fn run(command: Command) {
   match command {
     :init(folder, InitOptions { seed, capacity, band_width, extension }) =>
       surveys.create(folder.path(), Plan { seed, capacity, band_width, extension })
+    :record(folder) => recorder.record(folder.path())
   }
 }
 

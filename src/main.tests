@@ -1,14 +1,42 @@
 // These tests run the real main on a simulated machine.
 import server/scenarios {
-  CommandResult, check_all_or_nothing, check_concurrent, run_command, write_file,
+  CommandResult, check_all_or_nothing, check_concurrent, main_host, run_command, write_file,
 }
+import ./tows { Shot, fair_sample, stream, tow }
 
 const init = "init s --seed 7 --capacity 4"
 
+// With that plan, frames 4 and 7 replace a picture, frame 8 opens a band that evicts one, and
+// frames 5, 6, 9 and 10 are only counted.
+const dive: List<Shot> = tow([1, 2, 7, 3, 4, 2, 1, 12, 8, 3])
+
 fn with_machine(scene: fn()) { scenarios.run(main, autostart: false, scene) }
+
+fn with_survey(scene: fn()) {
+  with_machine(() => {
+    expect run_command(init) == CommandResult {}
+    scene()
+  })
+}
+
+fn record(shots: [Shot]) -> CommandResult { run_command("record s", input: stream(shots)) }
+
+// Every file in the survey's pictures folder, including hidden ones, with its contents.
+fn stored_files() -> Map<Text, Text> {
+  var files = Map<Text, Text>()
+  for path, contents in main_host().edit_disk(disk => copy disk.files) {
+    if path.strip_prefix("s/pictures/") is some(name) { files[name] = contents.utf8_lossy() }
+  }
+
+  files
+}
 
 fn refusal(message: Str) -> CommandResult {
   CommandResult { exit_code: 1, stderr: "reef: {message}\n" }
+}
+
+fn stop_message(resume_at: Int, cause: Str) -> Text {
+  "reef: intake has stopped, and has to resume at frame {resume_at} or earlier\nreef: {cause}\n"
 }
 
 test "init can be repeated, but not with another plan" with scenarios {
@@ -47,4 +75,58 @@ test "of two plans at once, only one is taken" with scenarios {
   with_machine(() => check_concurrent(init, "init s --seed 8 --capacity 4", busy: [
     "another recorder",
   ]))
+}
+
+type ShotDepth = Int where -5 <= it < 15
+
+test "a tow that's recorded in two overlapping parts matches the model" (
+  depths: List<ShotDepth>,
+  cut: u8,
+  overlap: u8,
+) with scenarios {
+  shots = tow(depths)
+  stop = Int(cut) % (shots.size + 1)
+  resume = Int(overlap) % (stop + 1)
+  with_survey(() => {
+    expect record(shots[..stop]) == CommandResult {}
+    expect stored_files() == fair_sample(shots[..stop], 4)
+    expect record(shots[resume..]) == CommandResult {}
+    expect stored_files() == fair_sample(shots, 4)
+  })
+}
+
+test "a stream can't resume past a frame that was never counted" with scenarios {
+  with_survey(() => {
+    expect record(dive[..3]) == CommandResult {}
+    stderr = stop_message(4, "skipping from frame 4 to frame 5 could bias the sample")
+    expect record(dive[4..]) == CommandResult { exit_code: 1, stderr }
+    expect stored_files() == fair_sample(dive[..3], 4)
+  })
+}
+
+test "intake stops at a band that the capacity has no place for" with scenarios {
+  shots = tow([0, 5, 10, 15, 20, 0])
+  with_survey(() => {
+    stderr =
+      stop_message(5, "frame 5, at 20.000 m, would open more bands than the capacity has places")
+    expect record(shots) == CommandResult { exit_code: 1, stderr }
+    expect stored_files() == fair_sample(shots[..4], 4)
+  })
+}
+
+test "record needs a survey, with all of its pictures" with scenarios {
+  with_survey(() => {
+    expect run_command("record elsewhere") == refusal("there's no survey in elsewhere")
+    expect record(dive[..2]) == CommandResult {}
+    _ = main_host().edit_disk(disk => disk.files.swap_remove("s/pictures/00000002.jpg"))
+    expect record(dive) == refusal("the sample has lost s/pictures/00000002.jpg")
+  })
+}
+
+test "other people's files are left alone" with scenarios {
+  with_survey(() => {
+    write_file("s/pictures/00000001.txt", "staghorn")
+    expect record(dive) == CommandResult {}
+    expect stored_files().get("00000001.txt") == "staghorn"
+  })
 }

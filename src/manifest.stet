@@ -10,12 +10,13 @@ const checksum_size = 4
 
 pub fn exists_in(top: Path) -> Bool { io.exists(path_in(top)) }
 
-pub fn load(top: Path) -> Sample {
-  contents = io.read(path_in(top)) catch io.Error { reason: :missing, .. } {
-    fail error.other("there's no survey in {top.display()}")
-  }
+pub fn check_exists(top: Path) {
+  if not exists_in(top) { fail error.other("there's no survey in {top.display()}") }
+}
 
-  decode(contents) else fail error.other("the manifest in {top.display()} is damaged")
+pub fn load(top: Path) -> Sample {
+  check_exists(top)
+  decode(io.read(path_in(top))) else fail error.other("the manifest in {top.display()} is damaged")
 }
 
 // It's durable when this returns.

@@ -1,5 +1,5 @@
-// What's decided before a survey starts, and the three things that follow from it: a picture's
-// rank, its band, and each band's share of the sample.
+// What's decided before a survey starts, and what follows from it: a picture's rank, band and file
+// name, and each band's share of the sample.
 import sha256
 
 pub type Meters = Decimal(3)
@@ -41,4 +41,13 @@ pub fn Plan.share(self, band_count: Int) -> Share {
   claim result * band_count <= @capacity < (result + 1) * band_count
 
   @capacity / band_count
+}
+
+pub fn Plan.file_name(self, frame: Frame) -> Text { "{frame.zero_pad(8)}.{@extension}" }
+
+// Returns none unless `name` is exactly what `file_name` gives for some frame.
+pub fn Plan.frame_named(self, name: Str) -> Frame? {
+  (digits, _) = name.cut('.')
+  frame = try Frame.of(try digits.to_int())
+  if name == @file_name(frame) { frame } else { none }
 }

@@ -16,3 +16,11 @@ test "a depth on a border belongs to the deeper band" {
 test "shares are equal, and rounded down" {
   expect [1, 2, 3, 10].map(band_count => example.share(band_count)) == [10, 5, 3, 1]
 }
+
+test "a file's name gives back its frame" (frame: Frame) {
+  expect example.frame_named(example.file_name(frame)) == frame
+}
+
+test "other names aren't pictures" {
+  expect example.frame_named(each("42.jpg", "00000042.json", "00000042.jpg.xmp", "notes")) is none
+}

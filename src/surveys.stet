@@ -1,10 +1,26 @@
 // A survey's folder, and every change that's made to it.
+//
+// A picture joins the sample in three steps, each of them durable before the next begins: its file
+// is stored, the manifest is replaced, and the files that the manifest no longer names are removed.
+// So a crash can leave spare files, but never a manifest that names a missing one.
 import error
+import file_changes
 import file_trees
 import io
+import ./bands { Picture }
+import ./feeds { Feed, Header }
 import ./manifest
-import ./plans { Plan }
+import ./plans { Frame, Plan }
 import ./samples { Sample }
+
+// A survey that's open for recording.
+pub type Survey {
+  top: Path,
+  lock: io.Lock,
+  pub readonly sample: Sample,
+  pub readonly saved: Size,  // how many frames the manifest on the disk has counted
+  stored: Set<Frame>,        // the frames that have a file
+}
 
 // Starts a survey. If it already exists with this plan, it's kept, so a boot script can call this.
 pub fn create(top: Path, plan: Plan) {
@@ -26,6 +42,81 @@ pub fn create(top: Path, plan: Plan) {
   }
 
   manifest.save(top, Sample(plan))
+}
+
+// Locks the survey, and finishes whatever a crash left undone.
+pub fn Survey.open(top: Path) -> Survey {
+  manifest.check_exists(top)
+  lock = lock_folder(top)
+  sample = manifest.load(top)
+  io.make_folders(pictures_in(top))
+  _ = file_changes.remove_temps(pictures_in(top))
+  stored = stored_frames(top, sample.plan)
+
+  // Whoever makes room on a full disk may well delete the largest pictures, which is a bias too.
+  if sample.survivors().first_where(picture => not stored.has(picture.frame)) is some(lost) {
+    fail error.other("the sample has lost {picture_path(top, sample.plan, lost.frame).display()}")
+  }
+
+  // The manifest is saved again before anything is removed, since it may not be durable yet.
+  var survey = Survey { top, lock, saved: sample.seen(), sample, stored }
+  survey.commit()
+  survey
+}
+
+// Counts the next picture, and keeps it if it ranks well enough. One that can't be read or stored
+// isn't counted, so it remains the only picture that can come next.
+pub fn Survey.take_in(edit self, header: Header, edit feed: Feed) {
+  require header.frame == @sample.seen() + 1
+
+  Header { frame, depth, size } = header
+  rank = @sample.plan.rank_of(frame)
+  is_kept = @sample.would_keep(depth, rank)
+  checksum = if is_kept {
+    @store(header, edit feed)
+  } else {
+    feed.read_body(header, _ => {})
+  }
+
+  @sample.add(Picture { frame, depth, rank, size, checksum })
+  if is_kept { @commit() }
+}
+
+// Saves the counts and the selection, and then evicts the pictures that have lost their places.
+pub fn Survey.commit(edit self) {
+  manifest.save(@top, @sample)
+  @saved = @sample.seen()
+
+  kept = Set.of(@sample.survivors().map(picture => picture.frame))
+  for frame in @stored.difference(kept) { @evict(frame) }
+  io.sync(pictures_in(@top))
+}
+
+// Returns the picture's checksum, once its file is durable.
+fn Survey.store(edit self, header: Header, edit feed: Feed) -> u32 {
+  var checksum: u32 = 0
+  io.save_with(picture_path(@top, @sample.plan, header.frame), add => {
+    checksum = feed.read_body(header, add)
+  })
+
+  @stored.add(header.frame)
+  checksum
+}
+
+fn Survey.evict(edit self, frame: Frame) {
+  io.remove(picture_path(@top, @sample.plan, frame), durable: false)
+  _ = @stored.swap_remove(frame)
+}
+
+pub fn picture_path(top: Path, plan: Plan, frame: Frame) -> Path {
+  "{pictures_in(top)}/{plan.file_name(frame)}"
+}
+
+fn pictures_in(top: Path) -> Path { "{top}/pictures" }
+
+// A file with any other kind of name, such as a picture's labels, is left alone.
+fn stored_frames(top: Path, plan: Plan) -> Set<Frame> {
+  Set.of(io.list_names(pictures_in(top)).filter_map(name => plan.frame_named(name)))
 }
 
 // The kernel releases the lock however the process ends, so it's never left stale.

@@ -1,0 +1,37 @@
+// The intake loop, which takes pictures from standard input into a survey.
+import error
+import io
+import ./feeds { Feed }
+import ./surveys { Survey }
+
+// Records until the input ends, or until the first failure.
+pub fn record(top: Path) {
+  var survey = Survey.open(top), feed = Feed(io.stdin())
+  take_all(edit survey, edit feed) catch cause {
+    save_counts(edit survey) catch e { Log.line("reef: the latest counts aren't saved: {e}") }
+    Log.line("reef: intake has stopped, and has to resume at frame {survey.saved + 1} or earlier")
+    fail cause
+  }
+}
+
+fn take_all(edit survey: Survey, edit feed: Feed) {
+  while feed.read_header() is some(header) {
+    expected = survey.sample.seen() + 1
+    if header.frame == expected {
+      survey.take_in(header, edit feed)
+    } else if header.frame < expected {
+      _ = feed.read_body(header, _ => {})
+    } else {
+      // The frame that a full disk or a kill interrupts is likelier to be a large one.
+      fail error.other(
+        "skipping from frame {expected} to frame {header.frame} could bias the sample"
+      )
+    }
+  }
+
+  save_counts(edit survey)
+}
+
+fn save_counts(edit survey: Survey) {
+  if survey.saved < survey.sample.seen() { survey.commit() }
+}
