@@ -1,7 +1,10 @@
 // These tests run the real main on a simulated machine.
 import server/scenarios {
-  CommandResult, check_all_or_nothing, check_concurrent, main_host, run_command, write_file,
+  CommandResult, check_all_or_nothing, check_concurrent, main_host, power_loss, read_file_bytes,
+  run_command, write_file,
 }
+import ./manifest
+import ./samples { Sample }
 import ./tows { Shot, fair_sample, stream, tow }
 
 const init = "init s --seed 7 --capacity 4"
@@ -128,5 +131,80 @@ test "other people's files are left alone" with scenarios {
     write_file("s/pictures/00000001.txt", "staghorn")
     expect record(dive) == CommandResult {}
     expect stored_files().get("00000001.txt") == "staghorn"
+  })
+}
+
+fn saved_sample() -> Sample {
+  manifest.decode(read_file_bytes("s/manifest") else panic("the manifest is missing"))
+    else panic("the manifest is damaged")
+}
+
+// Checks, without any recovery, that the disk has a fair sample of the frames that were counted.
+fn expect_fair_so_far(shots: [Shot]) {
+  sample = saved_sample()
+  expected = fair_sample(shots[..sample.seen()], 4)
+  selected = sample.survivors().map(picture => sample.plan.file_name(picture.frame))
+  expect selected.sorted() == expected.keys().sorted()
+  expect sample.bands.values().sum(band => Int(band.seen)) == sample.seen()
+
+  files = stored_files()
+  for name, contents in expected { expect files.get(name) == contents }
+  expect files.size <= 4 + 1
+}
+
+test "whatever fails, the sample stays fair, and a replay gives the same one" with scenarios {
+  with_survey(() => {
+    first_try = simulate(() => record(dive))
+    expect_fair_so_far(dive)
+    if each(true, false) { power_loss() }
+    expect_fair_so_far(dive)
+    if first_try.exit_code == 0 { expect saved_sample().seen() == dive.size }
+
+    expect record(dive) == CommandResult {}
+    power_loss()
+    expect saved_sample().seen() == dive.size and stored_files() == fair_sample(dive, 4)
+    expect_fair_so_far(dive)
+  })
+}
+
+// A long simulation only tries each fault at a few of its calls, so these take one frame each.
+test "whatever fails, a replacement or a new band loses no picture" with scenarios {
+  frame = each(4, 8)
+  with_survey(() => {
+    expect record(dive[..frame - 1]) == CommandResult {}
+    _ = simulate(() => record(dive[frame - 1..frame]))
+    expect_fair_so_far(dive)
+    expect record([]) == CommandResult {}
+    power_loss()
+    expect_fair_so_far(dive)
+    expect stored_files() == fair_sample(dive[..saved_sample().seen()], 4)
+  })
+}
+
+test "a large picture that doesn't fit stops the small ones behind it" with scenarios {
+  var shots = copy dive
+  shots[6].contents = "large".repeat(100_000)
+  with_survey(() => {
+    main_host().edit_disk(disk => { disk.free_bytes = 100_000 })
+    stderr = stop_message(7, `"s/pictures/00000007.jpg": the disk is full`)
+    expect record(shots) == CommandResult { exit_code: 3, stderr }
+    expect record(shots[7..]).exit_code == 1
+    expect stored_files() == fair_sample(shots[..6], 4)
+
+    main_host().edit_disk(disk => { disk.free_bytes = 1_000_000 })
+    expect record(shots[6..7]) == CommandResult {}
+    expect stored_files().has("00000007.jpg") and stored_files() == fair_sample(shots[..7], 4)
+  })
+}
+
+test "two recorders never work on one survey at once" with scenarios {
+  with_survey(() => {
+    check_concurrent(
+      "record s",
+      "record s",
+      busy: ["another recorder"],
+      first_input: stream(dive[..1]),
+      second_input: stream(dive[..4]),
+    )
   })
 }

@@ -30,7 +30,7 @@ fn encode(sample: Sample) -> List<u8> {
   contents
 }
 
-fn decode(contents: [u8]) -> Sample? {
+pub fn decode(contents: [u8]) -> Sample? {
   body = try contents.slice(0, contents.size - checksum_size)
   if contents.be32(body.size) != crc.crc32c(0, body) { return none }
   bytes.try_decode<Sample>(body)
