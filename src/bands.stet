@@ -36,6 +36,10 @@ pub fn Band.add(edit self, picture: Picture, share: Share) {
     if (old self).is_sample_of(arrivals, share) { @is_sample_of(arrivals + [picture], share) }
   }
 
+  claim every survivor in @kept {
+    (old @kept).has(survivor) or (survivor == picture and (old self).place_of(picture.rank) < share)
+  }
+
   place = @place_of(picture.rank)
   @seen += 1
   @kept.insert(place, picture)

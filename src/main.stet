@@ -20,6 +20,10 @@ data InitOptions {
 Command is cli.Cli
 InitOptions is cli.Cli { band_width as "--band-width METERS" }
 
+// The claims in surveys.stet say when a picture may be removed. There's no other way to remove one.
+claim never uses io.remove except [surveys.Survey.evict]
+claim never uses surveys.Survey.evict except [surveys.Survey.commit]
+
 const refused: u8 = 1
 const disk_failed: u8 = 3
 

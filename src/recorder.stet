@@ -15,6 +15,10 @@ pub fn record(top: Path) {
 }
 
 fn take_all(edit survey: Survey, edit feed: Feed) {
+  // No picture is taken in after one that failed, and the failure isn't swallowed.
+  claim before Survey.take_in(_, _, _) { Survey.take_in never failed }
+  claim if succeeds { Survey.take_in never failed }
+
   while feed.read_header() is some(header) {
     expected = survey.sample.seen() + 1
     if header.frame == expected {

@@ -48,8 +48,13 @@ spec fn in_band(stream: [Picture], plan: Plan, index: Int) -> [Picture] {
 // How many pictures have been counted. They're the frames from 1 to that number.
 pub fn Sample.seen(self) -> Size { @last?.frame else 0 }
 
+pub spec fn Sample.keeps(self, picture: Picture) -> Bool {
+  any _, band in @bands { band.kept.has(picture) }
+}
+
 pub fn Sample.survivors(self) -> List<Picture> {
   claim result.size <= @plan.capacity
+  claim every picture: Picture { result.has(picture) == @keeps(picture) }
 
   var survivors = List<Picture>()
   for _, band in @bands {
@@ -76,6 +81,13 @@ pub fn Sample.add(edit self, picture: Picture) {
   claim if fails { identical(self, old self) } else { @last == picture }
   claim every stream: [Picture] {
     if succeeds and (old self).is_sample_of(stream) { @is_sample_of(stream + [picture]) }
+  }
+
+  // Nothing joins the selection but this picture, and only if `would_keep` said that it would.
+  claim every kept: Picture {
+    if @keeps(kept) and not (old self).keeps(kept) {
+      kept == picture and (old self).would_keep(picture.depth, picture.rank)
+    }
   }
 
   index = @plan.band_of(picture.depth)

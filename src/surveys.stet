@@ -21,6 +21,10 @@ pub type Survey {
   pub readonly saved: Size,  // how many frames the manifest on the disk has counted
   stored: Set<Frame>,        // the frames that have a file
 }
+  // A picture is stored before it's selected, so no manifest can name one that isn't there.
+  claim every picture: Picture {
+    if @sample.keeps(picture) { @stored.has(picture.frame) }
+  }
 
 // Starts a survey. If it already exists with this plan, it's kept, so a boot script can call this.
 pub fn create(top: Path, plan: Plan) {
@@ -68,6 +72,16 @@ pub fn Survey.open(top: Path) -> Survey {
 // isn't counted, so it remains the only picture that can come next.
 pub fn Survey.take_in(edit self, header: Header, edit feed: Feed) {
   require header.frame == @sample.seen() + 1
+  claim if succeeds {
+    @sample.seen() == header.frame and manifest.save never failed
+  }
+
+  claim if io.save_with failed _ { fails and identical(@sample, old @sample) }
+  claim before Sample.add(sample, picture) {
+    picture.frame == header.frame
+      and picture.depth == header.depth
+      and picture.rank == sample.plan.rank_of(header.frame)
+  }
 
   Header { frame, depth, size } = header
   rank = @sample.plan.rank_of(frame)
@@ -84,6 +98,12 @@ pub fn Survey.take_in(edit self, header: Header, edit feed: Feed) {
 
 // Saves the counts and the selection, and then evicts the pictures that have lost their places.
 pub fn Survey.commit(edit self) {
+  claim before Survey.evict(_, frame) {
+    last manifest.save(_, durable) returned _ and every picture: Picture {
+      if durable.keeps(picture) { picture.frame != frame }
+    }
+  }
+
   manifest.save(@top, @sample)
   @saved = @sample.seen()
 
@@ -94,6 +114,8 @@ pub fn Survey.commit(edit self) {
 
 // Returns the picture's checksum, once its file is durable.
 fn Survey.store(edit self, header: Header, edit feed: Feed) -> u32 {
+  claim if succeeds { io.save_with(durable: true) returned _ } else { @stored == old @stored }
+
   var checksum: u32 = 0
   io.save_with(picture_path(@top, @sample.plan, header.frame), add => {
     checksum = feed.read_body(header, add)
@@ -104,6 +126,10 @@ fn Survey.store(edit self, header: Header, edit feed: Feed) -> u32 {
 }
 
 fn Survey.evict(edit self, frame: Frame) {
+  proved require every picture: Picture {
+    if @sample.keeps(picture) { picture.frame != frame }
+  }
+
   io.remove(picture_path(@top, @sample.plan, frame), durable: false)
   _ = @stored.swap_remove(frame)
 }
