@@ -1,14 +1,18 @@
 // The command line of reef, and its exit codes.
 import cli
 import io
+import ./manifest
 import ./plans { BandWidth, Capacity, Extension, Plan }
 import ./recorder
+import ./reports
 import ./surveys
 
 // Keeps a fair, bounded sample of a survey's pictures for each depth band.
 type Command =
   | init(folder: cli.File, InitOptions)  // start a survey in an empty folder
   | record(folder: cli.File)             // take in pictures from standard input
+  | report(folder: cli.File)             // show what each band has seen and kept
+  | list(folder: cli.File)               // list the survivors and their weights as CSV
 
 data InitOptions {
   seed: u64,                     // the same seed gives the same sample
@@ -32,8 +36,12 @@ fn run(command: Command) {
     :init(folder, InitOptions { seed, capacity, band_width, extension }) =>
       surveys.create(folder.path(), Plan { seed, capacity, band_width, extension })
     :record(folder) => recorder.record(folder.path())
+    :report(folder) => print(reports.summary(manifest.load(folder.path())))
+    :list(folder) => print(reports.survivors_csv(manifest.load(folder.path())))
   }
 }
+
+fn print(text: Str) { io.with_stdout(add => add(text)) }
 
 fn main() -> u8 {
   command = cli.read<Command>("reef") catch e { return cli.report(e) }

@@ -208,3 +208,45 @@ test "two recorders never work on one survey at once" with scenarios {
     )
   })
 }
+
+test "report and list say how many pictures each survivor represents, after a restart"
+    with scenarios {
+  shots = tow([7, 2, 1, 3, 4, -1])
+  with_machine(() => {
+    expect run_command("init s --seed 7 --capacity 10 --extension png") == CommandResult {}
+    expect record(shots[..4]) == CommandResult {}
+    power_loss()
+    expect record(shots) == CommandResult {}
+    expect run_command("report s").stdout == """
+      seed 7, capacity 10: 6 seen, 5 kept
+      depth (m)  seen  kept  each represents
+      -5 to 0       1     1                1
+      0 to 5        4     3         1.333333
+      5 to 10       1     1                1
+
+      """
+    expect run_command("list s").stdout == """
+      file,frame,depth_m,band_from_m,band_to_m,band_seen,band_kept,represents
+      00000006.png,6,-1,-5,0,1,1,1
+      00000002.png,2,2,0,5,4,3,1.333333
+      00000003.png,3,1,0,5,4,3,1.333333
+      00000004.png,4,3,0,5,4,3,1.333333
+      00000001.png,1,7,5,10,1,1,1
+
+      """
+  })
+}
+
+test "a survey that has seen nothing has an empty report" with scenarios {
+  with_survey(() => {
+    stdout = "seed 7, capacity 4: 0 seen, 0 kept\ndepth (m)  seen  kept  each represents\n"
+    expect run_command("report s") == CommandResult { stdout }
+  })
+}
+
+test "a reader sees the sample from before a replacement, or after it" with scenarios {
+  with_survey(() => {
+    expect record(dive[..3]) == CommandResult {}
+    check_concurrent("record s", "list s", first_input: stream(dive[3..4]))
+  })
+}

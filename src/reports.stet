@@ -1,0 +1,48 @@
+// What's printed about a sample: a summary for people, and a CSV of the survivors for analysis.
+import unicode
+import ./bands { Band }
+import ./samples { Sample }
+
+type Weight = Decimal(6)
+
+// A table with a row for each band, shallowest first.
+pub fn summary(sample: Sample) -> Text {
+  plan = sample.plan
+  var rows: List<List<Text>> = [["depth (m)", "seen", "kept", "each represents"]]
+  for (index, band) in by_depth(sample) {
+    depths = "{brief(plan.top_of(index))} to {brief(plan.top_of(index + 1))}"
+    rows.push([depths, "{band.seen}", "{band.kept.size}", brief(weight(band))])
+  }
+
+  kept = sample.survivors().size
+  heading = "seed {plan.seed}, capacity {plan.capacity}: {sample.seen()} seen, {kept} kept\n"
+  heading + unicode.format_table(rows, [:left, :right, :right, :right])
+}
+
+// A row for each survivor, by band and then by frame. No cell can hold anything that needs quoting.
+pub fn survivors_csv(sample: Sample) -> Text {
+  plan = sample.plan
+  var output = "file,frame,depth_m,band_from_m,band_to_m,band_seen,band_kept,represents\n"
+  for (index, band) in by_depth(sample) {
+    depths = "{brief(plan.top_of(index))},{brief(plan.top_of(index + 1))}"
+    counts = "{band.seen},{band.kept.size},{brief(weight(band))}"
+    for picture in band.kept.sorted_by(picture => picture.frame) {
+      file = plan.file_name(picture.frame)
+      output.add("{file},{picture.frame},{brief(picture.depth)},{depths},{counts}\n")
+    }
+  }
+
+  output
+}
+
+// How many of the band's pictures each of its survivors represents, itself included.
+fn weight(band: Band) -> Weight {
+  Weight.from_ratio(band.seen, band.kept.size, :half_even)
+    else panic("a sample's band has a survivor, and fewer than a trillion pictures")
+}
+
+fn by_depth(sample: Sample) -> List<(Int, Band)> {
+  sample.bands.map((index, band) => (index, band)).sorted_by(((index, _)) => index)
+}
+
+fn brief<D: Decimal>(number: D) -> Text { number.text().without_trailing_zeros() }
