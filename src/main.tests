@@ -107,6 +107,24 @@ test "a stream can't resume past a frame that was never counted" with scenarios 
   })
 }
 
+test "a replay that differs in a survivor or in the last frame is refused" with scenarios {
+  frame = each(4, 6)
+  var other = copy dive
+  edit changed = other[frame - 1]
+  if each(true, false) {
+    changed.meters += 1
+  } else {
+    changed.contents = changed.contents.replace("<", "(")
+  }
+
+  with_survey(() => {
+    expect record(dive[..6]) == CommandResult {}
+    cause = "this isn't a replay, since frame {frame} differs from the recorded one"
+    expect record(other) == CommandResult { exit_code: 1, stderr: stop_message(7, cause) }
+    expect stored_files() == fair_sample(dive[..6], 4)
+  })
+}
+
 test "intake stops at a band that the capacity has no place for" with scenarios {
   shots = tow([0, 5, 10, 15, 20, 0])
   with_survey(() => {

@@ -2,6 +2,7 @@
 import error
 import io
 import ./feeds { Feed }
+import ./replays { Replay }
 import ./surveys { Survey }
 
 // Records until the input ends, or until the first failure.
@@ -19,12 +20,13 @@ fn take_all(edit survey: Survey, edit feed: Feed) {
   claim before Survey.take_in(_, _, _) { Survey.take_in never failed }
   claim if succeeds { Survey.take_in never failed }
 
+  replay = Replay.of(survey.sample)
   while feed.read_header() is some(header) {
     expected = survey.sample.seen() + 1
     if header.frame == expected {
       survey.take_in(header, edit feed)
     } else if header.frame < expected {
-      _ = feed.read_body(header, _ => {})
+      replay.skip(header, edit feed)
     } else {
       // The frame that a full disk or a kill interrupts is likelier to be a large one.
       fail error.other(
