@@ -1,6 +1,7 @@
 // Reads the camera's stream. Each picture is a line, FRAME DEPTH SIZE, and then SIZE bytes.
 import crc
 import io
+import tasks
 import ./plans { Depth, Frame, Meters }
 
 // Far more than any header needs. Without it, a wrong SIZE could make a line of a whole picture.
@@ -28,6 +29,16 @@ pub FeedError is Shown {
 }
 
 pub fn Feed.new(take input: io.Reader) -> Feed { Feed { input } }
+
+// Returns false if the time runs out before any more input arrives, or its end.
+pub fn Feed.wait_for_input(edit self, limit: Duration) -> Bool {
+  _ = tasks.limit_waits(limit, () => @input.fill(1)) catch e {
+    if e.reason is :busy | :canceled { return false }
+    fail FeedError.unreadable(e)
+  }
+
+  true
+}
 
 // Returns none at the end of the input.
 pub fn Feed.read_header(edit self) -> Header? {

@@ -9,10 +9,10 @@ import ./surveys
 
 // Keeps a fair, bounded sample of a survey's pictures for each depth band.
 type Command =
-  | init(folder: cli.File, InitOptions)  // start a survey in an empty folder
-  | record(folder: cli.File)             // take in pictures from standard input
-  | report(folder: cli.File)             // show what each band has seen and kept
-  | list(folder: cli.File)               // list the survivors and their weights as CSV
+  | init(folder: cli.File, InitOptions)      // start a survey in an empty folder
+  | record(folder: cli.File, RecordOptions)  // take in pictures from standard input
+  | report(folder: cli.File)                 // show what each band has seen and kept
+  | list(folder: cli.File)                   // list the survivors and their weights as CSV
 
 data InitOptions {
   seed: u64,                     // the same seed gives the same sample
@@ -21,7 +21,12 @@ data InitOptions {
   extension: Extension = "jpg",  // what the pictures' names end with
 }
 
+data RecordOptions {
+  acknowledge: Bool,  // print "saved N" once the first N frames need no replay
+}
+
 Command is cli.Cli
+RecordOptions is cli.Cli
 InitOptions is cli.Cli { band_width as "--band-width METERS" }
 
 // The claims in surveys.stet say when a picture may be removed. There's no other way to remove one.
@@ -35,7 +40,7 @@ fn run(command: Command) {
   match command {
     :init(folder, InitOptions { seed, capacity, band_width, extension }) =>
       surveys.create(folder.path(), Plan { seed, capacity, band_width, extension })
-    :record(folder) => recorder.record(folder.path())
+    :record(folder, options) => recorder.record(folder.path(), options.acknowledge)
     :report(folder) => print(reports.summary(manifest.load(folder.path())))
     :list(folder) => print(reports.survivors_csv(manifest.load(folder.path())))
   }

@@ -1,7 +1,7 @@
 // These tests run the real main on a simulated machine.
 import server/scenarios {
   CommandResult, check_all_or_nothing, check_concurrent, main_host, power_loss, read_file_bytes,
-  run_command, write_file,
+  run_command, start_command, wait, write_file,
 }
 import ./manifest
 import ./samples { Sample }
@@ -212,6 +212,48 @@ test "a large picture that doesn't fit stops the small ones behind it" with scen
     main_host().edit_disk(disk => { disk.free_bytes = 1_000_000 })
     expect record(shots[6..7]) == CommandResult {}
     expect stored_files().has("00000007.jpg") and stored_files() == fair_sample(shots[..7], 4)
+  })
+}
+
+test "counts are saved and acknowledged within a second when the camera pauses" with scenarios {
+  with_survey(() => {
+    running = start_command("record s --acknowledge")
+    running.type_text(stream(dive[..6]))
+    wait(900ms)
+    expect running.stdout() == "saved 0\nsaved 1\nsaved 2\nsaved 3\nsaved 4\n"
+    wait(600ms)
+    expect running.stdout().ends_with("saved 4\nsaved 6\n")
+
+    running.type_text(stream(dive[6..]))
+    wait(2s)
+    power_loss()
+    expect run_command("record s --acknowledge") == CommandResult { stdout: "saved 10\n" }
+  })
+}
+
+test "a steady stream doesn't put off saving the counts" with scenarios {
+  // The first four frames each open a band, and none of the rest outranks frame 4 in its own.
+  shots = tow([5, 10, 15] + List.filled(13, 0))
+  with_survey(() => {
+    expect record(shots[..4]) == CommandResult {}
+    running = start_command("record s --acknowledge")
+    for shot in shots[4..] {
+      running.type_text(stream([shot]))
+      wait(300ms)
+    }
+
+    expect running.stdout() == "saved 4\nsaved 8\nsaved 12\nsaved 16\n"
+  })
+}
+
+test "whatever fails, a feeder needn't replay what was acknowledged" with scenarios {
+  with_survey(() => {
+    first_try = simulate(() => run_command("record s --acknowledge", input: stream(dive)))
+    power_loss()
+    last_line = first_try.stdout.lines().last() else "saved 0"
+    saved = last_line.trim_prefix("saved ").to_int() else panic("that's no acknowledgment")
+    expect record(dive[saved..]) == CommandResult {}
+    expect stored_files() == fair_sample(dive, 4)
   })
 }
 

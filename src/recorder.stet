@@ -1,43 +1,86 @@
 // The intake loop, which takes pictures from standard input into a survey.
 import error
 import io
-import ./feeds { Feed }
+import ./feeds { Feed, Header }
 import ./replays { Replay }
 import ./surveys { Survey }
 
+// Most pictures are only counted, and saving after each would wear the disk and slow the intake.
+// Counts that a crash loses in this time come back with the replay.
+const save_delay = 1s
+
+type Recorder {
+  survey: Survey,
+  feed: Feed,
+  replay: Replay,
+  acknowledges: Bool,
+  acknowledged: Size? = none,
+  save_due: MonotonicTime? = none,
+}
+
 // Records until the input ends, or until the first failure.
-pub fn record(top: Path) {
-  var survey = Survey.open(top), feed = Feed(io.stdin())
-  take_all(edit survey, edit feed) catch cause {
-    save_counts(edit survey) catch e { Log.line("reef: the latest counts aren't saved: {e}") }
-    Log.line("reef: intake has stopped, and has to resume at frame {survey.saved + 1} or earlier")
+pub fn record(top: Path, acknowledges: Bool) {
+  survey = Survey.open(top)
+  replay = Replay.of(survey.sample)
+  var recorder = Recorder { survey, feed: Feed(io.stdin()), replay, acknowledges }
+  recorder.take_all() catch cause {
+    recorder.stop_early()
     fail cause
   }
 }
 
-fn take_all(edit survey: Survey, edit feed: Feed) {
+fn Recorder.take_all(edit self) {
   // No picture is taken in after one that failed, and the failure isn't swallowed.
   claim before Survey.take_in(_, _, _) { Survey.take_in never failed }
   claim if succeeds { Survey.take_in never failed }
 
-  replay = Replay.of(survey.sample)
-  while feed.read_header() is some(header) {
-    expected = survey.sample.seen() + 1
-    if header.frame == expected {
-      survey.take_in(header, edit feed)
-    } else if header.frame < expected {
-      replay.skip(header, edit feed)
-    } else {
-      // The frame that a full disk or a kill interrupts is likelier to be a large one.
-      fail error.other(
-        "skipping from frame {expected} to frame {header.frame} could bias the sample"
-      )
-    }
+  loop {
+    @acknowledge()
+    @save_counts_when_due()
+    header = @feed.read_header() else break
+    @take_one(header)
   }
 
-  save_counts(edit survey)
+  @save_counts()
 }
 
-fn save_counts(edit survey: Survey) {
-  if survey.saved < survey.sample.seen() { survey.commit() }
+fn Recorder.take_one(edit self, header: Header) {
+  expected = @survey.sample.seen() + 1
+  if header.frame == expected {
+    @survey.take_in(header, edit @feed)
+  } else if header.frame < expected {
+    @replay.skip(header, edit @feed)
+  } else {
+    // The frame that a full disk or a kill interrupts is likelier to be a large one.
+    fail error.other("skipping from frame {expected} to frame {header.frame} could bias the sample")
+  }
+}
+
+// While there are unsaved counts, this waits for the next picture only until they're due.
+fn Recorder.save_counts_when_due(edit self) {
+  if @survey.is_saved() {
+    @save_due = none
+    return
+  }
+
+  now = Clock.monotonic()
+  due = @save_due.take() else (now + save_delay)
+  if now < due and @feed.wait_for_input(due - now) { @save_due = due } else { @save_counts() }
+}
+
+fn Recorder.save_counts(edit self) {
+  if not @survey.is_saved() { @survey.commit() }
+  @acknowledge()
+}
+
+// Tells the feeder which frames it will never have to replay.
+fn Recorder.acknowledge(edit self) {
+  if not @acknowledges or @acknowledged == @survey.saved { return }
+  @acknowledged = @survey.saved
+  io.write_stdout("saved {@survey.saved}\n")
+}
+
+fn Recorder.stop_early(edit self) {
+  @save_counts() catch e { Log.line("reef: while saving the latest counts: {e}") }
+  Log.line("reef: intake has stopped, and has to resume at frame {@survey.saved + 1} or earlier")
 }

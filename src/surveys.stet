@@ -96,6 +96,8 @@ pub fn Survey.take_in(edit self, header: Header, edit feed: Feed) {
   if is_kept { @commit() }
 }
 
+pub fn Survey.is_saved(self) -> Bool { @saved == @sample.seen() }
+
 // Saves the counts and the selection, and then evicts the pictures that have lost their places.
 pub fn Survey.commit(edit self) {
   claim before Survey.evict(_, frame) {
