@@ -1,6 +1,7 @@
 // The command line of reef, and its exit codes.
 import cli
 import io
+import sockets
 import ./manifest
 import ./plans { BandWidth, Capacity, Extension, Plan }
 import ./recorder
@@ -36,14 +37,26 @@ claim never uses surveys.Survey.evict except [surveys.Survey.commit]
 const refused: u8 = 1
 const disk_failed: u8 = 3
 
+const shutdown_grace = 5s
+
 fn run(command: Command) {
   match command {
     :init(folder, InitOptions { seed, capacity, band_width, extension }) =>
       surveys.create(folder.path(), Plan { seed, capacity, band_width, extension })
-    :record(folder, options) => recorder.record(folder.path(), options.acknowledge)
+    :record(folder, options) => record_until_signal(folder.path(), options)
     :report(folder) => print(reports.summary(manifest.load(folder.path())))
     :list(folder) => print(reports.survivors_csv(manifest.load(folder.path())))
   }
+}
+
+// A signal cancels the recording, which then saves its counts. Shells and service managers expect
+// the program to end by that signal.
+fn record_until_signal(top: Path, options: RecordOptions) {
+  (_, received) = sockets.until_signal([:int, :term, :hup], shutdown_grace, () => {
+    recorder.record(top, options.acknowledge)
+  })
+
+  if received is some(signal) { Signals.exit_with_signal(signal) }
 }
 
 fn print(text: Str) { io.with_stdout(add => add(text)) }

@@ -257,6 +257,22 @@ test "whatever fails, a feeder needn't replay what was acknowledged" with scenar
   })
 }
 
+test "SIGTERM saves the counts, and drops a picture that's half read" with scenarios {
+  partial = each("", "7 1", "7 1 3\n<")
+  with_survey(() => {
+    running = start_command("record s")
+    running.type_text(stream(dive[..6]) + partial)
+    wait(500ms)
+    running.signal(:term)
+    expect running.wait_for_exit(1s) == 143
+    expect running.stderr() == stop_message(7, "interrupted by a signal")
+
+    power_loss()
+    expect saved_sample().seen() == 6
+    expect_fair_so_far(dive)
+  })
+}
+
 test "two recorders never work on one survey at once" with scenarios {
   with_survey(() => {
     check_concurrent(

@@ -1,6 +1,7 @@
 // The intake loop, which takes pictures from standard input into a survey.
 import error
 import io
+import tasks
 import ./feeds { Feed, Header }
 import ./replays { Replay }
 import ./surveys { Survey }
@@ -18,13 +19,20 @@ type Recorder {
   save_due: MonotonicTime? = none,
 }
 
-// Records until the input ends, or until the first failure.
+pub data Interrupted {}
+
+pub Interrupted is Shown {
+  fn text(self) -> LogLine { "interrupted by a signal" }
+}
+
+// Records until the input ends, something fails or the task is canceled.
 pub fn record(top: Path, acknowledges: Bool) {
   survey = Survey.open(top)
   replay = Replay.of(survey.sample)
   var recorder = Recorder { survey, feed: Feed(io.stdin()), replay, acknowledges }
   recorder.take_all() catch cause {
-    recorder.stop_early()
+    as_cleanup(() => recorder.stop_early())
+    if tasks.is_canceled() { fail Interrupted {} }
     fail cause
   }
 }
@@ -35,6 +43,7 @@ fn Recorder.take_all(edit self) {
   claim if succeeds { Survey.take_in never failed }
 
   loop {
+    if not tasks.yield_now() { fail Interrupted {} }
     @acknowledge()
     @save_counts_when_due()
     header = @feed.read_header() else break
