@@ -1,7 +1,9 @@
 // The command line of reef, and its exit codes.
 import cli
+import error
 import io
 import sockets
+import ./audits
 import ./manifest
 import ./plans { BandWidth, Capacity, Extension, Plan }
 import ./recorder
@@ -14,6 +16,7 @@ type Command =
   | record(folder: cli.File, RecordOptions)  // take in pictures from standard input
   | report(folder: cli.File)                 // show what each band has seen and kept
   | list(folder: cli.File)                   // list the survivors and their weights as CSV
+  | verify(folder: cli.File)                 // check the survivors' files against their checksums
 
 data InitOptions {
   seed: u64,                     // the same seed gives the same sample
@@ -46,6 +49,7 @@ fn run(command: Command) {
     :record(folder, options) => record_until_signal(folder.path(), options)
     :report(folder) => print(reports.summary(manifest.load(folder.path())))
     :list(folder) => print(reports.survivors_csv(manifest.load(folder.path())))
+    :verify(folder) => verify(folder.path())
   }
 }
 
@@ -57,6 +61,13 @@ fn record_until_signal(top: Path, options: RecordOptions) {
   })
 
   if received is some(signal) { Signals.exit_with_signal(signal) }
+}
+
+fn verify(top: Path) {
+  findings = audits.audit(top)
+  if findings.is_empty() { return print("every survivor is intact\n") }
+  for finding in findings { print("{finding.problem}\n") }
+  fail error.other("the check failed for {findings.size} of the survivors")
 }
 
 fn print(text: Str) { io.with_stdout(add => add(text)) }

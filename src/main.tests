@@ -326,3 +326,27 @@ test "a reader sees the sample from before a replacement, or after it" with scen
     check_concurrent("record s", "list s", first_input: stream(dive[3..4]))
   })
 }
+
+test "verify names each survivor that's missing or changed" with scenarios {
+  with_survey(() => {
+    expect record(dive) == CommandResult {}
+    expect run_command("verify s") == CommandResult { stdout: "every survivor is intact\n" }
+
+    write_file("s/pictures/00000004.jpg", "<5>")
+    _ = main_host().edit_disk(disk => disk.files.swap_remove("s/pictures/00000008.jpg"))
+    stdout = """
+      s/pictures/00000004.jpg: it differs from what was recorded
+      s/pictures/00000008.jpg: no such file or folder
+
+      """
+    expect run_command("verify s")
+      == CommandResult { ..refusal("the check failed for 2 of the survivors"), stdout }
+  })
+}
+
+test "verify doesn't take an eviction for a loss" with scenarios {
+  with_survey(() => {
+    expect record(dive[..3]) == CommandResult {}
+    check_concurrent("verify s", "record s", second_input: stream(dive[3..]))
+  })
+}

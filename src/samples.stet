@@ -67,6 +67,8 @@ pub fn Sample.survivors(self) -> List<Picture> {
   survivors
 }
 
+pub fn Sample.kept_frames(self) -> Set<Frame> { Set.of(@survivors().map(picture => picture.frame)) }
+
 // Whether `add` would keep the next picture. It's decided before any of its bytes are read.
 pub fn Sample.would_keep(self, depth: Depth, rank: u64) -> Bool {
   band = @bands.get(@plan.band_of(depth)) else return @bands.size < @plan.capacity

@@ -109,8 +109,7 @@ pub fn Survey.commit(edit self) {
   manifest.save(@top, @sample)
   @saved = @sample.seen()
 
-  kept = Set.of(@sample.survivors().map(picture => picture.frame))
-  for frame in @stored.difference(kept) { @evict(frame) }
+  for frame in @stored.difference(@sample.kept_frames()) { @evict(frame) }
   io.sync(pictures_in(@top))
 }
 
