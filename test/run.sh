@@ -1,7 +1,73 @@
 #!/bin/sh
-# Takes the built program, $PROGRAM, through a small survey. It runs in an empty folder.
-set -e
+# Tries the built program, $PROGRAM, against the real kernel: kills, a failing write, the lock and a
+# signal. It runs in an empty folder.
+set -eu
 
-"$PROGRAM" --help | grep -q usage
-"$PROGRAM" init survey --seed 7 --capacity 4
-test -s survey/manifest
+fail() { echo "$*"; exit 1; }
+
+# Runs a command, saves its standard error in the file err, and checks its exit code.
+expect_exit() {
+  expected=$1
+  shift
+  code=0
+  "$@" 2> err || code=$?
+  [ "$code" = "$expected" ] || fail "$*: expected exit code $expected, but got $code: $(cat err)"
+}
+
+start_survey() { "$PROGRAM" init "$1" --seed 7 --capacity 40; }
+
+# 600 pictures on the way down through four bands. Frame 7, which ranks well, is the only large one.
+for frame in $(seq 600); do
+  size=$((frame == 7 ? 200000 : 100 + frame))
+  printf "%d %d %d\n%0${size}d" "$frame" $(((frame - 1) / 30)) "$size" "$frame"
+done > tow
+
+start_survey calm
+"$PROGRAM" record calm < tow
+"$PROGRAM" verify calm
+
+# The survivors are the ten in each band that sha256sum ranks best.
+for first in 1 151 301 451; do
+  for frame in $(seq "$first" $((first + 149))); do
+    printf '%s %08d.jpg\n' "$(printf '7:%d' "$frame" | sha256sum | cut -c 1-16)" "$frame"
+  done | LC_ALL=C sort | head -n 10 | cut -d ' ' -f 2
+done | sort > expected
+ls -A calm/pictures | diff expected -
+
+# Each run is killed soon after it has saved something new, and gets the whole tow again.
+start_survey killed
+mkfifo acknowledgments
+kills=0
+for _ in $(seq 600); do
+  if "$PROGRAM" report killed | grep -q '600 seen'; then break; fi
+  "$PROGRAM" record killed --acknowledge < tow > acknowledgments &
+  recorder=$!
+  { read -r _; read -r _; kill -KILL "$recorder" || true; } < acknowledgments
+  wait "$recorder" 2> /dev/null || kills=$((kills + 1))
+  "$PROGRAM" verify killed > /dev/null
+done
+[ "$kills" -gt 0 ] || fail "no run was killed"
+"$PROGRAM" record killed < tow
+diff -r calm killed
+
+# The kernel's limit on a file's size lets every picture through but the large one.
+start_survey limited
+(ulimit -f 100; expect_exit 3 "$PROGRAM" record limited < tow)
+grep -q 'resume at frame 7' err || fail "unexpected message: $(cat err)"
+"$PROGRAM" report limited | grep -q ' 6 seen' || fail "intake went on after a failed write"
+"$PROGRAM" record limited < tow
+diff -r calm limited
+
+# A recorder that's waiting on a pipe keeps another out, and ends by the signal that stops it.
+start_survey live
+mkfifo camera
+"$PROGRAM" record live --acknowledge < camera > acknowledgments &
+recorder=$!
+exec 3> camera 4< acknowledgments
+cat tow >&3
+while read -r line <&4 && [ "$line" != 'saved 600' ]; do :; done
+expect_exit 1 "$PROGRAM" record live < tow
+grep -q 'another recorder' err || fail "unexpected message: $(cat err)"
+kill -TERM "$recorder"
+expect_exit 143 wait "$recorder"
+diff -r calm live
