@@ -24,3 +24,18 @@ test "a file's name gives back its frame" (frame: Frame) {
 test "other names aren't pictures" {
   expect example.frame_named(each("42.jpg", "00000042.json", "00000042.jpg.xmp", "notes")) is none
 }
+
+test "over many seeds, each frame is about as likely as another to be among the best" {
+  frames = List.filled_by(20, index => index + 1)
+  var times_kept = Map<Int, Int>()
+  for seed in 0..2000 {
+    plan = Plan { ..example, seed: u64(seed) }
+    ranked = frames.sorted_by(frame => plan.rank_of(frame))
+    for frame in ranked.first_items(5) { times_kept.increment(frame) }
+  }
+
+  // The mean is 500, and the standard deviation is about 19.
+  for frame in frames {
+    expect times_kept.get(frame) is some(times) and 425 <= times <= 575
+  }
+}
