@@ -1,6 +1,7 @@
 // The command line of reef, and its exit codes.
 import cli
 import error
+import file_changes
 import io
 import sockets
 import ./audits
@@ -33,8 +34,18 @@ Command is cli.Cli
 RecordOptions is cli.Cli
 InitOptions is cli.Cli { band_width as "--band-width METERS" }
 
-// The claims in surveys.stet say when a picture may be removed. There's no other way to remove one.
-claim never uses io.remove except [surveys.Survey.evict]
+// The claims in surveys.stet say when a picture may be removed. These rule out other ways to do it.
+claim never uses files except [
+  files.read,
+  io.lock,
+  io.make_folders,
+  io.sync,
+  file_changes.remove_temps,
+  manifest.save,
+  surveys.Survey.store,
+  surveys.Survey.evict,
+]
+
 claim never uses surveys.Survey.evict except [surveys.Survey.commit]
 
 const refused: u8 = 1

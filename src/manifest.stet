@@ -19,8 +19,11 @@ pub fn load(top: Path) -> Sample {
   decode(io.read(path_in(top))) else fail error.other("the manifest in {top.display()} is damaged")
 }
 
-// It's durable when this returns.
-pub fn save(top: Path, sample: Sample) { io.save(path_in(top), encode(sample)) }
+pub fn save(top: Path, sample: Sample) {
+  claim if succeeds { io.save(durable: true) returned _ }
+
+  io.save(path_in(top), encode(sample))
+}
 
 fn path_in(top: Path) -> Path { "{top}/manifest" }
 

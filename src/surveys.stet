@@ -92,6 +92,7 @@ pub fn Survey.take_in(edit self, header: Header, edit feed: Feed) {
     feed.read_body(header, _ => {})
   }
 
+  prove if is_kept { @stored.has(frame) }
   @sample.add(Picture { frame, depth, rank, size, checksum })
   if is_kept { @commit() }
 }
@@ -115,7 +116,12 @@ pub fn Survey.commit(edit self) {
 
 // Returns the picture's checksum, once its file is durable.
 fn Survey.store(edit self, header: Header, edit feed: Feed) -> u32 {
-  claim if succeeds { io.save_with(durable: true) returned _ } else { @stored == old @stored }
+  claim identical(@sample, old @sample)
+  claim if succeeds {
+    io.save_with(durable: true) returned _ and @stored.has(header.frame)
+  }
+
+  claim if fails { @stored == old @stored }
 
   var checksum: u32 = 0
   io.save_with(picture_path(@top, @sample.plan, header.frame), add => {
