@@ -5,7 +5,7 @@ import server/scenarios {
 }
 import ./manifest
 import ./samples { Sample }
-import ./tows { Shot, fair_sample, stream, tow }
+import ./tows { Setup, Shot, fair_list, fair_report, fair_sample, stream, tow, tow_in_mm }
 
 const init = "init s --seed 7 --capacity 4"
 
@@ -18,6 +18,13 @@ fn with_machine(scene: fn()) { scenarios.run(main, autostart: false, scene) }
 fn with_survey(scene: fn()) {
   with_machine(() => {
     expect run_command(init) == CommandResult {}
+    scene()
+  })
+}
+
+fn with_setup(setup: Setup, scene: fn()) {
+  with_machine(() => {
+    expect run_command("init s {setup.options()}") == CommandResult {}
     scene()
   })
 }
@@ -92,9 +99,9 @@ test "a tow that's recorded in two overlapping parts matches the model" (
   resume = Int(overlap) % (stop + 1)
   with_survey(() => {
     expect record(shots[..stop]) == CommandResult {}
-    expect stored_files() == fair_sample(shots[..stop], 4)
+    expect stored_files() == fair_sample(shots[..stop])
     expect record(shots[resume..]) == CommandResult {}
-    expect stored_files() == fair_sample(shots, 4)
+    expect stored_files() == fair_sample(shots)
   })
 }
 
@@ -103,7 +110,7 @@ test "a stream can't resume past a frame that was never counted" with scenarios 
     expect record(dive[..3]) == CommandResult {}
     stderr = stop_message(4, "skipping from frame 4 to frame 5 could bias the sample")
     expect record(dive[4..]) == CommandResult { exit_code: 1, stderr }
-    expect stored_files() == fair_sample(dive[..3], 4)
+    expect stored_files() == fair_sample(dive[..3])
   })
 }
 
@@ -112,7 +119,7 @@ test "a replay that differs in a survivor or in the last frame is refused" with 
   var other = copy dive
   edit changed = other[frame - 1]
   if each(true, false) {
-    changed.meters += 1
+    changed.depth_mm += each(1, 1000)
   } else {
     changed.contents = changed.contents.replace("<", "(")
   }
@@ -121,7 +128,7 @@ test "a replay that differs in a survivor or in the last frame is refused" with 
     expect record(dive[..6]) == CommandResult {}
     cause = "this isn't a replay, since frame {frame} differs from the recorded one"
     expect record(other) == CommandResult { exit_code: 1, stderr: stop_message(7, cause) }
-    expect stored_files() == fair_sample(dive[..6], 4)
+    expect stored_files() == fair_sample(dive[..6])
   })
 }
 
@@ -131,7 +138,7 @@ test "intake stops at a band that the capacity has no place for" with scenarios 
     stderr =
       stop_message(5, "frame 5, at 20.000 m, would open more bands than the capacity has places")
     expect record(shots) == CommandResult { exit_code: 1, stderr }
-    expect stored_files() == fair_sample(shots[..4], 4)
+    expect stored_files() == fair_sample(shots[..4])
   })
 }
 
@@ -160,7 +167,7 @@ fn saved_sample() -> Sample {
 // Checks, without any recovery, that the disk has a fair sample of the frames that were counted.
 fn expect_fair_so_far(shots: [Shot]) {
   sample = saved_sample()
-  expected = fair_sample(shots[..sample.seen()], 4)
+  expected = fair_sample(shots[..sample.seen()])
   selected = sample.survivors().map(picture => sample.plan.file_name(picture.frame))
   expect selected.sorted() == expected.keys().sorted()
   expect sample.bands.values().sum(band => Int(band.seen)) == sample.seen()
@@ -180,7 +187,7 @@ test "whatever fails, the sample stays fair, and a replay gives the same one" wi
 
     expect record(dive) == CommandResult {}
     power_loss()
-    expect saved_sample().seen() == dive.size and stored_files() == fair_sample(dive, 4)
+    expect saved_sample().seen() == dive.size and stored_files() == fair_sample(dive)
     expect_fair_so_far(dive)
   })
 }
@@ -195,7 +202,7 @@ test "whatever fails, a replacement or a new band loses no picture" with scenari
     expect record([]) == CommandResult {}
     power_loss()
     expect_fair_so_far(dive)
-    expect stored_files() == fair_sample(dive[..saved_sample().seen()], 4)
+    expect stored_files() == fair_sample(dive[..saved_sample().seen()])
   })
 }
 
@@ -207,11 +214,11 @@ test "a large picture that doesn't fit stops the small ones behind it" with scen
     stderr = stop_message(7, `"s/pictures/00000007.jpg": the disk is full`)
     expect record(shots) == CommandResult { exit_code: 3, stderr }
     expect record(shots[7..]).exit_code == 1
-    expect stored_files() == fair_sample(shots[..6], 4)
+    expect stored_files() == fair_sample(shots[..6])
 
     main_host().edit_disk(disk => { disk.free_bytes = 1_000_000 })
     expect record(shots[6..7]) == CommandResult {}
-    expect stored_files().has("00000007.jpg") and stored_files() == fair_sample(shots[..7], 4)
+    expect stored_files().has("00000007.jpg") and stored_files() == fair_sample(shots[..7])
   })
 }
 
@@ -253,7 +260,7 @@ test "whatever fails, a feeder needn't replay what was acknowledged" with scenar
     last_line = first_try.stdout.lines().last() else "saved 0"
     saved = last_line.trim_prefix("saved ").to_int() else panic("that's no acknowledgment")
     expect record(dive[saved..]) == CommandResult {}
-    expect stored_files() == fair_sample(dive, 4)
+    expect stored_files() == fair_sample(dive)
   })
 }
 
@@ -310,6 +317,73 @@ test "report and list say how many pictures each survivor represents, after a re
       00000001.png,1,7,5,10,1,1,1
 
       """
+  })
+}
+
+test "borders and depths are printed to the millimeter" with scenarios {
+  with_machine(() => {
+    expect run_command("init s --seed 7 --capacity 10 --band-width 0.375") == CommandResult {}
+    input = "1 0.374 0\n2 0.375 0\n3 -0.001 0\n4 11000 0\n5 -11000 0\n6 0.050 0\n"
+    expect run_command("record s", input) == CommandResult {}
+    expect run_command("report s").stdout == """
+      seed 7, capacity 10: 6 seen, 6 kept
+      depth (m)                seen  kept  each represents
+      -11000.25 to -10999.875     1     1                1
+      -0.375 to 0                 1     1                1
+      0 to 0.375                  2     2                1
+      0.375 to 0.75               1     1                1
+      10999.875 to 11000.25       1     1                1
+
+      """
+    expect run_command("list s").stdout == """
+      file,frame,depth_m,band_from_m,band_to_m,band_seen,band_kept,represents
+      00000005.jpg,5,-11000,-11000.25,-10999.875,1,1,1
+      00000003.jpg,3,-0.001,-0.375,0,1,1,1
+      00000001.jpg,1,0.374,0,0.375,2,2,1
+      00000006.jpg,6,0.05,0,0.375,2,2,1
+      00000002.jpg,2,0.375,0.375,0.75,1,1,1
+      00000004.jpg,4,11000,10999.875,11000.25,1,1,1
+
+      """
+  })
+}
+
+// A depth is drawn by its place in one of four bands, so that bands of any height fill up, and
+// their borders are hit.
+data Spot { band: NearBand, place: Place }
+type NearBand = Int where -1 <= it <= 2
+type Place = top | bottom | inside(u32)
+type BandHeight = Int where 1 <= it <= 11_000_000 / 3
+type RoomForAll = Int where 4 <= it <= 15
+
+fn Spot.depth_mm(self, band_mm: Int) -> Int {
+  below_top = match @place {
+    :top => 0
+    :bottom => band_mm - 1
+    :inside(offset) => Int(offset) % band_mm
+  }
+
+  @band * band_mm + below_top
+}
+
+test "for any plan, the files, the list and the report match the model after a restart" (
+  seed: u64,
+  capacity: RoomForAll,
+  band_mm: BandHeight,
+  spots: List<Spot>,
+) with scenarios {
+  setup = Setup { seed, capacity, band_mm, extension: "cr2" }
+  depths = spots.map(spot => spot.depth_mm(band_mm))
+  shots = tow_in_mm(depths + depths.reversed())
+  with_setup(setup, () => {
+    expect record(shots[..shots.size / 3]) == CommandResult {}
+    power_loss()
+    expect record(shots) == CommandResult {}
+    expect stored_files() == fair_sample(shots, setup)
+    expect run_command("list s") == CommandResult { stdout: fair_list(shots, setup) }
+    expect run_command("report s").stdout.lines().map(line => line.words().list().join(" "))
+      == fair_report(shots, setup)
+    expect run_command("verify s").exit_code == 0
   })
 }
 

@@ -1,35 +1,104 @@
-// Made-up tows for the tests, and a plain model of what should survive one. The model is written
-// from README.md, and calls none of the program's code.
+// Made-up tows for the tests, and a plain model of what should survive one and be printed about it.
+// The model is written from README.md and NOTES.md, and calls none of the program's code.
 import codec
 import sha256
 
-pub data Shot { frame: Int, meters: Int, contents: Text }
+pub data Shot { frame: Int, depth_mm: Int, contents: Text }
+
+// What a survey is started with.
+pub data Setup { seed: u64 = 7, capacity: Int = 4, band_mm: Int = 5000, extension: Text = "jpg" }
+
+data ModelBand { top_mm: Int, seen: Int, kept: List<Shot> }
+
+// A tow at depths in whole meters.
+pub fn tow(depths: [Int]) -> List<Shot> { tow_in_mm(depths.map(meters => meters * 1000)) }
 
 // Each picture has other contents, and another size, than its neighbors.
-pub fn tow(depths: [Int]) -> List<Shot> {
+pub fn tow_in_mm(depths: [Int]) -> List<Shot> {
   List.filled_by(depths.size, index => {
     Shot {
       frame: index + 1,
-      meters: depths[index],
+      depth_mm: depths[index],
       contents: "<{index + 1}>".repeat(1 + index % 3),
     }
   })
 }
 
 pub fn stream(shots: [Shot]) -> Text {
-  shots.map(shot => "{shot.frame} {shot.meters} {shot.contents.size}\n{shot.contents}").join("")
+  shots
+    .map(shot => "{shot.frame} {in_meters(shot.depth_mm)} {shot.contents.size}\n{shot.contents}")
+    .join("")
 }
 
-// The files that a survey with seed 7 and bands of 5 m should have, by name.
-pub fn fair_sample(shots: [Shot], capacity: Int) -> Map<Text, Text> {
-  by_band = shots.group_by(shot => shot.meters.floor_div(5))
+pub fn Setup.options(self) -> Text {
+  "--seed {@seed} --capacity {@capacity} --band-width {in_meters(@band_mm)} --extension {@extension}"
+}
+
+// The files that a survey should have, by name.
+pub fn fair_sample(shots: [Shot], setup: Setup = Setup {}) -> Map<Text, Text> {
   var files = Map<Text, Text>()
-  for _, in_band in by_band {
-    ranked = in_band.sorted_by(shot => codec.hex(sha256.sha256("7:{shot.frame}")))
-    for shot in ranked.first_items(capacity / by_band.size) {
-      files["{shot.frame.zero_pad(8)}.jpg"] = shot.contents
-    }
+  for band in model_bands(shots, setup) {
+    for shot in band.kept { files[file_name(shot, setup)] = shot.contents }
   }
 
   files
+}
+
+// What `list` should print.
+pub fn fair_list(shots: [Shot], setup: Setup = Setup {}) -> Text {
+  var output = "file,frame,depth_m,band_from_m,band_to_m,band_seen,band_kept,represents\n"
+  for band in model_bands(shots, setup) {
+    for shot in band.kept {
+      output.add("{file_name(shot, setup)},{shot.frame},{in_meters(shot.depth_mm)},")
+      output.add("{in_meters(band.top_mm)},{in_meters(band.top_mm + setup.band_mm)},")
+      output.add("{band.seen},{band.kept.size},{weight(band)}\n")
+    }
+  }
+
+  output
+}
+
+// The lines that `report` should print, with one space between columns.
+pub fn fair_report(shots: [Shot], setup: Setup) -> List<Text> {
+  kept = fair_sample(shots, setup).size
+  var lines: List<Text> = [
+    "seed {setup.seed}, capacity {setup.capacity}: {shots.size} seen, {kept} kept",
+    "depth (m) seen kept each represents",
+  ]
+  for band in model_bands(shots, setup) {
+    depths = "{in_meters(band.top_mm)} to {in_meters(band.top_mm + setup.band_mm)}"
+    lines.push("{depths} {band.seen} {band.kept.size} {weight(band)}")
+  }
+
+  lines
+}
+
+// The bands from the shallowest down, each with its survivors in the order of their frames.
+fn model_bands(shots: [Shot], setup: Setup) -> List<ModelBand> {
+  by_top = shots.group_by(shot => shot.depth_mm - shot.depth_mm.floor_mod(setup.band_mm))
+  bands = by_top.map((top_mm, in_band) => {
+    ranked = in_band.sorted_by(shot => codec.hex(sha256.sha256("{setup.seed}:{shot.frame}")))
+    kept = ranked.first_items(setup.capacity / by_top.size).sorted_by(shot => shot.frame)
+    ModelBand { top_mm, seen: in_band.size, kept }
+  })
+
+  bands.sorted_by(band => band.top_mm)
+}
+
+fn file_name(shot: Shot, setup: Setup) -> Text { "{shot.frame.zero_pad(8)}.{setup.extension}" }
+
+// A tie needs at least 128 survivors in a band, so that's left to reports.tests.
+fn weight(band: ModelBand) -> Text {
+  with_places((band.seen * 1_000_000 + band.kept.size / 2) / band.kept.size, 6)
+}
+
+fn in_meters(millimeters: Int) -> Text { with_places(millimeters, 3) }
+
+fn with_places(units: Int, places: Int) -> Text {
+  sign = if units < 0 { "-" } else { "" }
+  digits = units.abs().zero_pad(places + 1)
+  point = digits.size - places
+  var text = "{sign}{digits[..point]}.{digits[point..]}"
+  while text.ends_with("0") { _ = text.pop() }
+  text.trim_suffix(".")
 }
