@@ -35,6 +35,13 @@ pub fn Plan.band_of(self, depth: Depth) -> Int {
 // The depth at which a band begins, which is where the one above it ends.
 pub fn Plan.top_of(self, band: Int) -> Meters { Meters.units(band * @band_width.units) }
 
+// The borders that are given for a picture's band enclose its depth, and are one band apart.
+pub proof fn borders_enclose(plan: Plan, depth: Depth) {
+  spec band = plan.band_of(depth)
+  claim plan.top_of(band) <= depth < plan.top_of(band + 1)
+  claim plan.top_of(band + 1).units - plan.top_of(band).units == plan.band_width.units
+}
+
 // How many pictures each band may keep.
 pub fn Plan.share(self, band_count: Int) -> Share {
   require band_count >= 1

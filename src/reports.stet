@@ -37,6 +37,14 @@ pub fn survivors_csv(sample: Sample) -> Text {
 
 // How many of the band's pictures each of its survivors represents, itself included.
 fn weight(band: Band) -> Weight {
+  // It's within half a millionth of the exact ratio.
+  claim -band.kept.size
+    <= 2 * (result.units * band.kept.size - band.seen * 1_000_000)
+    <= band.kept.size
+
+  // No survivor counts for less than itself, or for more than its whole band.
+  claim if band.kept.size <= band.seen { 1_000_000 <= result.units <= band.seen * 1_000_000 }
+
   Weight.from_ratio(band.seen, band.kept.size, :half_even)
     else panic("a sample's band has a survivor, and fewer than a trillion pictures")
 }
