@@ -35,6 +35,7 @@
   Other frames aren't remembered, so they aren't compared.
 - `record` refuses to start while a survivor's file is missing. Putting it back lets it go on.
 - In pictures/, `record` removes unfinished files, and any file that's named like a frame's picture
-  but isn't in the sample. It leaves other files alone.
+  but isn't in the sample. It stops if it can't remove a picture, whole or unfinished. It leaves
+  other files alone.
 - A weight is rounded to the nearest millionth, and a tie to the even one. `list` also gives the two
   exact counts behind it.

@@ -1,7 +1,6 @@
 // The command line of reef, and its exit codes.
 import cli
 import error
-import file_changes
 import io
 import sockets
 import ./audits
@@ -40,8 +39,8 @@ claim never uses files except [
   io.lock,
   io.make_folders,
   io.sync,
-  file_changes.remove_temps,
   manifest.save,
+  surveys.remove_unfinished,
   surveys.Survey.store,
   surveys.Survey.evict,
 ]

@@ -1,7 +1,7 @@
 // These tests run the real main on a simulated machine.
 import server/scenarios {
   CommandResult, check_all_or_nothing, check_concurrent, main_host, power_loss, read_file_bytes,
-  run_command, start_command, wait, write_file,
+  run_command, set_disk_fault, start_command, wait, write_file,
 }
 import ./manifest
 import ./samples { Sample }
@@ -165,16 +165,17 @@ fn saved_sample() -> Sample {
 }
 
 // Checks, without any recovery, that the disk has a fair sample of the frames that were counted.
-fn expect_fair_so_far(shots: [Shot]) {
+fn expect_fair_so_far(shots: [Shot], setup: Setup = Setup {}) {
   sample = saved_sample()
-  expected = fair_sample(shots[..sample.seen()])
+  expected = fair_sample(shots[..sample.seen()], setup)
   selected = sample.survivors().map(picture => sample.plan.file_name(picture.frame))
   expect selected.sorted() == expected.keys().sorted()
   expect sample.bands.values().sum(band => Int(band.seen)) == sample.seen()
+  expect reports.survivors_csv(sample) == fair_list(shots[..sample.seen()], setup)
 
   files = stored_files()
   for name, contents in expected { expect files.get(name) == contents }
-  expect files.size <= 4 + 1
+  expect files.size <= setup.capacity + 1
 }
 
 test "whatever fails, the sample stays fair, and a replay gives the same one" with scenarios {
@@ -203,6 +204,105 @@ test "whatever fails, a replacement or a new band loses no picture" with scenari
     power_loss()
     expect_fair_so_far(dive)
     expect stored_files() == fair_sample(dive[..saved_sample().seen()])
+  })
+}
+
+const narrow = Setup { seed: 11, capacity: 8, band_mm: 750, extension: "png" }
+
+// With that plan, frames 1 to 9 fill the sample. Frame 10 opens a band, and evicts four pictures
+// from the first. Frame 15 opens a third, and evicts two from each of the others.
+const slope: List<Shot> =
+  tow_in_mm([0, 80, 749, 310, 5, 620, 444, 199, 700, 750, 1499, 903, 1200, 811, -1, 20, -750])
+
+// Checks that a run with no input clears up for good, and that the rest of the tow then goes in.
+fn expect_slope_recovers() {
+  expect_fair_so_far(slope, narrow)
+  counted = saved_sample().seen()
+  expect record([]) == CommandResult {}
+  power_loss()
+  expect saved_sample().seen() == counted
+  expect stored_files() == fair_sample(slope[..counted], narrow)
+
+  expect record(slope[counted..]) == CommandResult {}
+  expect stored_files() == fair_sample(slope, narrow)
+  expect run_command("list s").stdout == fair_list(slope, narrow)
+}
+
+test "whatever fails, a new band that evicts several pictures loses no other" with scenarios {
+  frame = each(10, 15)
+  with_setup(narrow, () => {
+    expect record(slope[..frame - 1]) == CommandResult {}
+    staying = fair_sample(slope[..frame], narrow)
+    expect stored_files().count((name, _) => not staying.has(name)) == 4
+
+    attempt = simulate(() => record(slope[frame - 1..frame]))
+    expect_fair_so_far(slope, narrow)
+    if each(true, false) { power_loss() }
+    expect saved_sample().seen() >= frame - 1
+    if attempt.exit_code == 0 { expect stored_files() == staying }
+    expect_slope_recovers()
+  })
+}
+
+// The syncs that a kept picture takes, in order, and what a kill in each leaves of frame 15.
+table Wreck     | files: Int | counted: Int {
+  picture       | 9          | 14
+  picture_name  | 9          | 14
+  manifest      | 9          | 14
+  manifest_name | 9          | 15
+  evictions     | 5          | 15
+}
+
+// Kills a real run, so that what it leaves is no more durable than it would be.
+fn leave(wreck: Wreck) {
+  expect record(slope[..14]) == CommandResult {}
+  running = start_command("record s")
+  wait(1s)
+  set_disk_fault(:slow(100ms))
+  running.type_text(stream(slope[14..15]))
+  wait(100ms * Int(wreck) + 50ms)
+  running.signal(:kill)
+  expect running.wait_for_exit(1s) == 137
+  set_disk_fault(:ok)
+  expect (stored_files().size, saved_sample().seen()) == (wreck.files, wreck.counted)
+}
+
+test "whatever fails while record clears up after a kill, no picture is lost" with scenarios {
+  wreck = each(Wreck.all)
+  with_setup(narrow, () => {
+    leave(wreck)
+    attempt = simulate(() => run_command("record s --acknowledge"))
+    expect_fair_so_far(slope, narrow)
+    if each(true, false) { power_loss() }
+    expect saved_sample().seen() >= 14
+
+    // The killed run's last save may not have been durable, but it is once it's acknowledged.
+    if attempt.stdout.contains("saved 15") { expect saved_sample().seen() == 15 }
+    if attempt.exit_code == 0 {
+      expect attempt.stdout == "saved {wreck.counted}\n"
+      expect stored_files() == fair_sample(slope[..wreck.counted], narrow)
+    }
+
+    expect_slope_recovers()
+  })
+}
+
+test "an unfinished picture that can't be removed at first isn't left to take up room"
+    with scenarios {
+  with_setup(narrow, () => {
+    leave(:picture)
+    attempt = simulate(replay: "error(Disk.unlink, 1, failed(other))", () => record([]))
+    expect attempt == CommandResult {} and stored_files() == fair_sample(slope[..14], narrow)
+  })
+}
+
+test "record doesn't start while an unfinished picture can't be removed" with scenarios {
+  with_setup(narrow, () => {
+    leave(:picture)
+    faults = "error(Disk.unlink, 1, failed(other)), error(Fs.remove, 1, failed(other))"
+    attempt = simulate(replay: faults, () => record(slope))
+    expect attempt.exit_code == 3 and attempt.stderr.contains("s/pictures/.00000015.png.")
+    expect saved_sample().seen() == 14
   })
 }
 

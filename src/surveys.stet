@@ -54,7 +54,7 @@ pub fn Survey.open(top: Path) -> Survey {
   lock = lock_folder(top)
   sample = manifest.load(top)
   io.make_folders(pictures_in(top))
-  _ = file_changes.remove_temps(pictures_in(top))
+  remove_unfinished(pictures_in(top), sample.plan)
   stored = stored_frames(top, sample.plan)
 
   // Whoever makes room on a full disk may well delete the largest pictures, which is a bias too.
@@ -146,6 +146,26 @@ pub fn picture_path(top: Path, plan: Plan, frame: Frame) -> Path {
 }
 
 fn pictures_in(top: Path) -> Path { "{top}/pictures" }
+
+// Removes what a killed run had written of a picture. `remove_temps` keeps quiet about a file that
+// it can't remove, which would take up a picture's room, so those are tried again.
+fn remove_unfinished(folder: Path, plan: Plan) {
+  claim never uses files except [files.read, file_changes.remove_temps, io.remove]
+  claim before io.remove(_, _) { last is_unfinished_picture returned true }
+
+  _ = file_changes.remove_temps(folder)
+  for name in io.list_names(folder) {
+    if is_unfinished_picture(name, plan) { io.remove("{folder}/{name}") }
+  }
+}
+
+// Such a name is .FRAME.EXTENSION.TOKEN.SUFFIX. Other unfinished files may be in somebody's use.
+fn is_unfinished_picture(name: Str, plan: Plan) -> Bool {
+  claim if result { file_trees.is_unfinished(name) }
+
+  ["", digits, extension, _, _] = name.split('.').list() else return false
+  file_trees.is_unfinished(name) and plan.frame_named("{digits}.{extension}") is not none
+}
 
 // A file with any other kind of name, such as a picture's labels, is left alone.
 fn stored_frames(top: Path, plan: Plan) -> Set<Frame> {
