@@ -15,12 +15,17 @@ pub fn check_exists(top: Path) {
 }
 
 pub fn load(top: Path) -> Sample {
+  claim if succeeds {
+    any io.read(path, _) returned contents { path == path_in(top) and decode(contents) == result }
+  }
+
   check_exists(top)
   decode(io.read(path_in(top))) else fail error.other("the manifest in {top.display()} is damaged")
 }
 
 pub fn save(top: Path, sample: Sample) {
   claim if succeeds { io.save(durable: true) returned _ }
+  claim before io.save(path, contents, _) { path == path_in(top) and contents == encode(sample) }
 
   io.save(path_in(top), encode(sample))
 }
@@ -38,3 +43,6 @@ pub fn decode(contents: [u8]) -> Sample? {
   if contents.be32(body.size) != crc.crc32c(0, body) { return none }
   bytes.try_decode<Sample>(body)
 }
+
+// So a restart goes on from exactly the sample that was saved.
+pub proof fn reads_back(sample: Sample) { claim decode(encode(sample)) == sample }

@@ -1,5 +1,6 @@
+import codec
 import ./bands { Picture }
-import ./plans { Plan }
+import ./plans { BandWidth, Capacity, Depth, Meters, Plan }
 
 fn example() -> Sample {
   var sample = Sample(Plan { seed: 7, capacity: 4, band_width: 5 })
@@ -9,6 +10,53 @@ fn example() -> Sample {
 }
 
 test "a sample reads back as it was written" { expect decode(encode(example())) == example() }
+
+data Arrival { depth: Depth, rank: u64, size: Size, checksum: u32 }
+
+test "a sample that's read back after every picture equals one that never was" (
+  seed: u64,
+  capacity: Capacity,
+  band_width: BandWidth,
+  arrivals: List<Arrival>,
+) {
+  var calm = Sample(Plan { seed, capacity, band_width, extension: "CR2" }), restarted = copy calm
+  for Arrival { depth, rank, size, checksum } in arrivals {
+    picture = Picture { frame: calm.seen() + 1, depth, rank, size, checksum }
+    calm.add(picture) catch samples.TooManyBands(_) { continue }
+    restarted.add(picture)
+    restarted = decode(encode(restarted)) else panic("the manifest doesn't read back")
+    expect restarted == calm
+  }
+}
+
+test "an empty sample reads back, and so does one with every number at its limit" {
+  var sample = Sample(Plan { seed: u64.max_value(), capacity: Int.max_value(), band_width: 0.001 })
+  expect decode(encode(sample)) == sample
+
+  sample.add(Picture { frame: 1, depth: -11_000, rank: 0, size: 0, checksum: 0 })
+  (rank, checksum) = (u64.max_value(), u32.max_value())
+  sample.add(Picture { frame: 2, depth: 11_000, rank, size: 1 << 56, checksum })
+  expect decode(encode(sample)) == sample
+}
+
+// The first version of reef wrote this. A survey that's under way has to survive an upgrade.
+const first_version =
+  "83d355d970f8bb6401822f9638af02a105bc329f60aca387abfcfa1fb7d2cfc09f301c111987130300002082"
+    + "2f9638af01a105bc329f60aca387abfcfa1f0cb9748175a38e8d3863021baf8145d60284164591a545b8e9ec"
+    + "19c4090343706e670785bc329f60aca387abfcfa1fb7d2cfc09f301c1119871303000033048c91"
+
+test "a manifest from the first version is still read as it was meant" {
+  plan = Plan { seed: 7, capacity: 3, band_width: 2.5, extension: "png" }
+  shots: List<(Depth, Str)> = [(3.2, "a"), (-0.1, "bb"), (4.999, "")]
+  var sample = Sample(plan)
+  for (depth, contents) in shots {
+    frame = sample.seen() + 1
+    checksum = crc.crc32c(0, contents)
+    sample.add(Picture { frame, depth, rank: plan.rank_of(frame), size: contents.size, checksum })
+  }
+
+  expect decode(codec.from_hex(first_version) else panic("that isn't hex")) == sample
+}
 
 test "any flipped bit or missing end is noticed" {
   whole = encode(example())
