@@ -16,6 +16,12 @@ pub type Sample {
     band.kept.size >= 1 and band.kept.size == min(band.seen, @plan.capacity / @bands.size)
   }
 
+  // The bands' counts add up to the frames seen, and every survivor is one of those frames.
+  claim @bands.values().sum(band => band.seen) == (@last?.frame else 0)
+  claim every _, band in @bands {
+    every picture in band.kept { picture.frame <= (@last?.frame else 0) }
+  }
+
 pub Sample is Bytes { is_saved = true }
 
 pub data TooManyBands { frame: Frame, depth: Depth }
@@ -35,7 +41,8 @@ pub fn Sample.new(plan: Plan) -> Sample {
 // Whether every band has the best of its pictures in `stream`, as if it had had today's share from
 // the start.
 pub spec fn Sample.is_sample_of(self, stream: [Picture]) -> Bool {
-  (every picture in stream { @bands.has(@plan.band_of(picture.depth)) })
+  @seen() == stream.size
+    and (every picture in stream { @bands.has(@plan.band_of(picture.depth)) })
     and every index, band in @bands {
       band.is_sample_of(in_band(stream, @plan, index), @plan.share(@bands.size))
     }
@@ -118,6 +125,7 @@ pub fn Sample.add(edit self, picture: Picture) {
 
 fn shrink_all(edit by_index: Map<Int, Band>, share: Share) {
   claim by_index.keys() == (old by_index).keys()
+  claim by_index.values().sum(band => band.seen) == (old by_index).values().sum(band => band.seen)
   claim every index, was in old by_index {
     by_index.get(index) is some(band)
       and band.seen == was.seen

@@ -116,6 +116,11 @@ pub fn Survey.commit(edit self) {
 
 // Returns the picture's checksum, once its file is durable.
 fn Survey.store(edit self, header: Header, edit feed: Feed) -> u32 {
+  // No survivor's file is ever written over.
+  proved require every picture: Picture {
+    if @sample.keeps(picture) { picture.frame != header.frame }
+  }
+
   claim identical(@sample, old @sample)
   claim if succeeds {
     io.save_with(durable: true) returned _ and @stored.has(header.frame)
