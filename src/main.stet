@@ -47,6 +47,9 @@ claim never uses files except [
 
 claim never uses surveys.Survey.evict except [surveys.Survey.commit]
 
+// These two have claims about which sample they save.
+claim never uses manifest.save except [surveys.create, surveys.Survey.commit]
+
 const refused: u8 = 1
 const disk_failed: u8 = 3
 

@@ -4,6 +4,7 @@ import bytes
 import crc
 import error
 import io
+import ./bands { Picture }
 import ./samples { Sample }
 
 const checksum_size = 4
@@ -45,4 +46,10 @@ pub fn decode(contents: [u8]) -> Sample? {
 }
 
 // So a restart goes on from exactly the sample that was saved.
-pub proof fn reads_back(sample: Sample) { claim decode(encode(sample)) == sample }
+pub proof fn reads_back(sample: Sample) {
+  claim decode(encode(sample)) == sample
+  claim every stream: [Picture] {
+    decode(encode(sample)) is some(loaded)
+      and loaded.is_sample_of(stream) == sample.is_sample_of(stream)
+  }
+}

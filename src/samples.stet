@@ -119,7 +119,41 @@ pub fn Sample.add(edit self, picture: Picture) {
     }
   }
 
+  prove share >= 1
+  prove every _, band in @bands { band.seen >= 1 and band.kept.size == min(band.seen, share) }
+
+  spec target = @bands.get(index) else Band()
+  prove every stream: [Picture] {
+    if (old self).is_sample_of(stream) { target.is_sample_of(in_band(stream, @plan, index), share) }
+  }
+
   @bands.get_or_insert(index, Band()).add(picture, share)
+  prove @bands.size == band_count and share == @plan.capacity / @bands.size
+  prove every stream: [Picture] {
+    if (old self).is_sample_of(stream) {
+      @bands[index].is_sample_of(in_band(stream, @plan, index) + [picture], share)
+    }
+  }
+
+  prove every stream: [Picture] {
+    every other: Int {
+      in_band(stream + [picture], @plan, other)
+        == if other == index {
+          in_band(stream, @plan, other) + [picture]
+        } else {
+          in_band(stream, @plan, other)
+        }
+    }
+  }
+
+  prove every stream: [Picture] {
+    if (old self).is_sample_of(stream) {
+      every other, band in @bands {
+        band.is_sample_of(in_band(stream + [picture], @plan, other), share)
+      }
+    }
+  }
+
   @last = picture
 }
 

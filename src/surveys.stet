@@ -26,8 +26,19 @@ pub type Survey {
     if @sample.keeps(picture) { @stored.has(picture.frame) }
   }
 
+  claim every method { @top == old @top }
+  claim every method except [take_in] { identical(@sample, old @sample) }
+
 // Starts a survey. If it already exists with this plan, it's kept, so a boot script can call this.
 pub fn create(top: Path, plan: Plan) {
+  // It saves an empty sample only where there was no manifest, and otherwise the one that it read.
+  claim before manifest.save(folder, sample) {
+    folder == top
+      and sample.plan == plan
+      and ((manifest.exists_in(top) returned false and sample.is_sample_of([]))
+        or (last manifest.load(top) returned loaded and identical(sample, loaded)))
+  }
+
   io.make_folders(top)
   _lock = lock_folder(top)
   if manifest.exists_in(top) {
@@ -50,6 +61,9 @@ pub fn create(top: Path, plan: Plan) {
 
 // Locks the survey, and finishes whatever a crash left undone.
 pub fn Survey.open(top: Path) -> Survey {
+  claim before Survey.commit(survey) { survey.is_loaded_from(top) }
+  claim if succeeds { result.is_loaded_from(top) }
+
   manifest.check_exists(top)
   lock = lock_folder(top)
   sample = manifest.load(top)
@@ -68,6 +82,10 @@ pub fn Survey.open(top: Path) -> Survey {
   survey
 }
 
+spec fn Survey.is_loaded_from(self, top: Path) -> Bool {
+  @top == top and last manifest.load(top) returned loaded and identical(@sample, loaded)
+}
+
 // Counts the next picture, and keeps it if it ranks well enough. One that can't be read or stored
 // isn't counted, so it remains the only picture that can come next.
 pub fn Survey.take_in(edit self, header: Header, edit feed: Feed) {
@@ -83,6 +101,10 @@ pub fn Survey.take_in(edit self, header: Header, edit feed: Feed) {
       and picture.rank == sample.plan.rank_of(header.frame)
   }
 
+  // Whatever fails, the sample is as it was, or has fairly gained just this picture.
+  claim identical(@sample, old @sample) or has_gained(old @sample, header, @sample)
+  claim before Survey.commit(survey) { has_gained(old @sample, header, survey.sample) }
+
   Header { frame, depth, size } = header
   rank = @sample.plan.rank_of(frame)
   is_kept = @sample.would_keep(depth, rank)
@@ -97,10 +119,26 @@ pub fn Survey.take_in(edit self, header: Header, edit feed: Feed) {
   if is_kept { @commit() }
 }
 
+// Whether `now` is the sample of the stream that `was` is the sample of, and then of this picture.
+spec fn has_gained(was: Sample, header: Header, now: Sample) -> Bool {
+  picture = now.last else return false
+  now.plan == was.plan
+    and (picture.frame, picture.depth, picture.size) == (header.frame, header.depth, header.size)
+    and picture.rank == was.plan.rank_of(header.frame)
+    and every stream: [Picture] {
+      if was.is_sample_of(stream) { now.is_sample_of(stream + [picture]) }
+    }
+}
+
 pub fn Survey.is_saved(self) -> Bool { @saved == @sample.seen() }
 
 // Saves the counts and the selection, and then evicts the pictures that have lost their places.
 pub fn Survey.commit(edit self) {
+  claim before manifest.save(top, sample) { top == old @top and identical(sample, old @sample) }
+  claim if succeeds {
+    manifest.save returned _ and manifest.save never failed and @is_saved()
+  }
+
   claim before Survey.evict(_, frame) {
     last manifest.save(_, durable) returned _ and every picture: Picture {
       if durable.keeps(picture) { picture.frame != frame }
