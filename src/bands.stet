@@ -48,3 +48,17 @@ pub fn Band.add(edit self, picture: Picture, share: Share) {
 
 // Shares only ever shrink. A larger one couldn't be filled fairly, as the runners-up are gone.
 pub fn Band.shrink_to(edit self, share: Share) { @kept.truncate(share) }
+
+pub proof fn keeps_the_best(band: Band, arrivals: [Picture], share: Int) {
+  require band.is_sample_of(arrivals, share)
+  claim every survivor in band.kept { arrivals.has(survivor) }
+  claim every other in arrivals {
+    band.kept.has(other) or every survivor in band.kept { survivor.rank <= other.rank }
+  }
+
+  spec ranked = by_rank(arrivals)
+  permutation_has_same_items(ranked, arrivals)
+  prove every j in 0..ranked.size {
+    every i in 0..j { ranked[i].rank <= ranked[j].rank }
+  }
+}

@@ -168,3 +168,40 @@ fn shrink_all(edit by_index: Map<Int, Band>, share: Share) {
 
   for _, edit band in by_index { band.shrink_to(share) }
 }
+
+// A sample depends only on its plan and its stream, and not on where its runs began and ended.
+pub proof fn stream_decides(one: Sample, other: Sample, stream: [Picture]) {
+  require one.plan == other.plan, one.is_sample_of(stream), other.is_sample_of(stream)
+  claim one.seen() == other.seen()
+  claim every index: Int { one.bands.get(index) == other.bands.get(index) }
+
+  has_bands_of(one, other, stream)
+  has_bands_of(other, one, stream)
+}
+
+proof fn has_bands_of(one: Sample, other: Sample, stream: [Picture]) {
+  require one.plan == other.plan, one.is_sample_of(stream), other.is_sample_of(stream)
+  claim every index, _ in other.bands { one.bands.has(index) }
+  claim other.bands.size <= one.bands.size
+
+  prove every index, _ in other.bands { one.bands.has(index) } by {
+    prove stream.has(in_band(stream, other.plan, index)[0])
+  }
+}
+
+// No picture is dropped for a worse one from its own band.
+pub proof fn no_worse_survives(sample: Sample, stream: [Picture], kept: Picture, dropped: Picture) {
+  require sample.is_sample_of(stream), sample.keeps(kept)
+  require stream.has(dropped), not sample.keeps(dropped)
+  require sample.plan.band_of(kept.depth) == sample.plan.band_of(dropped.depth)
+  claim kept.rank <= dropped.rank
+
+  prove every index, band in sample.bands {
+    if band.kept.has(kept) { kept.rank <= dropped.rank }
+  } by {
+    spec arrivals = in_band(stream, sample.plan, index)
+    bands.keeps_the_best(band, arrivals, sample.plan.share(sample.bands.size))
+    prove arrivals.has(kept)
+    prove arrivals.has(dropped)
+  }
+}
