@@ -18,6 +18,7 @@ type Recorder {
   acknowledged: Size? = none,
   save_due: MonotonicTime? = none,
 }
+  claim every method except [stop_early] { fails or no_write_has_failed() }
 
 pub data Interrupted {}
 
@@ -27,6 +28,12 @@ pub Interrupted is Shown {
 
 // Records until the input ends, something fails or the task is canceled.
 pub fn record(top: Path, acknowledges: Bool) {
+  // A write that fails ends the intake, and the run fails too.
+  claim before Survey.take_in(_, _, _) { no_write_has_failed() }
+  claim if succeeds { no_write_has_failed() }
+
+  claim never uses io.write_stdout except [Recorder.acknowledge]
+
   survey = Survey.open(top)
   replay = Replay.of(survey.sample)
   var recorder = Recorder { survey, feed: Feed(io.stdin()), replay, acknowledges }
@@ -37,10 +44,14 @@ pub fn record(top: Path, acknowledges: Bool) {
   }
 }
 
+spec fn no_write_has_failed() -> Bool { io.save_with never failed and Survey.commit never failed }
+
 fn Recorder.take_all(edit self) {
   // No picture is taken in after one that failed, and the failure isn't swallowed.
-  claim before Survey.take_in(_, _, _) { Survey.take_in never failed }
-  claim if succeeds { Survey.take_in never failed }
+  claim before Survey.take_in(_, _, _) { Survey.take_in never failed and no_write_has_failed() }
+  claim if succeeds {
+    Survey.take_in never failed and @survey.saved == @survey.sample.seen()
+  }
 
   loop {
     if not tasks.yield_now() { fail Interrupted {} }
@@ -54,6 +65,15 @@ fn Recorder.take_all(edit self) {
 }
 
 fn Recorder.take_one(edit self, header: Header) {
+  // Only the next frame is counted. A repeat changes nothing, and a gap is refused.
+  claim if header.frame == (old @survey).sample.seen() + 1 {
+    fails or @survey.sample.seen() == header.frame
+  } else {
+    identical(@survey.sample, (old @survey).sample)
+  }
+
+  claim if header.frame > (old @survey).sample.seen() + 1 { fails }
+
   expected = @survey.sample.seen() + 1
   if header.frame == expected {
     @survey.take_in(header, edit @feed)
@@ -78,12 +98,16 @@ fn Recorder.save_counts_when_due(edit self) {
 }
 
 fn Recorder.save_counts(edit self) {
+  claim if succeeds { @survey.saved == @survey.sample.seen() }
+
   if not @survey.is_saved() { @survey.commit() }
   @acknowledge()
 }
 
 // Tells the feeder which frames it will never have to replay.
 fn Recorder.acknowledge(edit self) {
+  claim before io.write_stdout(line) { line == "saved {(old @survey).saved}\n".bytes }
+
   if not @acknowledges or @acknowledged == @survey.saved { return }
   @acknowledged = @survey.saved
   io.write_stdout("saved {@survey.saved}\n")

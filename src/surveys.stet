@@ -28,6 +28,12 @@ pub type Survey {
 
   claim every method { @top == old @top }
   claim every method except [take_in] { identical(@sample, old @sample) }
+  claim every method { @saved == old @saved or has_saved(@saved) }
+
+// Whether a manifest that counts this many frames has been made durable.
+spec fn has_saved(count: Int) -> Bool {
+  any manifest.save(_, durable) returned _ { durable.seen() == count }
+}
 
 // Starts a survey. If it already exists with this plan, it's kept, so a boot script can call this.
 pub fn create(top: Path, plan: Plan) {
@@ -62,7 +68,9 @@ pub fn create(top: Path, plan: Plan) {
 // Locks the survey, and finishes whatever a crash left undone.
 pub fn Survey.open(top: Path) -> Survey {
   claim before Survey.commit(survey) { survey.is_loaded_from(top) }
-  claim if succeeds { result.is_loaded_from(top) }
+  claim if succeeds {
+    result.is_loaded_from(top) and has_saved(result.saved) and Survey.commit never failed
+  }
 
   manifest.check_exists(top)
   lock = lock_folder(top)
@@ -91,7 +99,7 @@ spec fn Survey.is_loaded_from(self, top: Path) -> Bool {
 pub fn Survey.take_in(edit self, header: Header, edit feed: Feed) {
   require header.frame == @sample.seen() + 1
   claim if succeeds {
-    @sample.seen() == header.frame and manifest.save never failed
+    @sample.seen() == header.frame and manifest.save never failed and Survey.commit never failed
   }
 
   claim if io.save_with failed _ { fails and identical(@sample, old @sample) }
@@ -136,7 +144,7 @@ pub fn Survey.is_saved(self) -> Bool { @saved == @sample.seen() }
 pub fn Survey.commit(edit self) {
   claim before manifest.save(top, sample) { top == old @top and identical(sample, old @sample) }
   claim if succeeds {
-    manifest.save returned _ and manifest.save never failed and @is_saved()
+    has_saved(@saved) and @saved == @sample.seen() and manifest.save never failed
   }
 
   claim before Survey.evict(_, frame) {
