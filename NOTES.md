@@ -26,8 +26,8 @@
   band's spare places aren't lent to the others.
 - A depth on the border of two bands belongs to the deeper one.
 - If two ranks tie, the earlier picture wins.
-- A depth has to be within 11,000 m of the surface, and a header's line at most 256 bytes. A
-  picture may be empty, and its bytes are never interpreted.
+- A depth has to be within 11,000 m of the surface, and a header's line at most 256 bytes with its
+  newline. A picture may be empty, and its bytes are never interpreted.
 - A survey's plan can't change. `init` with the same plan keeps the survey, and another is refused.
 - A second `record` or `init` on a survey that's being recorded is refused, and doesn't wait.
 - Within one run's stream, each frame has to follow the one before it. A replay needs a new run.

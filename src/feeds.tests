@@ -36,6 +36,7 @@ test "a bad header is refused with its offset" {
     "0 3 1\n",
     "2 nan 1\n",
     "2 11000.001 1\n",
+    "2 -11000.001 1\n",
     "2 3.0001 1\n",
     "2 3 -1\n",
     "2 3 9223372036854775807\n",
@@ -43,6 +44,11 @@ test "a bad header is refused with its offset" {
     too_long,
   )
   expect read_all("1 3 1\nx{header}") fails :bad_header(7)
+}
+
+test "a header's line may have 256 bytes with its newline, and no more" {
+  expect read_all("{"1 3 1".pad_end(255)}\nx") == ["1 3.000 x"]
+  expect read_all("{"1 3 1".pad_end(256)}\nx") fails :bad_header(0)
 }
 
 test "frames can't be skipped, repeated or reordered" {

@@ -3,6 +3,7 @@ import server/scenarios {
   CommandResult, check_all_or_nothing, check_concurrent, main_host, power_loss, read_file_bytes,
   run_command, set_disk_fault, start_command, wait, write_file,
 }
+import unix
 import ./manifest
 import ./samples { Sample }
 import ./tows { Setup, Shot, fair_list, fair_report, fair_sample, stream, tow, tow_in_mm }
@@ -55,6 +56,22 @@ test "init can be repeated, but not with another plan" with scenarios {
     expect run_command(init) == CommandResult {}
     expect run_command("{init} --band-width 2.5")
       == refusal("the folder s has a survey with another plan")
+  })
+}
+
+test "init keeps a survey that's under way, and so does one that's refused" with scenarios {
+  other = each(
+    Setup { seed: 8 },
+    Setup { capacity: 5 },
+    Setup { band_mm: 5001 },
+    Setup { extension: "png" },
+  )
+  with_survey(() => {
+    expect record(dive) == CommandResult {}
+    expect run_command(init) == CommandResult {}
+    expect run_command("init s {other.options()}")
+      == refusal("the folder s has a survey with another plan")
+    expect run_command("list s").stdout == fair_list(dive) and stored_files() == fair_sample(dive)
   })
 }
 
@@ -132,6 +149,37 @@ test "a replay that differs in a survivor or in the last frame is refused" with 
   })
 }
 
+test "a replay may differ in a frame that isn't remembered, which is still counted once"
+    with scenarios {
+  var other = copy dive
+  other[4] = Shot { frame: 5, depth_mm: 99_000, contents: "something else" }
+  with_survey(() => {
+    expect record(dive[..6]) == CommandResult {}
+    expect record(other) == CommandResult {}
+    expect run_command("list s").stdout == fair_list(dive) and stored_files() == fair_sample(dive)
+  })
+}
+
+test "a stream that breaks off keeps what came before, and nothing after" with scenarios {
+  offset = stream(dive[..6]).size
+  endings: List<(Text, Text)> = [
+    ("7 1 3\n<7", "the input ends inside frame 7"),
+    (
+      "7 1 three\n{stream(dive[6..])}",
+      "expected FRAME DEPTH SIZE, as in `1 12.345 80000`, at byte {offset}",
+    ),
+    (stream(dive[5..]), "frame 6 can't follow frame 6"),
+    (stream(dive[7..]), "frame 8 can't follow frame 6"),
+  ]
+  (ending, cause) = each(endings)
+  with_survey(() => {
+    expect run_command("record s", input: stream(dive[..6]) + ending)
+      == CommandResult { exit_code: 1, stderr: stop_message(7, cause) }
+    expect run_command("list s").stdout == fair_list(dive[..6])
+    expect stored_files() == fair_sample(dive[..6])
+  })
+}
+
 test "intake stops at a band that the capacity has no place for" with scenarios {
   shots = tow([0, 5, 10, 15, 20, 0])
   with_survey(() => {
@@ -148,14 +196,30 @@ test "record needs a survey, with all of its pictures" with scenarios {
     expect record(dive[..2]) == CommandResult {}
     _ = main_host().edit_disk(disk => disk.files.swap_remove("s/pictures/00000002.jpg"))
     expect record(dive) == refusal("the sample has lost s/pictures/00000002.jpg")
+
+    write_file("s/pictures/00000002.jpg", dive[1].contents)
+    expect record(dive) == CommandResult {} and stored_files() == fair_sample(dive)
+  })
+}
+
+test "a damaged manifest is refused, and costs no picture" with scenarios {
+  command = each("record", "report", "list", "verify")
+  with_survey(() => {
+    expect record(dive) == CommandResult {}
+    var damaged = read_file_bytes("s/manifest") else panic("the manifest is missing")
+    damaged[damaged.size / 2] ^= 1
+    write_file("s/manifest", damaged)
+    expect run_command("{command} s") == refusal("the manifest in s is damaged")
+    expect stored_files() == fair_sample(dive) and read_file_bytes("s/manifest") == damaged
   })
 }
 
 test "other people's files are left alone" with scenarios {
+  name = each("00000001.txt", "1.jpg", "000000001.jpg", "00000000.jpg", ".00000001.jpg.labels.swp")
   with_survey(() => {
-    write_file("s/pictures/00000001.txt", "staghorn")
+    write_file("s/pictures/{name}", "staghorn")
     expect record(dive) == CommandResult {}
-    expect stored_files().get("00000001.txt") == "staghorn"
+    expect stored_files().get(name) == "staghorn"
   })
 }
 
@@ -364,14 +428,26 @@ test "whatever fails, a feeder needn't replay what was acknowledged" with scenar
   })
 }
 
-test "SIGTERM saves the counts, and drops a picture that's half read" with scenarios {
+test "intake stops when nobody reads the acknowledgments any more" with scenarios {
+  with_survey(() => {
+    running = start_command("record s --acknowledge")
+    wait(1s)
+    running.close_output()
+    running.type_text(stream(dive))
+    expect running.wait_for_exit(1s) == 3 and saved_sample().seen() == 1
+    expect_fair_so_far(dive)
+  })
+}
+
+test "a signal saves the counts, and drops a picture that's half read" with scenarios {
+  (signal, exit_code) = each((unix.SignalKind.term, 143), (:int, 130), (:hup, 129))
   partial = each("", "7 1", "7 1 3\n<")
   with_survey(() => {
     running = start_command("record s")
     running.type_text(stream(dive[..6]) + partial)
     wait(500ms)
-    running.signal(:term)
-    expect running.wait_for_exit(1s) == 143
+    running.signal(signal)
+    expect running.wait_for_exit(1s) == exit_code
     expect running.stderr() == stop_message(7, "interrupted by a signal")
 
     power_loss()
@@ -389,6 +465,17 @@ test "two recorders never work on one survey at once" with scenarios {
       first_input: stream(dive[..1]),
       second_input: stream(dive[..4]),
     )
+  })
+}
+
+test "during a recording, another record or init is refused at once" with scenarios {
+  with_survey(() => {
+    start_command("record s").type_text(stream(dive[..4]))
+    wait(2s)
+    second = start_command(each("record s", init))
+    expect second.wait_for_exit(100ms) == 1
+    expect second.stderr() == "reef: another recorder is using s\n"
+    expect run_command("list s") == CommandResult { stdout: fair_list(dive[..4]) }
   })
 }
 
@@ -515,6 +602,19 @@ test "verify names each survivor that's missing or changed" with scenarios {
       """
     expect run_command("verify s")
       == CommandResult { ..refusal("the check failed for 2 of the survivors"), stdout }
+  })
+}
+
+test "verify notices a change at either end of a large picture" with scenarios {
+  middle = "reef".repeat(100_000)
+  damaged: List<Text> = ["({middle}>", "<{middle})", "<{middle}", "<{middle}>>"]
+  with_survey(() => {
+    expect record([Shot { frame: 1, depth_mm: 0, contents: "<{middle}>" }]) == CommandResult {}
+    expect run_command("verify s").exit_code == 0
+    write_file("s/pictures/00000001.jpg", damaged[each(0..4)])
+    stdout = "s/pictures/00000001.jpg: it differs from what was recorded\n"
+    expect run_command("verify s")
+      == CommandResult { ..refusal("the check failed for 1 of the survivors"), stdout }
   })
 }
 

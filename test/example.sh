@@ -1,0 +1,24 @@
+#!/bin/sh
+# Runs README.md's example, with the example feeder, on the built program, $PROGRAM.
+set -eu
+
+mkdir camera
+for n in $(seq 300); do
+  echo "picture $n" > "camera/$n.jpg"
+  echo "$((n / 25)).5 camera/$n.jpg"
+done > tow.log
+
+"$PROGRAM" init survey --seed 7 --capacity 12 --band-width 5
+"$(dirname "$0")/../examples/feed.sh" < tow.log | "$PROGRAM" record survey
+"$PROGRAM" report survey > report
+diff - report <<END
+seed 7, capacity 12: 300 seen, 12 kept
+depth (m)  seen  kept  each represents
+0 to 5      124     4               31
+5 to 10     125     4            31.25
+10 to 15     51     4            12.75
+END
+
+"$PROGRAM" list survey | tail -n +2 | while IFS=, read -r file frame _; do
+  cmp "survey/pictures/$file" "camera/$frame.jpg"
+done
