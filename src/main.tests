@@ -402,6 +402,21 @@ test "counts are saved and acknowledged within a second when the camera pauses" 
   })
 }
 
+test "counts that can't be saved stop intake, and their frames are asked for again" with scenarios {
+  with_survey(() => {
+    running = start_command("record s --acknowledge")
+    running.type_text(stream(dive[..6]))
+    wait(500ms)
+    set_disk_fault(:full)
+    expect running.wait_for_exit(1s) == 3 and running.stdout().ends_with("saved 4\n")
+    expect running.stderr().ends_with(stop_message(5, `"s/manifest": the disk is full`))
+
+    set_disk_fault(:ok)
+    expect record(dive[4..]) == CommandResult {}
+    expect run_command("list s").stdout == fair_list(dive)
+  })
+}
+
 test "a steady stream doesn't put off saving the counts" with scenarios {
   // The first four frames each open a band, and none of the rest outranks frame 4 in its own.
   shots = tow([5, 10, 15] + List.filled(13, 0))
@@ -613,6 +628,16 @@ test "verify notices a change at either end of a large picture" with scenarios {
     expect run_command("verify s").exit_code == 0
     write_file("s/pictures/00000001.jpg", damaged[each(0..4)])
     stdout = "s/pictures/00000001.jpg: it differs from what was recorded\n"
+    expect run_command("verify s")
+      == CommandResult { ..refusal("the check failed for 1 of the survivors"), stdout }
+  })
+}
+
+test "verify doesn't pass a survivor that it can't read" with scenarios {
+  with_survey(() => {
+    expect record(dive) == CommandResult {}
+    main_host().edit_disk(disk => { disk.denied = ["s/pictures/00000004.jpg"] })
+    stdout = "s/pictures/00000004.jpg: access is denied\n"
     expect run_command("verify s")
       == CommandResult { ..refusal("the check failed for 1 of the survivors"), stdout }
   })

@@ -1,9 +1,19 @@
+import codec
+
 const example = Plan { seed: 7, capacity: 10, band_width: 2.5 }
 
 test "a rank is the start of what sha256sum gives for SEED:FRAME" {
   expect example.rank_of(1) == 0xd7a0cee7b61eb0e3
   expect example.rank_of(42) == 0x6fb44d7d504d375b
   expect Plan { ..example, seed: 8 }.rank_of(1) == 0xd24bf172c29e6cc8
+  expect Plan { ..example, seed: u64.max_value() }.rank_of(1 << 56) == 0x7fe395c53a5482a4
+}
+
+test "that formula holds for any seed and frame, whatever else is in the plan" (
+  plan: Plan,
+  frame: Frame,
+) {
+  expect plan.rank_of(frame).hex(16) == codec.hex(sha256.sha256("{plan.seed}:{frame}"))[..16]
 }
 
 test "a depth on a border belongs to the deeper band" {

@@ -34,6 +34,9 @@ for first in 1 151 301 451; do
 done | sort > expected
 ls -A calm/pictures | diff expected -
 
+# A list that can't be written isn't passed off as complete.
+expect_exit 3 sh -c '"$PROGRAM" list calm > /dev/full'
+
 # Each run is killed soon after it has saved something new, and gets the whole tow again.
 start_survey killed
 mkfifo acknowledgments
