@@ -57,7 +57,6 @@ pub proof fn keeps_the_best(band: Band, arrivals: [Picture], share: Int) {
   }
 
   spec ranked = by_rank(arrivals)
-  permutation_has_same_items(ranked, arrivals)
   prove every j in 0..ranked.size {
     every i in 0..j { ranked[i].rank <= ranked[j].rank }
   }

@@ -108,53 +108,77 @@ pub fn Sample.add(edit self, picture: Picture) {
 
   share = @plan.share(band_count)
   if is_new { shrink_all(edit @bands, share) }
-  prove every stream: [Picture] {
-    if is_new and (old self).is_sample_of(stream) { in_band(stream, @plan, index) == [] }
-  }
 
+  // Each band is now as it would be had it always had this share.
   prove if old @bands.size > 0 { share <= @plan.share(old @bands.size) }
   prove every stream: [Picture] {
-    if (old self).is_sample_of(stream) {
-      every other, band in @bands { band.is_sample_of(in_band(stream, @plan, other), share) }
-    }
+    if (old self).is_sample_of(stream) { are_samples_of(@bands, stream, @plan, share) }
   }
 
   prove share >= 1
   prove every _, band in @bands { band.seen >= 1 and band.kept.size == min(band.seen, share) }
-
-  spec target = @bands.get(index) else Band()
-  prove every stream: [Picture] {
-    if (old self).is_sample_of(stream) { target.is_sample_of(in_band(stream, @plan, index), share) }
+  prove every other, band in @bands {
+    every kept in band.kept {
+      (old @bands)[other].kept.has(kept) and kept.frame < picture.frame
+    }
   }
 
-  @bands.get_or_insert(index, Band()).add(picture, share)
+  add_to_band(edit @bands, @plan, picture, share)
   prove @bands.size == band_count and share == @plan.capacity / @bands.size
-  prove every stream: [Picture] {
-    if (old self).is_sample_of(stream) {
-      @bands[index].is_sample_of(in_band(stream, @plan, index) + [picture], share)
-    }
-  }
-
-  prove every stream: [Picture] {
-    every other: Int {
-      in_band(stream + [picture], @plan, other)
-        == if other == index {
-          in_band(stream, @plan, other) + [picture]
-        } else {
-          in_band(stream, @plan, other)
-        }
-    }
-  }
-
-  prove every stream: [Picture] {
-    if (old self).is_sample_of(stream) {
-      every other, band in @bands {
-        band.is_sample_of(in_band(stream + [picture], @plan, other), share)
-      }
-    }
-  }
-
   @last = picture
+}
+
+spec fn are_samples_of(
+  by_index: Map<Int, Band>,
+  stream: [Picture],
+  plan: Plan,
+  share: Int,
+) -> Bool {
+  (every picture in stream { by_index.has(plan.band_of(picture.depth)) })
+    and every index, band in by_index { band.is_sample_of(in_band(stream, plan, index), share) }
+}
+
+fn add_to_band(edit by_index: Map<Int, Band>, plan: Plan, picture: Picture, share: Share) {
+  claim by_index.size
+    == (old by_index).size + if (old by_index).has(plan.band_of(picture.depth)) { 0 } else { 1 }
+  claim by_index.values().sum(band => band.seen)
+    == (old by_index).values().sum(band => band.seen) + 1
+  claim every stream: [Picture] {
+    if are_samples_of(old by_index, stream, plan, share) {
+      are_samples_of(by_index, stream + [picture], plan, share)
+    }
+  }
+
+  claim every at, band in by_index {
+    was = (old by_index).get(at) else Band()
+    every kept in band.kept {
+      was.kept.has(kept)
+        or (kept == picture
+          and at == plan.band_of(picture.depth)
+          and was.place_of(picture.rank) < share)
+    }
+  }
+
+  index = plan.band_of(picture.depth)
+  spec target = by_index.get(index) else Band()
+  prove every stream: [Picture] {
+    if are_samples_of(by_index, stream, plan, share) and not by_index.has(index) {
+      in_band(stream, plan, index) == []
+    }
+  }
+
+  prove every stream: [Picture] {
+    if are_samples_of(by_index, stream, plan, share) {
+      target.is_sample_of(in_band(stream, plan, index), share)
+    }
+  }
+
+  by_index.get_or_insert(index, Band()).add(picture, share)
+  prove every stream: [Picture] {
+    if are_samples_of(old by_index, stream, plan, share) {
+      by_index[index].is_sample_of(in_band(stream, plan, index) + [picture], share)
+    }
+  }
 }
 
 fn shrink_all(edit by_index: Map<Int, Band>, share: Share) {
@@ -183,10 +207,6 @@ proof fn has_bands_of(one: Sample, other: Sample, stream: [Picture]) {
   require one.plan == other.plan, one.is_sample_of(stream), other.is_sample_of(stream)
   claim every index, _ in other.bands { one.bands.has(index) }
   claim other.bands.size <= one.bands.size
-
-  prove every index, _ in other.bands { one.bands.has(index) } by {
-    prove stream.has(in_band(stream, other.plan, index)[0])
-  }
 }
 
 // No picture is dropped for a worse one from its own band.
@@ -201,7 +221,5 @@ pub proof fn no_worse_survives(sample: Sample, stream: [Picture], kept: Picture,
   } by {
     spec arrivals = in_band(stream, sample.plan, index)
     bands.keeps_the_best(band, arrivals, sample.plan.share(sample.bands.size))
-    prove arrivals.has(kept)
-    prove arrivals.has(dropped)
   }
 }

@@ -122,6 +122,7 @@ pub fn Survey.take_in(edit self, header: Header, edit feed: Feed) {
     feed.read_body(header, _ => {})
   }
 
+  // This is why the selection may now name the picture.
   prove if is_kept { @stored.has(frame) }
   @sample.add(Picture { frame, depth, rank, size, checksum })
   if is_kept { @commit() }
