@@ -63,20 +63,37 @@ capacity of up to some tens of thousands.
 
 ## How sure it is
 
-**Proved, for any stream:**
+**Proved, for any plan and stream:**
 - Adding a picture to the selection leaves each band with the right count, and with exactly the
-  best-ranked of all the pictures that it has seen, even after its share has shrunk.
+  best-ranked of all the pictures that it has seen, even after its share has shrunk. So no picture
+  is dropped for a worse one in its band, and a stream has only one possible sample.
+- That selection is the one that's saved. A run starts from the manifest that it read, only taking
+  in a picture changes the selection, and a manifest reads back as it was written.
+- Only the next frame is counted: a repeat changes nothing, and a gap is refused. The bands' counts
+  add up to the frames seen.
 - The selection never exceeds the capacity, and every band has a picture in it.
-- A picture is selected only once its file has been stored. A file is evicted only after a manifest
-  that doesn't select it has been saved. This trusts the library and the disk to make saves durable.
-- A picture whose file can't be written isn't counted, and that run takes in no other after it.
+- A picture is selected only once its file has been stored, and a survivor is never stored again. A
+  file is evicted only after a manifest that doesn't select it has been saved.
+- `saved N` is printed only after a manifest that counts N frames has been saved.
+- A picture whose file can't be written isn't counted. Once a picture or the manifest couldn't be
+  written, that run takes in no other picture, and the recording fails.
+- A weight is the band's count divided by its survivors, to the nearest millionth, and a band's
+  borders enclose its pictures' depths. Putting those numbers in `report` and `list` is only tested.
 
-**Checked at run time:** that frames are counted in order with no gap, that the manifest is
-undamaged, and that every survivor has a file when recording starts.
+**Where the proofs stop.** They begin at a header that has been parsed, and end at the library's
+calls to read, save and remove a file, whose saves they trust to be whole and durable. Each is about
+one step, such as opening a survey, taking in a picture or saving. None spans a crash, so it's only
+tested that the next run finds on the disk what the last one left there.
+
+**Checked at run time:** that a manifest matches its checksum and its counts add up, that each frame
+of a stream follows the one before it, and that every survivor has a file when recording starts.
 
 **Only tested:**
 - The sample is the same with or without kills, power cuts and disk failures. They're simulated at
-  the file operations, and the built program also gets real kills and a real failed write.
+  the file operations, also while a new band evicts several pictures and while `record` clears up
+  after a kill. The built program gets real kills and a real failed write, but no real power cut.
 - Ranks follow the formula above, and give every frame the same chance.
-- Reading the stream, the manifest's format, file names, replays, acknowledgments, signals, the
-  lock, `verify`, and the weights that `report` and `list` print.
+- The files, `list` and `report` match a plain model, for generated plans and depths.
+- Reading the stream, reading the first version's manifests, file names, clearing up unfinished
+  files, telling a replay from another tow, how soon counts are saved, signals, the lock, `verify`,
+  and the exit codes.

@@ -31,7 +31,8 @@ pub fn stream(shots: [Shot]) -> Text {
 }
 
 pub fn Setup.options(self) -> Text {
-  "--seed {@seed} --capacity {@capacity} --band-width {in_meters(@band_mm)} --extension {@extension}"
+  width = in_meters(@band_mm)
+  "--seed {@seed} --capacity {@capacity} --band-width {width} --extension {@extension}"
 }
 
 // The files that a survey should have, by name.
