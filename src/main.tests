@@ -332,6 +332,7 @@ fn leave(wreck: Wreck) {
 }
 
 test "whatever fails while record clears up after a kill, no picture is lost" with scenarios {
+  set_time_limit(120s)
   wreck = each(Wreck.all)
   with_setup(narrow, () => {
     leave(wreck)
