@@ -639,8 +639,8 @@ test "verify doesn't pass a survivor that it can't read" with scenarios {
     expect record(dive) == CommandResult {}
     main_host().edit_disk(disk => { disk.denied = ["s/pictures/00000004.jpg"] })
     stdout = "s/pictures/00000004.jpg: access is denied\n"
-    expect run_command("verify s")
-      == CommandResult { ..refusal("the check failed for 1 of the survivors"), stdout }
+    stderr = "reef: 1 of the survivors couldn't be read\n"
+    expect run_command("verify s") == CommandResult { exit_code: 3, stdout, stderr }
   })
 }
 

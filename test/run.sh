@@ -37,6 +37,9 @@ ls -A calm/pictures | diff expected -
 # A list that can't be written isn't passed off as complete.
 expect_exit 3 sh -c '"$PROGRAM" list calm > /dev/full'
 
+# Input that can't be read, as a folder can't, isn't taken for a wrong stream.
+expect_exit 3 "$PROGRAM" record calm < .
+
 # Each run is killed soon after it has saved something new, and gets the whole tow again.
 start_survey killed
 mkfifo acknowledgments
