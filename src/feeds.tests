@@ -63,3 +63,19 @@ test "damaged input never panics" (position: u8, byte: u8) {
   stream[Int(position) % stream.size] = byte
   _ = read_all(stream) catch FeedError(_) {}
 }
+
+fn Feed.drain(edit self, waits: Bool) fails io.Error | FeedError {
+  loop {
+    if waits { _ = @wait_for_input(1s) }
+    header = @read_header() else return
+    _ = @read_body(header, _ => {})
+  }
+}
+
+test "wherever a read fails, the stream isn't blamed, or taken to have ended" {
+  waits = each(true, false)
+  for at, byte in "1 2 2\nab2 7 0\n".bytes { Stdin.after(1ms * at, [byte]) }
+  var feed = Feed(io.stdin())
+  simulate(() => feed.drain(waits)) catch io.Error(_) { return }
+  expect feed.previous == 2
+}

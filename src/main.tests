@@ -371,6 +371,15 @@ test "record doesn't start while an unfinished picture can't be removed" with sc
   })
 }
 
+test "whatever fails, no command blames a good stream or a sound survey" with scenarios {
+  command = each(init, "record s", "report s", "list s", "verify s")
+  with_survey(() => {
+    expect record(dive[..3]) == CommandResult {}
+    attempt = simulate(() => run_command(command, input: stream(dive[2..5])))
+    expect attempt.exit_code is 0 | 3 | 137 | 143  // The faults include SIGKILL and SIGTERM.
+  })
+}
+
 test "a large picture that doesn't fit stops the small ones behind it" with scenarios {
   var shots = copy dive
   shots[6].contents = "large".repeat(100_000)
