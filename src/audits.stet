@@ -6,14 +6,14 @@ import ./manifest
 import ./plans { Frame }
 import ./surveys
 
-pub data Finding { frame: Frame, problem: Text }
+// A file that only couldn't be read isn't damage, since it may well be intact.
+pub data Finding { frame: Frame, problem: Text, is_damage: Bool }
 
-// Returns a finding for each survivor whose file isn't what the camera sent.
+// Returns a finding for each survivor whose file isn't what the camera sent, or can't be read.
 pub fn audit(top: Path) -> List<Finding> {
   sample = manifest.load(top)
   findings = sample.survivors().filter_map(picture => {
-    path = surveys.picture_path(top, sample.plan, picture.frame)
-    problem_with(path, picture).map(problem => Finding { frame: picture.frame, problem })
+    inspect(surveys.picture_path(top, sample.plan, picture.frame), picture)
   })
 
   // A recorder may have evicted some of them meanwhile.
@@ -21,9 +21,15 @@ pub fn audit(top: Path) -> List<Finding> {
   findings.filter(finding => still_kept.has(finding.frame)).sorted_by(finding => finding.frame)
 }
 
-fn problem_with(path: Path, picture: Picture) -> Text? {
-  is_whole = has_contents_of(path, picture) catch e { return e.unquoted() }
-  if is_whole { none } else { "{path.display()}: it differs from what was recorded" }
+fn inspect(path: Path, picture: Picture) -> Finding? {
+  frame = picture.frame
+  is_whole = has_contents_of(path, picture) catch e {
+    is_damage = e.reason is :missing | :not_file | :is_folder | :not_folder
+    return Finding { frame, problem: e.unquoted(), is_damage }
+  }
+
+  if is_whole { return none }
+  Finding { frame, problem: "{path.display()}: it differs from what was recorded", is_damage: true }
 }
 
 fn has_contents_of(path: Path, picture: Picture) -> Bool {

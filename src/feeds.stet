@@ -11,11 +11,11 @@ pub data Header { frame: Frame, depth: Depth, size: Size }
 
 pub type Feed { input: io.Reader, previous: Frame? = none }
 
+// What can be wrong with a stream. A read that fails is an io.Error.
 pub type FeedError =
   | bad_header(offset: Int)
   | out_of_order(frame: Frame, previous: Frame)
   | cut_short(frame: Frame)
-  | unreadable(io.Error)
 
 pub FeedError is Shown {
   fn text(self) -> LogLine {
@@ -23,7 +23,6 @@ pub FeedError is Shown {
       :bad_header(offset) => "expected FRAME DEPTH SIZE, as in `1 12.345 80000`, at byte {offset}"
       :out_of_order(frame, previous) => "frame {frame} can't follow frame {previous}"
       :cut_short(frame) => "the input ends inside frame {frame}"
-      :unreadable(cause) => "{cause}"
     }
   }
 }
@@ -34,7 +33,7 @@ pub fn Feed.new(take input: io.Reader) -> Feed { Feed { input } }
 pub fn Feed.wait_for_input(edit self, limit: Duration) -> Bool {
   _ = tasks.limit_waits(limit, () => @input.fill(1)) catch e {
     if e.reason is :busy | :canceled { return false }
-    fail FeedError.unreadable(e)
+    fail e
   }
 
   true
@@ -44,7 +43,8 @@ pub fn Feed.wait_for_input(edit self, limit: Duration) -> Bool {
 pub fn Feed.read_header(edit self) -> Header? {
   offset = @input.position()
   next_line = @input.read_until('\n', max_header_bytes) catch e {
-    fail if e.reason is :too_large { FeedError.bad_header(offset) } else { FeedError.unreadable(e) }
+    if e.reason is :too_large { fail FeedError.bad_header(offset) }
+    fail e
   }
 
   line = try next_line
@@ -65,8 +65,7 @@ pub fn Feed.read_header(edit self) -> Header? {
 pub fn Feed.read_body<E>(edit self, header: Header, add: fn([u8]) fails E) -> u32 {
   var remaining = header.size, checksum: u32 = 0
   while remaining > 0 {
-    available = @input.fill(1) catch e { fail FeedError.unreadable(e) }
-    if available == 0 { fail FeedError.cut_short(header.frame) }
+    if @input.fill(1) == 0 { fail FeedError.cut_short(header.frame) }
     piece = @input.buffered().first_items(remaining)
     add(piece)
     checksum = crc.crc32c(checksum, piece)

@@ -76,10 +76,17 @@ fn record_until_signal(top: Path, options: RecordOptions) {
   if received is some(signal) { Signals.exit_with_signal(signal) }
 }
 
+data Unreadable { count: Int }
+
+Unreadable is Shown {
+  fn text(self) -> LogLine { "{@count} of the survivors couldn't be read" }
+}
+
 fn verify(top: Path) {
   findings = audits.audit(top)
   if findings.is_empty() { return print("every survivor is intact\n") }
   for finding in findings { print("{finding.problem}\n") }
+  if not findings.any(finding => finding.is_damage) { fail Unreadable { count: findings.size } }
   fail error.other("the check failed for {findings.size} of the survivors")
 }
 
@@ -88,7 +95,10 @@ fn print(text: Str) { io.with_stdout(add => add(text)) }
 fn main() -> u8 {
   command = cli.read<Command>("reef") catch e { return cli.report(e) }
   run(command) catch e {
-    return io.report(if e is io.Error(_) { disk_failed } else { refused }, "reef: {e}")
+    return io.report(
+      if e is io.Error(_) | Unreadable(_) { disk_failed } else { refused },
+      "reef: {e}",
+    )
   }
 
   0

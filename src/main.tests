@@ -653,6 +653,18 @@ test "verify doesn't pass a survivor that it can't read" with scenarios {
   })
 }
 
+test "verify reports damage even beside a survivor that it can't read" with scenarios {
+  damaged = "s/pictures/00000008.jpg"
+  with_survey(() => {
+    expect record(dive) == CommandResult {}
+    scenarios.remove_file(damaged)
+    if each(true, false) { write_file(each(damaged, "{damaged}/now a folder"), "") }
+    main_host().edit_disk(disk => { disk.denied = ["s/pictures/00000004.jpg"] })
+    check = run_command("verify s")
+    expect check.exit_code == 1 and check.stdout.lines().size == 2
+  })
+}
+
 test "verify doesn't take an eviction for a loss" with scenarios {
   with_survey(() => {
     expect record(dive[..3]) == CommandResult {}
