@@ -317,14 +317,20 @@ table Wreck     | files: Int | counted: Int {
   evictions     | 5          | 15
 }
 
-// Kills a real run, so that what it leaves is no more durable than it would be.
-fn leave(wreck: Wreck) {
+// Starts a run, and returns while it's in the middle of that sync.
+fn run_into(wreck: Wreck) -> scenarios.HostProcess {
   expect record(slope[..14]) == CommandResult {}
   running = start_command("record s")
   wait(1s)
   set_disk_fault(:slow(100ms))
   running.type_text(stream(slope[14..15]))
   wait(100ms * Int(wreck) + 50ms)
+  running
+}
+
+// Kills a real run, so that what it leaves is no more durable than it would be.
+fn leave(wreck: Wreck) {
+  running = run_into(wreck)
   running.signal(:kill)
   expect running.wait_for_exit(1s) == 137
   set_disk_fault(:ok)
@@ -478,6 +484,15 @@ test "a signal saves the counts, and drops a picture that's half read" with scen
     power_loss()
     expect saved_sample().seen() == 6
     expect_fair_so_far(dive)
+  })
+}
+
+test "Ctrl-C just before an eviction doesn't leave the losers among the survivors" with scenarios {
+  with_setup(narrow, () => {
+    running = run_into(:manifest_name)
+    running.signal(:int)
+    expect running.wait_for_exit(1s) == 130
+    expect stored_files().keys().sorted() == fair_sample(slope[..15], narrow).keys().sorted()
   })
 }
 
