@@ -496,6 +496,23 @@ test "Ctrl-C just before an eviction doesn't leave the losers among the survivor
   })
 }
 
+test "whenever a signal comes, the folder is left with just the sample, for good" with scenarios {
+  syncs = each(0..70)  // The whole tow takes fewer.
+  with_setup(narrow, () => {
+    set_disk_fault(:slow(100ms))
+    running = start_command("record s")
+    running.type_text(stream(slope))
+    wait(100ms * syncs + 50ms)
+    running.signal(:term)
+    expect running.wait_for_exit(1s) == 143
+
+    power_loss()
+    expect_fair_so_far(slope, narrow)
+    expect stored_files() == fair_sample(slope[..saved_sample().seen()], narrow)
+    if syncs == 69 { expect saved_sample().seen() == slope.size }
+  })
+}
+
 test "two recorders never work on one survey at once" with scenarios {
   with_survey(() => {
     check_concurrent(
