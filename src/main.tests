@@ -497,7 +497,7 @@ test "Ctrl-C just before an eviction doesn't leave the losers among the survivor
 }
 
 test "whenever a signal comes, the folder is left with just the sample, for good" with scenarios {
-  syncs = each(0..70)  // The whole tow takes fewer.
+  syncs = each(0..100)  // The whole tow takes fewer.
   with_setup(narrow, () => {
     set_disk_fault(:slow(100ms))
     running = start_command("record s")
@@ -509,7 +509,7 @@ test "whenever a signal comes, the folder is left with just the sample, for good
     power_loss()
     expect_fair_so_far(slope, narrow)
     expect stored_files() == fair_sample(slope[..saved_sample().seen()], narrow)
-    if syncs == 69 { expect saved_sample().seen() == slope.size }
+    if syncs == 99 { expect saved_sample().seen() == slope.size }
   })
 }
 

@@ -157,8 +157,11 @@ pub fn Survey.commit(edit self) {
   manifest.save(@top, @sample)
   @saved = @sample.seen()
 
-  for frame in @stored.difference(@sample.kept_frames()) { @evict(frame) }
-  io.sync(pictures_in(@top))
+  // A signal doesn't cancel this, since there may be no later run to finish it.
+  as_cleanup(() => {
+    for frame in @stored.difference(@sample.kept_frames()) { @evict(frame) }
+    io.sync(pictures_in(@top))
+  })
 }
 
 // Returns the picture's checksum, once its file is durable.
