@@ -513,6 +513,17 @@ test "whenever a signal comes, the folder is left with just the sample, for good
   })
 }
 
+test "Ctrl-C at a disk that stalls doesn't hide that the write then failed" with scenarios {
+  with_setup(narrow, () => {
+    running = run_into(:picture_name)
+    running.signal(:int)
+    main_host().edit_disk(disk => { disk.failing_syncs = 1 })
+    expect running.wait_for_exit(1s) == 130
+    expect running.stderr()
+      == stop_message(15, `"s/pictures/00000015.png": the system reported an error`)
+  })
+}
+
 test "two recorders never work on one survey at once" with scenarios {
   with_survey(() => {
     check_concurrent(
