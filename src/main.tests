@@ -524,6 +524,24 @@ test "Ctrl-C at a disk that stalls doesn't hide that the write then failed" with
   })
 }
 
+test "after a signal, the disk is blamed if it failed, and only then" with scenarios {
+  syncs = each(0..15)  // the start, and two pictures
+  failures = each(1, 0)
+  with_survey(() => {
+    set_disk_fault(:slow(100ms))
+    running = start_command("record s")
+    running.type_text(stream(dive))
+    wait(100ms * syncs + 50ms)
+    running.signal(:term)
+    main_host().edit_disk(disk => { disk.failing_syncs = failures })
+    expect running.wait_for_exit(1s) == 143
+
+    has_failed = main_host().edit_disk(disk => disk.failing_syncs < failures)
+    expect running.stderr().contains("the system reported an error") == has_failed
+    expect has_failed or running.stderr().ends_with("reef: interrupted by a signal\n")
+  })
+}
+
 test "two recorders never work on one survey at once" with scenarios {
   with_survey(() => {
     check_concurrent(
