@@ -70,7 +70,9 @@ fn run(command: Command) {
 // the program to end by that signal.
 fn record_until_signal(top: Path, options: RecordOptions) {
   (_, received) = sockets.until_signal([:int, :term, :hup], shutdown_grace, () => {
-    recorder.record(top, options.acknowledge)
+    recorder.record(top, options.acknowledge) catch io.Error { reason: :canceled, .. } {
+      fail recorder.Interrupted {}
+    }
   })
 
   if received is some(signal) { Signals.exit_with_signal(signal) }

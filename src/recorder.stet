@@ -39,7 +39,6 @@ pub fn record(top: Path, acknowledges: Bool) {
   var recorder = Recorder { survey, feed: Feed(io.stdin()), replay, acknowledges }
   recorder.take_all() catch cause {
     as_cleanup(() => recorder.stop_early())
-    if tasks.is_canceled() { fail Interrupted {} }
     fail cause
   }
 }
