@@ -149,6 +149,15 @@ test "a replay that differs in a survivor or in the last frame is refused" with 
   })
 }
 
+test "a short second tow isn't thrown away as a replay" with scenarios {
+  with_survey(() => {
+    expect record(dive) == CommandResult {}
+    cause = "this isn't a replay, since frame 1 differs from the recorded one"
+    expect run_command("record s", input: "1 30 4\nkelp2 31 4\nsand")
+      == CommandResult { exit_code: 1, stderr: stop_message(11, cause) }
+  })
+}
+
 test "a replay may differ in a frame that isn't remembered, which is still counted once"
     with scenarios {
   var other = copy dive
