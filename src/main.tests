@@ -158,6 +158,22 @@ test "a short second tow isn't thrown away as a replay" with scenarios {
   })
 }
 
+type TowDepths = List<ShotDepth> where not it.is_empty()
+
+test "a tow of other pictures is refused however long it is, but a part of a replay isn't" (
+  depths: TowDepths,
+  other_depths: TowDepths,
+) with scenarios {
+  shots = tow(depths)
+  other = tow(other_depths).map(shot => Shot { ..shot, contents: shot.contents.replace("<", "(") })
+  with_survey(() => {
+    expect record(shots) == CommandResult {}
+    expect record(other).exit_code == 1
+    expect record(shots.first_items(other.size)) == CommandResult {}
+    expect run_command("list s").stdout == fair_list(shots) and stored_files() == fair_sample(shots)
+  })
+}
+
 test "a replay may differ in a frame that isn't remembered, which is still counted once"
     with scenarios {
   var other = copy dive
