@@ -31,8 +31,9 @@
 - A survey's plan can't change. `init` with the same plan keeps the survey, and another is refused.
 - A second `record` or `init` on a survey that's being recorded is refused, and doesn't wait.
 - Within one run's stream, each frame has to follow the one before it. A replay needs a new run.
-- A replay is refused if a survivor, or the last counted frame, differs in depth, size or checksum.
-  Other frames aren't remembered, so they aren't compared.
+- A replay is refused if frame 1, a survivor or the last counted frame differs in depth, size or
+  checksum. Other frames aren't remembered, so they aren't compared. Nor is frame 1 in a survey that
+  reef's first version began.
 - `record` refuses to start while a survivor's file is missing. Putting it back lets it go on.
 - In pictures/, `record` removes unfinished files, and any file that's named like a frame's picture
   but isn't in the sample. It stops if it can't remove a picture, whole or unfinished. It leaves

@@ -59,7 +59,8 @@ SIGINT, SIGTERM or SIGHUP.
 
 The disk needs room for one picture more than the capacity, and for two copies of FOLDER/manifest,
 which holds the counts and the selection. It's rewritten for each kept picture, which suits a
-capacity of up to some tens of thousands.
+capacity of up to some tens of thousands. This version reads the first version's manifests, but that
+one calls this one's damaged, so don't go back to it during a survey.
 
 ## How sure it is
 

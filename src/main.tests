@@ -131,8 +131,8 @@ test "a stream can't resume past a frame that was never counted" with scenarios 
   })
 }
 
-test "a replay that differs in a survivor or in the last frame is refused" with scenarios {
-  frame = each(4, 6)
+test "a replay that differs in the first frame, a survivor or the last is refused" with scenarios {
+  frame = each(1, 4, 6)
   var other = copy dive
   edit changed = other[frame - 1]
   if each(true, false) {

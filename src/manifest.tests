@@ -55,7 +55,10 @@ test "a manifest from the first version is still read as it was meant" {
     sample.add(Picture { frame, depth, rank: plan.rank_of(frame), size: contents.size, checksum })
   }
 
-  expect decode(codec.from_hex(first_version) else panic("that isn't hex")) == sample
+  contents = codec.from_hex(first_version) else panic("that isn't hex")
+  loaded = decode(contents) else panic("the manifest isn't read")
+  expect (loaded.plan, loaded.bands, loaded.last) == (plan, sample.bands, sample.last)
+  expect loaded.first is none
 }
 
 test "any flipped bit or missing end is noticed" {

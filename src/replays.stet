@@ -1,6 +1,6 @@
 // Tells a replay from another tow's stream, whose first pictures would otherwise be taken for
-// repeats, and go uncounted. The manifest only remembers the survivors and the last frame that was
-// counted, so those are the frames that are compared.
+// repeats, and go uncounted. The manifest only remembers the survivors, and the first and last
+// frames that were counted, so those are the frames that are compared.
 import error
 import ./bands { Picture }
 import ./feeds { Feed, Header }
@@ -11,6 +11,7 @@ pub type Replay { known: Map<Frame, Picture> }
 
 pub fn Replay.of(sample: Sample) -> Replay {
   var known = Map.of(sample.survivors(), picture => (picture.frame, picture))
+  if sample.first is some(oldest) { known[oldest.frame] = oldest }
   if sample.last is some(newest) { known[newest.frame] = newest }
   Replay { known }
 }

@@ -3,10 +3,12 @@ import bytes { Bytes }
 import ./bands { Band, Picture }
 import ./plans { Depth, Frame, Plan, Share }
 
-// `last` is the newest picture that has been counted, whether or not it was kept.
+// `first` and `last` are the oldest and newest pictures that have been counted, whether or not they
+// were kept. A survey whose first picture was counted by reef's first version has no `first`.
 pub type Sample {
   pub readonly plan: Plan,
   pub readonly bands: Map<Int, Band> = Map(),
+  pub readonly first: Picture? = none,
   pub readonly last: Picture? = none,
 }
   claim @bands.size <= @plan.capacity
@@ -88,6 +90,10 @@ pub fn Sample.add(edit self, picture: Picture) {
   claim fails
     == (old @bands.size == @plan.capacity and not (old @bands).has(@plan.band_of(picture.depth)))
   claim if fails { identical(self, old self) } else { @last == picture }
+  claim if succeeds {
+    @first == if picture.frame == 1 { picture } else { old @first }
+  }
+
   claim every stream: [Picture] {
     if succeeds and (old self).is_sample_of(stream) { @is_sample_of(stream + [picture]) }
   }
@@ -125,6 +131,7 @@ pub fn Sample.add(edit self, picture: Picture) {
 
   add_to_band(edit @bands, @plan, picture, share)
   prove @bands.size == band_count and share == @plan.capacity / @bands.size
+  if picture.frame == 1 { @first = picture }
   @last = picture
 }
 
