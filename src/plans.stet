@@ -52,6 +52,11 @@ pub fn Plan.share(self, band_count: Int) -> Share {
 
 pub fn Plan.file_name(self, frame: Frame) -> Text { "{frame.zero_pad(8)}.{@extension}" }
 
+// So storing or evicting one frame can't touch another's file.
+pub proof fn names_differ(plan: Plan, one: Frame, other: Frame) {
+  claim if one != other { plan.file_name(one) != plan.file_name(other) }
+}
+
 // Returns none unless `name` is exactly what `file_name` gives for some frame.
 pub fn Plan.frame_named(self, name: Str) -> Frame? {
   (digits, _) = name.cut('.')

@@ -177,6 +177,10 @@ fn Survey.store(edit self, header: Header, edit feed: Feed) -> u32 {
   }
 
   claim if fails { @stored == old @stored }
+  claim never uses files except [files.read, io.save_with]
+  claim before io.save_with(path) {
+    path == picture_path(old @top, (old @sample).plan, header.frame)
+  }
 
   var checksum: u32 = 0
   io.save_with(picture_path(@top, @sample.plan, header.frame), add => {
@@ -192,25 +196,32 @@ fn Survey.evict(edit self, frame: Frame) {
     if @sample.keeps(picture) { picture.frame != frame }
   }
 
+  claim never uses files except [io.remove]
+  claim before io.remove(path, _) { path == picture_path(old @top, (old @sample).plan, frame) }
+
   io.remove(picture_path(@top, @sample.plan, frame), durable: false)
   _ = @stored.swap_remove(frame)
 }
 
 pub fn picture_path(top: Path, plan: Plan, frame: Frame) -> Path {
-  "{pictures_in(top)}/{plan.file_name(frame)}"
+  file_in(pictures_in(top), plan.file_name(frame))
 }
 
 fn pictures_in(top: Path) -> Path { "{top}/pictures" }
+
+fn file_in(folder: Path, name: Str) -> Path { "{folder}/{name}" }
 
 // Removes what a killed run had written of a picture. `remove_temps` keeps quiet about a file that
 // it can't remove, which would take up a picture's room, so those are tried again.
 fn remove_unfinished(folder: Path, plan: Plan) {
   claim never uses files except [files.read, file_changes.remove_temps, io.remove]
-  claim before io.remove(_, _) { last is_unfinished_picture returned true }
+  claim before io.remove(path, _) {
+    last is_unfinished_picture(checked) returned true and path == file_in(folder, checked)
+  }
 
   _ = file_changes.remove_temps(folder)
   for name in io.list_names(folder) {
-    if is_unfinished_picture(name, plan) { io.remove("{folder}/{name}") }
+    if is_unfinished_picture(name, plan) { io.remove(file_in(folder, name)) }
   }
 }
 
