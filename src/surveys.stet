@@ -45,6 +45,8 @@ pub fn create(top: Path, plan: Plan) {
         or (last manifest.load(top) returned loaded and identical(sample, loaded)))
   }
 
+  claim before manifest.exists_in(_) { lock_folder(top) returned _ }
+
   io.make_folders(top)
   _lock = lock_folder(top)
   if manifest.exists_in(top) {
@@ -67,6 +69,9 @@ pub fn create(top: Path, plan: Plan) {
 
 // Locks the survey, and finishes whatever a crash left undone.
 pub fn Survey.open(top: Path) -> Survey {
+  // A manifest that was read sooner could be stale, and another run's pictures would be evicted.
+  claim before manifest.load(_) { lock_folder(top) returned _ }
+
   claim before Survey.commit(survey) { survey.is_loaded_from(top) }
   claim if succeeds {
     result.is_loaded_from(top) and has_saved(result.saved) and Survey.commit never failed
@@ -240,6 +245,8 @@ fn stored_frames(top: Path, plan: Plan) -> Set<Frame> {
 
 // The kernel releases the lock however the process ends, so it's never left stale.
 fn lock_folder(top: Path) -> io.Lock {
+  claim if succeeds { io.lock(shared: false) returned _ }
+
   io.lock("{top}/", 0s) catch io.Error { reason: :busy, .. } {
     fail error.other("another recorder is using {top.display()}")
   }
