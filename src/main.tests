@@ -567,6 +567,20 @@ test "after a signal, the disk is blamed if it failed, and only then" with scena
   })
 }
 
+test "a signal stops intake even if the next pictures have been read already" with scenarios {
+  with_survey(() => {
+    expect record(dive[..3]) == CommandResult {}
+    running = start_command("record s")
+    wait(1s)
+    set_disk_fault(:slow(100ms))
+    running.type_text(stream(dive[3..6]))
+    wait(100ms * Int(Wreck.manifest_name) + 50ms)
+    running.signal(:term)
+    expect running.wait_for_exit(1s) == 143
+    expect running.stderr() == stop_message(5, "interrupted by a signal")
+  })
+}
+
 test "two recorders never work on one survey at once" with scenarios {
   with_survey(() => {
     check_concurrent(
