@@ -604,6 +604,32 @@ test "during a recording, another record or init is refused at once" with scenar
   })
 }
 
+// Another survey, in the folder `next`, whose survivors have the names of dive's frames.
+fn prepare_next_survey() {
+  expect run_command("init next --seed 9 --capacity 10") == CommandResult {}
+  shots = dive.map(shot => Shot { ..shot, depth_mm: 0, contents: "kelp" })
+  expect run_command("record next", input: stream(shots)) == CommandResult {}
+}
+
+fn swap_in_next_survey() {
+  io.rename("s", "earlier", durable: false)
+  io.rename("next", "s", durable: false)
+}
+
+test "a recorder whose folder was moved doesn't write over the survey that took its name"
+    with scenarios {
+  with_survey(() => {
+    prepare_next_survey()
+    running = start_command("record s")
+    wait(1s)
+    swap_in_next_survey()
+    running.type_text(stream(dive))
+    wait(1s)
+    expect saved_sample().plan.seed == 9 and running.exit_code() == 1
+    expect running.stderr() == stop_message(1, "the folder s was moved during the recording")
+  })
+}
+
 test "report and list say how many pictures each survivor represents, after a restart"
     with scenarios {
   shots = tow([7, 2, 1, 3, 4, -1])
