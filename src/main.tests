@@ -33,10 +33,12 @@ fn with_setup(setup: Setup, scene: fn()) {
 fn record(shots: [Shot]) -> CommandResult { run_command("record s", input: stream(shots)) }
 
 // Every file in the survey's pictures folder, including hidden ones, with its contents.
-fn stored_files() -> Map<Text, Text> {
+fn stored_files() -> Map<Text, Text> { files_below("s/pictures") }
+
+fn files_below(folder: Str) -> Map<Text, Text> {
   var files = Map<Text, Text>()
   for path, contents in main_host().edit_disk(disk => copy disk.files) {
-    if path.strip_prefix("s/pictures/") is some(name) { files[name] = contents.utf8_lossy() }
+    if path.strip_prefix("{folder}/") is some(name) { files[name] = contents.utf8_lossy() }
   }
 
   files
@@ -627,6 +629,30 @@ test "a recorder whose folder was moved doesn't write over the survey that took 
     wait(1s)
     expect saved_sample().plan.seed == 9 and running.exit_code() == 1
     expect running.stderr() == stop_message(1, "the folder s was moved during the recording")
+  })
+}
+
+test "whenever a folder is swapped for another during a recording, neither survey is harmed"
+    with scenarios {
+  syncs = each(0..50)  // This goes on until the last counts are due.
+  with_survey(() => {
+    prepare_next_survey()
+    untouched = files_below("next")
+    set_disk_fault(:slow(100ms))
+    running = start_command("record s")
+    running.type_text(stream(dive))
+    wait(100ms * syncs + 50ms)
+    swap_in_next_survey()
+    running.close_input()
+    exit_code = running.wait_for_exit(1s)
+    expect files_below("s") == untouched
+
+    set_disk_fault(:ok)
+    io.rename("s", "next")
+    io.rename("earlier", "s")
+    expect exit_code == if saved_sample().seen() == dive.size { 0 } else { 1 }
+    expect_fair_so_far(dive)
+    expect record(dive) == CommandResult {} and stored_files() == fair_sample(dive)
   })
 }
 
