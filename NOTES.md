@@ -30,6 +30,7 @@
   newline. A picture may be empty, and its bytes are never interpreted.
 - A survey's plan can't change. `init` with the same plan keeps the survey, and another is refused.
 - A second `record` or `init` on a survey that's being recorded is refused, and doesn't wait.
+- If a survey's folder is moved during a recording, intake stops at the next write, with exit code 1.
 - Within one run's stream, each frame has to follow the one before it. A replay needs a new run.
 - A replay is refused if frame 1, a survivor or the last counted frame differs in depth, size or
   checksum. Other frames aren't remembered, so they aren't compared. Nor is frame 1 in a survey that

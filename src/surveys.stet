@@ -17,6 +17,7 @@ import ./samples { Sample }
 pub type Survey {
   top: Path,
   lock: io.Lock,
+  locked: io.Stat,  // the folder that the lock is on
   pub readonly sample: Sample,
   pub readonly saved: Size,  // how many frames the manifest on the disk has counted
   stored: Set<Frame>,        // the frames that have a file
@@ -79,8 +80,10 @@ pub fn Survey.open(top: Path) -> Survey {
 
   manifest.check_exists(top)
   lock = lock_folder(top)
+  locked = io.stat(top) else fail moved(top)
   sample = manifest.load(top)
   io.make_folders(pictures_in(top))
+  check_in_place(top, locked)
   remove_unfinished(pictures_in(top), sample.plan)
   stored = stored_frames(top, sample.plan)
 
@@ -90,7 +93,7 @@ pub fn Survey.open(top: Path) -> Survey {
   }
 
   // The manifest is saved again before anything is removed, since it may not be durable yet.
-  var survey = Survey { top, lock, saved: sample.seen(), sample, stored }
+  var survey = Survey { top, lock, locked, saved: sample.seen(), sample, stored }
   survey.commit()
   survey
 }
@@ -159,12 +162,17 @@ pub fn Survey.commit(edit self) {
     }
   }
 
+  check_in_place(@top, @locked)
   manifest.save(@top, @sample)
   @saved = @sample.seen()
 
   // A signal doesn't cancel this, since there may be no later run to finish it.
   as_cleanup(() => {
-    for frame in @stored.difference(@sample.kept_frames()) { @evict(frame) }
+    for frame in @stored.difference(@sample.kept_frames()) {
+      check_in_place(@top, @locked)
+      @evict(frame)
+    }
+
     io.sync(pictures_in(@top))
   })
 }
@@ -187,6 +195,7 @@ fn Survey.store(edit self, header: Header, edit feed: Feed) -> u32 {
     path == picture_path(old @top, (old @sample).plan, header.frame)
   }
 
+  check_in_place(@top, @locked)
   var checksum: u32 = 0
   io.save_with(picture_path(@top, @sample.plan, header.frame), add => {
     checksum = feed.read_body(header, add)
@@ -250,4 +259,14 @@ fn lock_folder(top: Path) -> io.Lock {
   io.lock("{top}/", 0s) catch io.Error { reason: :busy, .. } {
     fail error.other("another recorder is using {top.display()}")
   }
+}
+
+// A folder that's renamed takes its lock along, and its name may go to another survey. Files are
+// reached by that name, so this comes just before each change, with no wait in between.
+fn check_in_place(top: Path, locked: io.Stat) {
+  if not (io.stat(top) is some(found) and found.is_same_file(locked)) { fail moved(top) }
+}
+
+fn moved(top: Path) -> error.Error {
+  error.other("the folder {top.display()} was moved during the recording")
 }
