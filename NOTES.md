@@ -11,6 +11,15 @@
   of the band that doesn't fit, since some band would be left with nothing to represent it.
 - **Should a stray depth reading open a band?** It does, even one above the surface, and the
   others' shares shrink for good. A feeder has to correct the readings that it doesn't believe.
+  Four strays cut a band of 100 survivors to 20. The plan could have a range of depths instead.
+- **Should `record` refuse to start if a survivor was emptied or shrunk to make room?** It only looks
+  for each survivor's name, and only at the start, so such a loss waits for `verify`. Comparing sizes
+  would catch it, but would also stop a survey whose pictures have had labels written into them.
+- **Should a header carry a checksum, or name its tow?** It has neither. So a wrong SIZE can get a
+  cut-off picture kept, which `verify` calls intact, and the corrected stream then has to start after
+  it. And another tow that starts at exactly the next frame is taken for the rest of this one.
+- **Will it record to FAT or exFAT, as on most memory cards?** Nothing stops that, but they have no
+  journal, so a power cut there can lose the manifest. `init` could refuse them.
 
 ## Rules that must always hold
 1. Each band keeps exactly the best-ranked of the pictures that it has seen, and a picture's size
@@ -29,8 +38,10 @@
 - A depth has to be within 11,000 m of the surface, and a header's line at most 256 bytes with its
   newline. A picture may be empty, and its bytes are never interpreted.
 - A survey's plan can't change. `init` with the same plan keeps the survey, and another is refused.
+- To `init`, a folder with lost+found isn't empty, so a survey on a new disk needs a subfolder.
 - A second `record` or `init` on a survey that's being recorded is refused, and doesn't wait.
 - If a survey's folder is moved during a recording, intake stops at the next write, with exit code 1.
+- While the stream stalls inside a picture or its header, unsaved counts wait for it to go on.
 - Within one run's stream, each frame has to follow the one before it. A replay needs a new run.
 - A replay is refused if frame 1, a survivor or the last counted frame differs in depth, size or
   checksum. Other frames aren't remembered, so they aren't compared. Nor is frame 1 in a survey that

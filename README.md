@@ -3,6 +3,7 @@
 A recorder for a towed camera that takes more pictures than anyone can keep. It gives each picture a
 repeatable random rank, keeps the best-ranked ones in each depth band, and says how many pictures
 each survivor represents. Kills, power cuts and full disks don't change which ones survive.
+For power cuts, that takes a file system with a journal, such as ext4, and not FAT or exFAT.
 
 ## Try it
 
@@ -37,7 +38,8 @@ depth (m)  seen  kept  each represents
 | `verify FOLDER` | Checks each survivor's file against its checksum. |
 
 The last three can run during a recording. The exit code is 1 for refused input or a damaged survey,
-2 for a wrong command line, and 3 if a file or the output couldn't be read or written.
+2 for a wrong command line, and 3 if a file, the input or the output couldn't be read or written.
+`verify` gives 1 if it found any damage, even beside a file that it couldn't read.
 
 ## The stream
 
@@ -74,7 +76,10 @@ one calls this one's damaged, so don't go back to it during a survey.
   add up to the frames seen.
 - The selection never exceeds the capacity, and every band has a picture in it.
 - A picture is selected only once its file has been stored, and a survivor is never stored again. A
-  file is evicted only after a manifest that doesn't select it has been saved.
+  file is evicted only after a manifest that doesn't select it has been saved. Storing or evicting a
+  frame touches only that frame's file, and no two frames have the same file name.
+- `record` and `init` take the survey's lock before they read its manifest. That they hold it to the
+  end is only tested.
 - `saved N` is printed only after a manifest that counts N frames has been saved.
 - A picture whose file can't be written isn't counted. Once a picture or the manifest couldn't be
   written, that run takes in no other picture, and the recording fails.
@@ -84,17 +89,20 @@ one calls this one's damaged, so don't go back to it during a survey.
 **Where the proofs stop.** They begin at a header that has been parsed, and end at the library's
 calls to read, save and remove a file, whose saves they trust to be whole and durable. Each is about
 one step, such as opening a survey, taking in a picture or saving. None spans a crash, so it's only
-tested that the next run finds on the disk what the last one left there.
+tested that the next run finds on the disk what the last one left there. They also assume that no
+signal cancels the work, and that a path always leads to the same folder.
 
 **Checked at run time:** that a manifest matches its checksum and its counts add up, that each frame
-of a stream follows the one before it, and that every survivor has a file when recording starts.
+of a stream follows the one before it, that every survivor's name is in pictures/ when recording
+starts, and, just before each write, that the survey's folder hasn't been moved.
 
 **Only tested:**
 - The sample is the same with or without kills, power cuts and disk failures. They're simulated at
   the file operations, also while a new band evicts several pictures and while `record` clears up
   after a kill. The built program gets real kills and a real failed write, but no real power cut.
+- A signal at any sync leaves just the survivors in pictures/, and doesn't hide a write that failed.
 - Ranks follow the formula above, and give every frame the same chance.
 - The files, `list` and `report` match a plain model, for generated plans and depths.
-- Reading the stream, reading the first version's manifests, file names, clearing up unfinished
-  files, telling a replay from another tow, how soon counts are saved, signals, the lock, `verify`,
-  and the exit codes.
+- Reading the stream, reading the first version's manifests, telling a picture by its name, clearing
+  up unfinished files, telling a replay from another tow, how soon counts are saved, that a picture
+  which loses isn't written, that good input is taken at all, `verify`, and the exit codes.
