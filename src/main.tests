@@ -207,6 +207,43 @@ test "a stream that breaks off keeps what came before, and nothing after" with s
   })
 }
 
+// What sha256sum gives for AAAAA, BBBBB and CCCCC.
+const sum_a = "11770b3ea657fe68cba19675143e4715c8de9d763d3c21a85af6b7513d43997d"
+const sum_b = "0fad32b1e81a318bb7ec37b8b6cd180d1b86cb279240142348a3ecd435cd0742"
+const sum_c = "17b80bc751e1f35c75d6ada07267a5fd9981b7b3655cffcaf94a636e93eb27ba"
+
+fn mismatch(frame: Int) -> Text { "frame {frame} doesn't match the checksum in its header" }
+
+test "a frame that the feeder began twice is refused, and taken when it comes whole"
+    with scenarios {
+  columns = "file,frame,depth_m,band_from_m,band_to_m,band_seen,band_kept,represents\n"
+  with_setup(Setup { seed: 8, capacity: 1 }, () => {
+    restarted = "1 2 5 {sum_a}\nAAAAA2 3 5 {sum_b}\nBB2 3 5 {sum_b}\nBBBBB3 4 5 {sum_c}\nCCCCC"
+    expect run_command("record s --acknowledge", input: restarted) == CommandResult {
+      exit_code: 1,
+      stdout: "saved 0\nsaved 1\n",
+      stderr: stop_message(2, mismatch(2)),
+    }
+
+    expect run_command("list s")
+      == CommandResult { stdout: "{columns}00000001.jpg,1,2,0,5,1,1,1\n" }
+
+    garbled_loser = "1 2 5\nAAAAA2 3 5 {sum_b.upper_ascii()}\nBBBBB3 4 5 {sum_c}\nCCCCX"
+    expect run_command("record s --acknowledge", input: garbled_loser) == CommandResult {
+      exit_code: 1,
+      stdout: "saved 1\nsaved 2\n",
+      stderr: stop_message(3, mismatch(3)),
+    }
+
+    whole = "1 2 5 {sum_a}\nAAAAA2 3 5\nBBBBB3 4 5 {sum_c}\nCCCCC"
+    expect run_command("record s --acknowledge", input: whole)
+      == CommandResult { stdout: "saved 2\nsaved 3\n" }
+    expect run_command("list s")
+      == CommandResult { stdout: "{columns}00000002.jpg,2,3,0,5,3,1,3\n" }
+    expect stored_files().values() == ["BBBBB"]
+  })
+}
+
 test "intake stops at a band that the capacity has no place for" with scenarios {
   shots = tow([0, 5, 10, 15, 20, 0])
   with_survey(() => {
