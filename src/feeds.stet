@@ -1,4 +1,6 @@
-// Reads the camera's stream. Each picture is a line, FRAME DEPTH SIZE, and then SIZE bytes.
+// Reads the camera's stream. Each picture is a line, FRAME DEPTH SIZE with an optional CHECKSUM,
+// and then SIZE bytes.
+import codec
 import crc
 import io
 import tasks
@@ -7,7 +9,10 @@ import ./plans { Depth, Frame, Meters }
 // Far more than any header needs. Without it, a wrong SIZE could make a line of a whole picture.
 const max_header_bytes = 256
 
-pub data Header { frame: Frame, depth: Depth, size: Size }
+// The SHA-256 of a picture's bytes, as the feeder knew them.
+pub type Digest = List<u8> where it.size == 32
+
+pub data Header { frame: Frame, depth: Depth, size: Size, digest: Digest? }
 
 pub type Feed { input: io.Reader, previous: Frame? = none }
 
@@ -20,7 +25,7 @@ pub type FeedError =
 pub FeedError is Shown {
   fn text(self) -> LogLine {
     match self {
-      :bad_header(offset) => "expected FRAME DEPTH SIZE, as in `1 12.345 80000`, at byte {offset}"
+      :bad_header(offset) => "expected FRAME DEPTH SIZE, as in `1 12.345 80000`, at byte {offset}; only a SHA-256 may follow"
       :out_of_order(frame, previous) => "frame {frame} can't follow frame {previous}"
       :cut_short(frame) => "the input ends inside frame {frame}"
     }
@@ -77,10 +82,16 @@ pub fn Feed.read_body<E>(edit self, header: Header, add: fn([u8]) fails E) -> u3
 }
 
 fn parse_header(line: [u8]) -> Header? {
-  [frame, depth, size] = (try line.utf8()).words().list() else return none
+  fields = (try line.utf8()).words().list()
+  [frame, depth, size, ..] = fields else return none
   Header {
     frame: try Frame.of(try frame.to_int()),
     depth: try Depth.of(try Meters.read(depth)),
     size: try Size.of(try size.to_int()),
+    digest: match fields[3..] {
+      [] => none
+      [digits] => try Digest.of(try codec.from_hex(digits))
+      else => return none
+    },
   }
 }

@@ -46,6 +46,34 @@ test "a bad header is refused with its offset" {
   expect read_all("1 3 1\nx{header}") fails :bad_header(7)
 }
 
+// What sha256sum gives for abc, and for no bytes.
+const sum_abc = "ba7816bf8f01cfea414140de5dae2223b00361a396177a9cb410ff61f20015ad"
+const sum_empty = "e3b0c44298fc1c149afbf4c8996fb92427ae41e4649b934ca495991b7852b855"
+
+test "a header may end with a checksum, in either case" {
+  spellings: List<Text> = [sum_abc, sum_abc.upper_ascii(), sum_abc.replace("a", "A")]
+  expect read_all("1 2 3 {each(spellings)}\nabc2 2 1\nx3 2 0 {sum_empty}\r\n")
+    == ["1 2.000 abc", "2 2.000 x", "3 2.000 "]
+}
+
+test "any other fourth field, or a fifth, makes a bad header" {
+  endings: List<Text> = [
+    "-",
+    sum_abc[1..],
+    sum_abc[2..],
+    "{sum_abc}0",
+    "{sum_abc}00",
+    "g{sum_abc[1..]}",
+    "+{sum_abc[1..]}",
+    "0x{sum_abc[2..]}",
+    "é{sum_abc[2..]}",
+    "{sum_abc[..32]} {sum_abc[32..]}",
+    "{sum_abc} -",
+    "{sum_abc} {sum_abc}",
+  ]
+  expect read_all("1 3 1\nx2 3 3 {each(endings)}\nabc") fails :bad_header(7)
+}
+
 test "a header's line may have 256 bytes with its newline, and no more" {
   expect read_all("{"1 3 1".pad_end(255)}\nx") == ["1 3.000 x"]
   expect read_all("{"1 3 1".pad_end(256)}\nx") fails :bad_header(0)

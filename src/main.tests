@@ -193,7 +193,7 @@ test "a stream that breaks off keeps what came before, and nothing after" with s
     ("7 1 3\n<7", "the input ends inside frame 7"),
     (
       "7 1 three\n{stream(dive[6..])}",
-      "expected FRAME DEPTH SIZE, as in `1 12.345 80000`, at byte {offset}",
+      "expected FRAME DEPTH SIZE, as in `1 12.345 80000`, at byte {offset}; only a SHA-256 may follow",
     ),
     (stream(dive[5..]), "frame 6 can't follow frame 6"),
     (stream(dive[7..]), "frame 8 can't follow frame 6"),

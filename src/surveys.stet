@@ -121,7 +121,7 @@ pub fn Survey.take_in(edit self, header: Header, edit feed: Feed) {
   claim identical(@sample, old @sample) or has_gained(old @sample, header, @sample)
   claim before Survey.commit(survey) { has_gained(old @sample, header, survey.sample) }
 
-  Header { frame, depth, size } = header
+  Header { frame, depth, size, .. } = header
   rank = @sample.plan.rank_of(frame)
   is_kept = @sample.would_keep(depth, rank)
   checksum = if is_kept {
