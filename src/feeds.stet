@@ -3,6 +3,7 @@
 import codec
 import crc
 import io
+import sha256
 import tasks
 import ./plans { Depth, Frame, Meters }
 
@@ -13,6 +14,10 @@ const max_header_bytes = 256
 pub type Digest = List<u8> where it.size == 32
 
 pub data Header { frame: Frame, depth: Depth, size: Size, digest: Digest? }
+
+spec fn Header.describes(self, picture: [u8]) -> Bool {
+  picture.size == @size and if @digest is some(digest) { sha256.sha256_of(picture) == digest }
+}
 
 pub type Feed { input: io.Reader, previous: Frame? = none }
 
@@ -68,6 +73,13 @@ pub fn Feed.read_header(edit self) -> Header? {
 
 // Passes on the picture that follows `header` a piece at a time, and returns its checksum.
 pub fn Feed.read_body<E>(edit self, header: Header, add: fn([u8]) fails E) -> u32 {
+  // It succeeds only if the stream's next bytes are the picture that the header describes.
+  claim every stream: List<u8> {
+    if succeeds and io.holds(@input.name, stream) {
+      header.describes(stream.slice((old @input).position(), @input.position()) else [])
+    }
+  }
+
   var remaining = header.size, checksum: u32 = 0
   while remaining > 0 {
     if @input.fill(1) == 0 { fail FeedError.cut_short(header.frame) }

@@ -74,6 +74,20 @@ test "any other fourth field, or a fifth, makes a bad header" {
   expect read_all("1 3 1\nx2 3 3 {each(endings)}\nabc") fails :bad_header(7)
 }
 
+test "every digit of a checksum counts, even for an empty picture" {
+  at = each(0..64)
+  other_digit = if sum_empty[at] == '0' { "1" } else { "0" }
+  expect read_all("1 2 0 {sum_empty[..at]}{other_digit}{sum_empty[at + 1..]}\n") fails FeedError(_)
+}
+
+test "a checksum covers all of a picture that's larger than one read" {
+  middle = "reef".repeat(100_000)
+  header = "1 2 {middle.size + 2} {codec.hex(sha256.sha256("<{middle}>"))}\n"
+  expect read_all("{header}<{middle}>") == ["1 2.000 <{middle}>"]
+  expect read_all("{header}({middle}>") fails FeedError(_)
+  expect read_all("{header}<{middle})") fails FeedError(_)
+}
+
 test "a header's line may have 256 bytes with its newline, and no more" {
   expect read_all("{"1 3 1".pad_end(255)}\nx") == ["1 3.000 x"]
   expect read_all("{"1 3 1".pad_end(256)}\nx") fails :bad_header(0)

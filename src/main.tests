@@ -244,6 +244,81 @@ test "a frame that the feeder began twice is refused, and taken when it comes wh
   })
 }
 
+type Mishap = begun_twice | other_bytes | size_too_small | size_too_large | other_checksum
+
+// What arrives of a picture that was sent with its checksum.
+fn garbled(shot: Shot, mishap: Mishap) -> Text {
+  sent = shot.with_checksum()
+  match mishap {
+    :begun_twice => sent.header() + shot.contents[..1] + stream([sent])
+    :other_bytes => sent.header() + shot.contents.replace(">", ")")
+    :size_too_small => Shot { ..sent, contents: shot.contents[1..] }.header() + shot.contents
+    :size_too_large => Shot { ..sent, contents: shot.contents + " " }.header() + shot.contents
+    :other_checksum => stream([Shot { ..shot, checksum: sum_a }])
+  }
+}
+
+// Sends `shots[from..]` with one frame garbled, and checks that intake stops just there.
+fn expect_garbling_is_refused(shots: [Shot], from: Int, frame: Int, mishap: Mishap, setup: Setup) {
+  counted = max(saved_sample().seen(), frame - 1)
+  input =
+    stream(shots[from..frame - 1]) + garbled(shots[frame - 1], mishap) + stream(shots[frame..])
+  attempt = run_command("record s --acknowledge", input)
+  expect attempt.exit_code == 1 and attempt.stderr == stop_message(counted + 1, mismatch(frame))
+  expect attempt.stdout.ends_with("saved {counted}\n")
+  expect stored_files() == fair_sample(shots[..counted], setup)
+  expect run_command("list s").stdout == fair_list(shots[..counted], setup)
+}
+
+test "a garbled picture changes nothing, whether it would be kept, lose, open a band or repeat"
+    with scenarios {
+  frame = each(1..dive.size)
+  with_survey(() => {
+    if each(true, false) { expect record(dive) == CommandResult {} }
+    expect_garbling_is_refused(dive, 0, frame, each(Mishap.all), Setup {})
+  })
+}
+
+// `checked` has a bit for each frame, which says whether its header has a checksum.
+data GarbledTry { at: u8, overlap: u8, mishap: Mishap, checked: u32 }
+
+fn slope_with_checksums(checked: u32) -> List<Shot> {
+  slope.map(shot => if ((checked >> (shot.frame - 1)) & 1) == 1 {
+    shot.with_checksum()
+  } else {
+    shot
+  })
+}
+
+test "any mix of checksums gives the same sample, after any number of garbled tries" (
+  tries: List<GarbledTry>,
+  last_checked: u32,
+) with scenarios {
+  with_setup(narrow, () => {
+    for GarbledTry { at, overlap, mishap, checked } in tries {
+      frame = 1 + Int(at) % (slope.size - 1)
+      from = Int(overlap) % min(frame, saved_sample().seen() + 1)
+      expect_garbling_is_refused(slope_with_checksums(checked), from, frame, mishap, narrow)
+    }
+
+    expect record(slope_with_checksums(last_checked)) == CommandResult {}
+    expect stored_files() == fair_sample(slope, narrow)
+    expect run_command("list s").stdout == fair_list(slope, narrow)
+    expect run_command("verify s").exit_code == 0
+  })
+}
+
+test "whatever else fails, a garbled picture never gets a picture's name or place" with scenarios {
+  with_setup(narrow, () => {
+    expect record(slope[..14]) == CommandResult {}
+    attempt = simulate(() => run_command("record s", input: garbled(slope[14], :other_bytes)))
+    if each(true, false) { power_loss() }
+    expect attempt.exit_code != 0 and saved_sample().seen() == 14
+    expect not stored_files().has("00000015.png")
+    expect_slope_recovers()
+  })
+}
+
 test "intake stops at a band that the capacity has no place for" with scenarios {
   shots = tow([0, 5, 10, 15, 20, 0])
   with_survey(() => {

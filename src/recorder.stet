@@ -32,6 +32,10 @@ pub fn record(top: Path, acknowledges: Bool) {
   claim before Survey.take_in(_, _, _) { no_write_has_failed() }
   claim if succeeds { no_write_has_failed() }
 
+  // So does a picture that doesn't match its header.
+  claim before Survey.take_in(_, _, _) { Feed.read_body never failed }
+  claim if succeeds { Feed.read_body never failed }
+
   claim never uses io.write_stdout except [Recorder.acknowledge]
 
   survey = Survey.open(top)
@@ -72,6 +76,9 @@ fn Recorder.take_one(edit self, header: Header) {
   }
 
   claim if header.frame > (old @survey).sample.seen() + 1 { fails }
+
+  // Every picture has to match its header, even one that loses or is a repeat.
+  claim if succeeds { Feed.read_body(_, header) returned _ }
 
   expected = @survey.sample.seen() + 1
   if header.frame == expected {

@@ -117,6 +117,10 @@ pub fn Survey.take_in(edit self, header: Header, edit feed: Feed) {
       and picture.rank == sample.plan.rank_of(header.frame)
   }
 
+  // A picture is counted, or costs another its place, only once it has matched its header.
+  claim before Sample.add(_, _) { Feed.read_body(_, header) returned _ }
+  claim before Survey.commit(_) { Feed.read_body(_, header) returned _ }
+
   // Whatever fails, the sample is as it was, or has fairly gained just this picture.
   claim identical(@sample, old @sample) or has_gained(old @sample, header, @sample)
   claim before Survey.commit(survey) { has_gained(old @sample, header, survey.sample) }

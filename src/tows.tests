@@ -3,7 +3,7 @@
 import codec
 import sha256
 
-pub data Shot { frame: Int, depth_mm: Int, contents: Text }
+pub data Shot { frame: Int, depth_mm: Int, contents: Text, checksum: Text? = none }
 
 // What a survey is started with.
 pub data Setup { seed: u64 = 7, capacity: Int = 4, band_mm: Int = 5000, extension: Text = "jpg" }
@@ -24,11 +24,16 @@ pub fn tow_in_mm(depths: [Int]) -> List<Shot> {
   })
 }
 
-pub fn stream(shots: [Shot]) -> Text {
-  shots
-    .map(shot => "{shot.frame} {in_meters(shot.depth_mm)} {shot.contents.size}\n{shot.contents}")
-    .join("")
+pub fn Shot.with_checksum(self) -> Shot {
+  Shot { ..self, checksum: codec.hex(sha256.sha256(@contents)) }
 }
+
+pub fn Shot.header(self) -> Text {
+  ending = if @checksum is some(digits) { " {digits}" } else { "" }
+  "{@frame} {in_meters(@depth_mm)} {@contents.size}{ending}\n"
+}
+
+pub fn stream(shots: [Shot]) -> Text { shots.map(shot => shot.header() + shot.contents).join("") }
 
 pub fn Setup.options(self) -> Text {
   width = in_meters(@band_mm)
