@@ -15,9 +15,8 @@
 - **Should `record` refuse to start if a survivor was emptied or shrunk to make room?** It only looks
   for each survivor's name, and only at the start, so such a loss waits for `verify`. Comparing sizes
   would catch it, but would also stop a survey whose pictures have had labels written into them.
-- **Should a header carry a checksum, or name its tow?** It has neither. So a wrong SIZE can get a
-  cut-off picture kept, which `verify` calls intact, and the corrected stream then has to start after
-  it. And another tow that starts at exactly the next frame is taken for the rest of this one.
+- **Should a header name its tow?** It doesn't, so another tow that starts at exactly the next frame
+  is taken for the rest of this one.
 - **Will it record to FAT or exFAT, as on most memory cards?** Nothing stops that, but they have no
   journal, so a power cut there can lose the manifest. `init` could refuse them.
 
@@ -29,6 +28,10 @@
 4. The same seed and input give the same sample, with or without kills and power cuts.
 5. No picture is removed until its replacement, and the selection that names it, are durable.
 6. When a write fails, intake stops and says so, and no later picture gets ahead of the failed one.
+7. A picture that doesn't match the checksum in its header is never counted, kept or acknowledged,
+   never costs a survivor its place, and no later picture gets ahead of it.
+8. The same pictures give the same sample with or without checksums, however many garbled tries were
+   refused on the way.
 
 ## Other rules
 - Bands get equal shares: the capacity divided by the number of bands, rounded down. A sparse
@@ -44,8 +47,10 @@
 - While the stream stalls inside a picture or its header, unsaved counts wait for it to go on.
 - Within one run's stream, each frame has to follow the one before it. A replay needs a new run.
 - A replay is refused if frame 1, a survivor or the last counted frame differs in depth, size or
-  checksum. Other frames aren't remembered, so they aren't compared. Nor is frame 1 in a survey that
+  contents. Other frames aren't remembered, so they aren't compared. Nor is frame 1 in a survey that
   reef's first version began.
+- A picture that fails its checksum is reported as that, and not as another tow or a band too many.
+  If the input ends inside a picture, that's what is reported, with or without a checksum.
 - `record` refuses to start while a survivor's file is missing. Putting it back lets it go on.
 - In pictures/, `record` removes unfinished files, and any file that's named like a frame's picture
   but isn't in the sample. It stops if it can't remove a picture, whole or unfinished. It leaves

@@ -43,10 +43,18 @@ The last three can run during a recording. The exit code is 1 for refused input 
 
 ## The stream
 
-Each picture is a line, `FRAME DEPTH SIZE`, and then exactly SIZE bytes. Frames count up from 1 over
-the whole survey. A depth is in meters, with at most three decimal places. A picture's rank is the
-first 8 bytes of the SHA-256 of `SEED:FRAME`, and lower is better, so anyone can check a selection
-with `printf 7:42 | sha256sum`.
+Each picture is a line, `FRAME DEPTH SIZE CHECKSUM`, and then exactly SIZE bytes. Frames count up
+from 1 over the whole survey. A depth is in meters, with at most three decimal places. A picture's
+rank is the first 8 bytes of the SHA-256 of `SEED:FRAME`, and lower is better, so anyone can check a
+selection with `printf 7:42 | sha256sum`.
+
+CHECKSUM is the SHA-256 of the picture's bytes, as 64 hexadecimal digits in either case. Each one is
+checked, even if its picture would lose or is a repeat. If it doesn't match, intake stops with exit
+code 1 and says where to resume. The frames before it are saved, and that picture changes nothing.
+
+Any header may leave CHECKSUM out, and a replay may add or drop it. But a picture without one is
+taken on trust. If its feeder restarts inside it, or its SIZE is wrong, the wrong bytes can be kept
+and acknowledged. `verify` then calls them intact, and a true replay is refused as another tow.
 
 ## When it stops
 

@@ -26,6 +26,7 @@ pub type FeedError =
   | bad_header(offset: Int)
   | out_of_order(frame: Frame, previous: Frame)
   | cut_short(frame: Frame)
+  | garbled(frame: Frame)
 
 pub FeedError is Shown {
   fn text(self) -> LogLine {
@@ -33,6 +34,7 @@ pub FeedError is Shown {
       :bad_header(offset) => "expected FRAME DEPTH SIZE, as in `1 12.345 80000`, at byte {offset}; only a SHA-256 may follow"
       :out_of_order(frame, previous) => "frame {frame} can't follow frame {previous}"
       :cut_short(frame) => "the input ends inside frame {frame}"
+      :garbled(frame) => "frame {frame} doesn't match the checksum in its header"
     }
   }
 }
@@ -71,7 +73,8 @@ pub fn Feed.read_header(edit self) -> Header? {
   header
 }
 
-// Passes on the picture that follows `header` a piece at a time, and returns its checksum.
+// Passes on the picture that follows `header` a piece at a time, and returns its CRC-32C. Until
+// it returns, the pieces may turn out to be garbled.
 pub fn Feed.read_body<E>(edit self, header: Header, add: fn([u8]) fails E) -> u32 {
   // It succeeds only if the stream's next bytes are the picture that the header describes.
   claim every stream: List<u8> {
@@ -80,14 +83,37 @@ pub fn Feed.read_body<E>(edit self, header: Header, add: fn([u8]) fails E) -> u3
     }
   }
 
-  var remaining = header.size, checksum: u32 = 0
+  var remaining = header.size, checksum: u32 = 0, hash = sha256.Sha256()
+  spec start = @input.position()
+  spec var passed: [u8] = []
   while remaining > 0 {
+    invariant @input.name == (old @input).name
+    invariant passed.size == header.size - remaining and @input.position() == start + passed.size
+    invariant header.digest is none or hash.has_input(passed)
+    invariant every stream: List<u8> {
+      if io.holds(@input.name, stream) {
+        passed == (stream.slice(start, @input.position()) else [])
+      }
+    }
+
     if @input.fill(1) == 0 { fail FeedError.cut_short(header.frame) }
     piece = @input.buffered().first_items(remaining)
     add(piece)
     checksum = crc.crc32c(checksum, piece)
+    if header.digest is not none {
+      spec was = hash
+      hash.add(piece)
+      proof hash.add_appends_input(was, passed, piece)
+    }
+
+    spec passed = passed + piece
     remaining -= piece.size
     @input.skip(piece.size)
+  }
+
+  if header.digest is some(digest) {
+    proof hash.digest_matches_spec(passed)
+    if hash.digest() != digest { fail FeedError.garbled(header.frame) }
   }
 
   checksum

@@ -77,15 +77,15 @@ test "any other fourth field, or a fifth, makes a bad header" {
 test "every digit of a checksum counts, even for an empty picture" {
   at = each(0..64)
   other_digit = if sum_empty[at] == '0' { "1" } else { "0" }
-  expect read_all("1 2 0 {sum_empty[..at]}{other_digit}{sum_empty[at + 1..]}\n") fails FeedError(_)
+  expect read_all("1 2 0 {sum_empty[..at]}{other_digit}{sum_empty[at + 1..]}\n") fails :garbled(1)
 }
 
 test "a checksum covers all of a picture that's larger than one read" {
   middle = "reef".repeat(100_000)
   header = "1 2 {middle.size + 2} {codec.hex(sha256.sha256("<{middle}>"))}\n"
   expect read_all("{header}<{middle}>") == ["1 2.000 <{middle}>"]
-  expect read_all("{header}({middle}>") fails FeedError(_)
-  expect read_all("{header}<{middle})") fails FeedError(_)
+  expect read_all("{header}({middle}>") fails :garbled(1)
+  expect read_all("{header}<{middle})") fails :garbled(1)
 }
 
 test "a header's line may have 256 bytes with its newline, and no more" {
