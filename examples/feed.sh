@@ -7,6 +7,7 @@ frame=0
 while read -r depth path || [ -n "$depth" ]; do
   frame=$((frame + 1))
   size=$(wc -c < "$path")
-  echo "$frame $depth $size"
+  checksum=$(sha256sum < "$path")
+  echo "$frame $depth $size ${checksum%% *}"
   cat < "$path"
 done

@@ -2,6 +2,8 @@
 # Runs README.md's example, with the example feeder, on the built program, $PROGRAM.
 set -eu
 
+feed() { "$(dirname "$0")/../examples/feed.sh" < tow.log; }
+
 mkdir camera
 for n in $(seq 300); do
   echo "picture $n" > "camera/$n.jpg"
@@ -9,7 +11,7 @@ for n in $(seq 300); do
 done > tow.log
 
 "$PROGRAM" init survey --seed 7 --capacity 12 --band-width 5
-"$(dirname "$0")/../examples/feed.sh" < tow.log | "$PROGRAM" record survey
+feed | "$PROGRAM" record survey
 "$PROGRAM" report survey > report
 diff - report <<END
 seed 7, capacity 12: 300 seen, 12 kept
@@ -22,3 +24,13 @@ END
 "$PROGRAM" list survey | tail -n +2 | while IFS=, read -r file frame _; do
   cmp "survey/pictures/$file" "camera/$frame.jpg"
 done
+
+# The feeder sends checksums, so a picture that changes on the way is refused until it comes whole.
+"$PROGRAM" init garbled --seed 7 --capacity 12 --band-width 5
+feed | sed 's/^picture 42$/picture 24/' > garbled.tow
+code=0
+"$PROGRAM" record garbled < garbled.tow 2> err || code=$?
+[ "$code" = 1 ]
+grep -q 'frame 42 .*checksum' err
+feed | "$PROGRAM" record garbled
+diff -r survey garbled

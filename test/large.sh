@@ -13,3 +13,8 @@ awk 'BEGIN { for (frame = 1; frame <= 1000000; frame++) printf "%d %d 4\nreef", 
 { echo 1 5 100000000; head -c 100000000 /dev/zero; } | "$PROGRAM" record huge
 [ "$(wc -c < huge/pictures/00000001.jpg)" = 100000000 ]
 "$PROGRAM" verify huge
+
+"$PROGRAM" init checked --seed 1 --capacity 1
+checksum=$(sha256sum < huge/pictures/00000001.jpg | cut -c 1-64)
+{ echo 1 5 100000000 "$checksum"; head -c 100000000 /dev/zero; } | "$PROGRAM" record checked
+diff -r huge checked
