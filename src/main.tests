@@ -341,6 +341,24 @@ test "record needs a survey, with all of its pictures" with scenarios {
   })
 }
 
+test "recording doesn't go on over an emptied survivor, but does over a labeled one"
+    with scenarios {
+  left = each("", "BBBB")
+  with_setup(Setup { seed: 8, capacity: 1 }, () => {
+    expect run_command("record s", input: "1 2 5\nAAAAA2 3 5\nBBBBB") == CommandResult {}
+    write_file("s/pictures/00000002.jpg", left)
+    expect run_command("record s --acknowledge", input: "3 4 5\nCCCCC")
+      == refusal("the survivor s/pictures/00000002.jpg has only {left.size} of its 5 bytes")
+
+    write_file("s/pictures/00000002.jpg", "BBBBB coral")
+    whole = "1 2 5 {sum_a}\nAAAAA2 3 5\nBBBBB3 4 5 {sum_c}\nCCCCC"
+    expect run_command("record s --acknowledge", input: whole)
+      == CommandResult { stdout: "saved 2\nsaved 3\n" }
+    expect run_command("list s").stdout.ends_with("represents\n00000002.jpg,2,3,0,5,3,1,3\n")
+    expect stored_files().values() == ["BBBBB coral"]
+  })
+}
+
 test "a damaged manifest is refused, and costs no picture" with scenarios {
   command = each("record", "report", "list", "verify")
   with_survey(() => {
