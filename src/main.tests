@@ -1,4 +1,6 @@
 // These tests run the real main on a simulated machine.
+import file_details
+import system
 import server/scenarios {
   CommandResult, check_all_or_nothing, check_concurrent, main_host, power_loss, read_file_bytes,
   run_command, set_disk_fault, start_command, wait, write_file,
@@ -356,6 +358,93 @@ test "recording doesn't go on over an emptied survivor, but does over a labeled 
       == CommandResult { stdout: "saved 2\nsaved 3\n" }
     expect run_command("list s").stdout.ends_with("represents\n00000002.jpg,2,3,0,5,3,1,3\n")
     expect stored_files().values() == ["BBBBB coral"]
+  })
+}
+
+// What may be found in a survivor's place, and whether recording can go on.
+table StandIn | is_accepted: Bool {
+  original    | true
+  same_size   | true
+  labeled     | true
+  a_byte_less | false
+  emptied     | false
+  absent      | false
+  folder      | false
+  pipe        | false
+  link_loop   | false
+}
+
+fn put(stand_in: StandIn, at: Path, original: Str) {
+  match stand_in {
+    :original => io.save(at, original)
+    :same_size => io.save(at, "x".repeat(original.size))
+    :labeled => io.save(at, "{original} coral")
+    :a_byte_less => io.save(at, original[1..])
+    :emptied => io.save(at, "")
+    :absent => {}
+    :folder => io.make_folders(at)
+    :pipe => file_details.make_pipe(at, 0o600)
+    :link_loop => file_details.make_symlink(at, at)
+  }
+}
+
+test "record starts only if each survivor is, or leads to, a file of at least its size"
+    with scenarios {
+  stand_in = each(StandIn.all)
+  (name, original) =
+    each(fair_sample(dive[..4]).map((name, contents) => (copy name, copy contents)))
+  with_survey(() => {
+    expect record(dive[..4]) == CommandResult {}
+    path: Path = system.any_path("/here/s/pictures/{name}")
+    io.remove(path)
+    is_linked = each(false, true)
+    target = if is_linked {
+      system.any_path(each("/here/s/pictures/moved", "/here/s/moved", "/tmp/moved"))
+    } else {
+      path
+    }
+
+    put(stand_in, target, original)
+    if is_linked { file_details.make_symlink(target, path) }
+
+    if not stand_in.is_accepted {
+      write_file("s/pictures/00000099.jpg", "a spare, which a run that starts would remove")
+      untouched = files_below("s")
+      attempt = run_command("record s --acknowledge", input: stream(dive[4..]))
+      expect attempt.exit_code == 1 and attempt.stdout == ""
+      expect attempt.stderr.contains("s/pictures/{name}") and files_below("s") == untouched
+
+      io.remove(path)
+      io.save(path, original)
+    }
+
+    expect record(dive[4..]) == CommandResult {}
+    expect run_command("list s").stdout == fair_list(dive)
+    expect io.list_names("s/pictures").filter(found => found != "moved")
+      == fair_sample(dive).keys().sorted()
+
+    // An eviction removes only the link.
+    if is_linked and stand_in.is_accepted { expect io.exists(target) }
+  })
+}
+
+test "even an empty picture needs a file" with scenarios {
+  stand_in = each(StandIn.original, :absent, :folder, :pipe)
+  with_survey(() => {
+    expect run_command("record s", input: "1 2 0\n") == CommandResult {}
+    io.remove("s/pictures/00000001.jpg")
+    put(stand_in, "s/pictures/00000001.jpg", "")
+    expect record([]).exit_code == if stand_in.is_accepted { 0 } else { 1 }
+  })
+}
+
+test "nothing that a kill left is removed while a survivor is lost" with scenarios {
+  with_setup(narrow, () => {
+    leave(each(Wreck.all))
+    lost = "s/pictures/{fair_sample(slope[..15], narrow).keys().sorted()[0]}"
+    if each(true, false) { write_file(lost, "") } else { scenarios.remove_file(lost) }
+    untouched = files_below("s")
+    expect record(slope).exit_code == 1 and files_below("s") == untouched
   })
 }
 

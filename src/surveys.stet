@@ -78,6 +78,11 @@ pub fn Survey.open(top: Path) -> Survey {
     result.is_loaded_from(top) and has_saved(result.saved) and Survey.commit never failed
   }
 
+  // Nothing is removed, and no survey is opened, until every survivor has been found at full size.
+  claim before remove_unfinished(_, _) { has_found_survivors(top) }
+  claim before Survey.commit(_) { has_found_survivors(top) }
+  claim if succeeds { has_found_survivors(top) }
+
   manifest.check_exists(top)
   lock = lock_folder(top)
   locked = io.stat(top) else fail moved(top)
@@ -100,6 +105,20 @@ pub fn Survey.open(top: Path) -> Survey {
 
 spec fn Survey.is_loaded_from(self, top: Path) -> Bool {
   @top == top and last manifest.load(top) returned loaded and identical(@sample, loaded)
+}
+
+spec fn has_found_survivors(top: Path) -> Bool {
+  last manifest.load(top) returned sample and every picture: Picture {
+    if sample.keeps(picture) { has_found(top, sample.plan, picture) }
+  }
+}
+
+spec fn has_found(top: Path, plan: Plan, picture: Picture) -> Bool {
+  any io.stat(path) returned some(found) {
+    path == picture_path(top, plan, picture.frame).any_links()
+      and found.kind is :file
+      and found.size >= picture.size
+  }
 }
 
 // Counts the next picture, and keeps it if it ranks well enough. One that can't be read or stored
