@@ -12,9 +12,6 @@
 - **Should a stray depth reading open a band?** It does, even one above the surface, and the
   others' shares shrink for good. A feeder has to correct the readings that it doesn't believe.
   Four strays cut a band of 100 survivors to 20. The plan could have a range of depths instead.
-- **Should `record` refuse to start if a survivor was emptied or shrunk to make room?** It only looks
-  for each survivor's name, and only at the start, so such a loss waits for `verify`. Comparing sizes
-  would catch it, but would also stop a survey whose pictures have had labels written into them.
 - **Should a header name its tow?** It doesn't, so another tow that starts at exactly the next frame
   is taken for the rest of this one.
 - **Will it record to FAT or exFAT, as on most memory cards?** Nothing stops that, but they have no
@@ -32,6 +29,7 @@
    never costs a survivor its place, and no later picture gets ahead of it.
 8. The same pictures give the same sample with or without checksums, however many garbled tries were
    refused on the way.
+9. `record` takes in nothing if it starts with a survivor that's missing or cut short.
 
 ## Other rules
 - Bands get equal shares: the capacity divided by the number of bands, rounded down. A sparse
@@ -51,7 +49,9 @@
   reef's first version began.
 - A picture that fails its checksum is reported as that, and not as another tow or a band too many.
   If the input ends inside a picture, that's what is reported, with or without a checksum.
-- `record` refuses to start while a survivor's file is missing. Putting it back lets it go on.
+- `record` looks at the survivors only as it starts, and names the first bad one. A link that dangles
+  or loops counts as missing. A survivor that can't be looked up stops it with exit code 3.
+- Evicting a survivor that's a link removes only the link.
 - In pictures/, `record` removes unfinished files, and any file that's named like a frame's picture
   but isn't in the sample. It stops if it can't remove a picture, whole or unfinished. It leaves
   other files alone.

@@ -62,6 +62,11 @@ After a crash or a failed write, run `record` again, and replay the stream from 
 wasn't saved, or from any earlier one. Frames that were counted are skipped. A stream that starts
 any later is refused, since dropping the picture that didn't fit would favor small ones.
 
+`record` refuses to start, with exit code 1, while a survivor's file is missing, is shorter than was
+recorded or isn't a file. It names the file and removes nothing, and putting it back lets it go on. A
+file of the same size or longer will do, as labels may have been written into it. A link is judged by
+what it leads to, even on another disk, though `verify` can't read one that leaves pictures/.
+
 A feeder that can't hold the whole tow passes `--acknowledge` and reads the recorder's output. It
 prints `saved N` at the start and after each save, and the feeder can then forget frames 1 to N. A
 kept picture is saved at once. Counts are saved between pictures, a second after they change, and on

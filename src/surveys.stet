@@ -87,14 +87,15 @@ pub fn Survey.open(top: Path) -> Survey {
   lock = lock_folder(top)
   locked = io.stat(top) else fail moved(top)
   sample = manifest.load(top)
+  check_survivors(top, sample)
   io.make_folders(pictures_in(top))
   check_in_place(top, locked)
   remove_unfinished(pictures_in(top), sample.plan)
   stored = stored_frames(top, sample.plan)
 
-  // Whoever makes room on a full disk may well delete the largest pictures, which is a bias too.
-  if sample.survivors().first_where(picture => not stored.has(picture.frame)) is some(lost) {
-    fail error.other("the sample has lost {picture_path(top, sample.plan, lost.frame).display()}")
+  // Evictions go by this listing, so a survivor that isn't in it would never be removed.
+  if sample.survivors().first_where(picture => not stored.has(picture.frame)) is some(unlisted) {
+    fail lost(picture_path(top, sample.plan, unlisted.frame))
   }
 
   // The manifest is saved again before anything is removed, since it may not be durable yet.
@@ -120,6 +121,36 @@ spec fn has_found(top: Path, plan: Plan, picture: Picture) -> Bool {
       and found.size >= picture.size
   }
 }
+
+// Whoever makes room on a full disk may well delete or empty the largest pictures, which is a bias
+// too. A longer file may only have had labels written into it, and a link may lead to another disk.
+fn check_survivors(top: Path, sample: Sample) {
+  claim every picture: Picture {
+    if succeeds and sample.keeps(picture) { has_found(top, sample.plan, picture) }
+  }
+
+  survivors = sample.survivors()
+  for at, picture in survivors {
+    invariant every checked in survivors[..at] { has_found(top, sample.plan, checked) }
+
+    path = picture_path(top, sample.plan, picture.frame)
+
+    // Links that form a loop are `invalid`, and lead to nothing.
+    stat = io.stat(path.any_links()) catch io.Error { reason: :invalid, .. } { none }
+    found = stat else fail lost(path)
+    if found.kind is not :file {
+      fail error.other("the survivor {path.display()} isn't a file")
+    }
+
+    if found.size < picture.size {
+      fail error.other(
+        "the survivor {path.display()} has only {found.size} of its {picture.size} bytes"
+      )
+    }
+  }
+}
+
+fn lost(path: Path) -> error.Error { error.other("the sample has lost {path.display()}") }
 
 // Counts the next picture, and keeps it if it ranks well enough. One that can't be read or stored
 // isn't counted, so it remains the only picture that can come next.

@@ -64,6 +64,21 @@ grep -q 'resume at frame 7' err || fail "unexpected message: $(cat err)"
 "$PROGRAM" record limited < tow
 diff -r calm limited
 
+# A survivor that's linked to a place outside the survey is judged by what's there. Frame 1 is later
+# evicted, which removes only the link.
+start_survey linked
+head -c 109 tow | "$PROGRAM" record linked
+mv linked/pictures/00000001.jpg original
+ln -s "$PWD/moved" linked/pictures/00000001.jpg
+expect_exit 1 "$PROGRAM" record linked < tow
+head -c 100 original > moved
+expect_exit 1 "$PROGRAM" record linked < tow
+grep -q '00000001.jpg has only 100 of its 101 bytes' err || fail "unexpected message: $(cat err)"
+cp original moved
+"$PROGRAM" record linked < tow
+diff -r calm linked
+cmp original moved
+
 # A recorder that's waiting on a pipe keeps another out, and ends by the signal that stops it.
 start_survey live
 mkfifo camera
