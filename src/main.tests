@@ -98,6 +98,15 @@ test "a plan that's out of range is a usage error" with scenarios {
   with_machine(() => { expect run_command("init s {options}").exit_code == 2 })
 }
 
+test "init refuses an extension of more than 32 characters, and creates nothing" with scenarios {
+  extension = "a".repeat(each(247, 33))
+  with_machine(() => {
+    attempt = run_command("{init} --extension {extension}")
+    expect attempt.exit_code == 2 and attempt.stdout == "" and not io.exists("s")
+    expect attempt.stderr.contains("--extension") and attempt.stderr.contains("at most 32")
+  })
+}
+
 test "whatever fails, init happens completely or not at all" with scenarios {
   with_machine(() => check_all_or_nothing(init))
 }
