@@ -1,4 +1,5 @@
 // These tests run the real main on a simulated machine.
+import codec
 import file_details
 import system
 import server/scenarios {
@@ -104,6 +105,35 @@ test "init refuses an extension of more than 32 characters, and creates nothing"
     attempt = run_command("{init} --extension {extension}")
     expect attempt.exit_code == 2 and attempt.stdout == "" and not io.exists("s")
     expect attempt.stderr.contains("--extension") and attempt.stderr.contains("at most 32")
+  })
+}
+
+test "whatever its extension's length, a survey can store its pictures or isn't started"
+    with scenarios {
+  setup = Setup { extension: "Cr2".repeat(100)[..each(1..=300)] }
+  with_machine(() => {
+    attempt = run_command("init s {setup.options()}")
+    if attempt.exit_code == 0 {
+      expect record(dive) == CommandResult {} and stored_files() == fair_sample(dive, setup)
+    } else {
+      expect setup.extension.size > 32 and attempt.exit_code == 2 and not io.exists("s")
+    }
+  })
+}
+
+// An earlier version's `init` wrote this, with seed 7, capacity 4 and an extension of 40 letters.
+const long_extension_manifest =
+  "84d355d970c090f8bb6084164591a545b8e9ec19881304582861616161616161616161616161616161616161"
+    + "61616161616161616161616161616161616161616107e0e07f9f6fa9"
+
+test "a survey that already has a longer extension still works" with scenarios {
+  setup = Setup { extension: "a".repeat(40) }
+  with_machine(() => {
+    write_file("s/manifest", codec.from_hex(long_extension_manifest) else panic("that isn't hex"))
+    expect record(dive) == CommandResult {} and stored_files() == fair_sample(dive, setup)
+    expect run_command("init s {setup.options()}").exit_code == 2
+    expect run_command("list s") == CommandResult { stdout: fair_list(dive, setup) }
+    expect run_command("report s").exit_code == 0 and run_command("verify s").exit_code == 0
   })
 }
 
