@@ -39,6 +39,7 @@
 - A depth has to be within 11,000 m of the surface, and a header's line at most 256 bytes with its
   newline. A picture may be empty, and its bytes are never interpreted.
 - A survey's plan can't change. `init` with the same plan keeps the survey, and another is refused.
+- `init` refuses an extension of over 32 characters even if the survey already has that one.
 - To `init`, a folder with lost+found isn't empty, so a survey on a new disk needs a subfolder.
 - A second `record` or `init` on a survey that's being recorded is refused, and doesn't wait.
 - If a survey's folder is moved during a recording, intake stops at the next write, with exit code 1.

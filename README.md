@@ -31,7 +31,7 @@ depth (m)  seen  kept  each represents
 
 | Command | What it does |
 |-|-|
-| `init FOLDER --seed N --capacity N` | Starts a survey in an empty folder. `--band-width` is 5 meters and `--extension` is jpg by default. |
+| `init FOLDER --seed N --capacity N` | Starts a survey in an empty folder. `--band-width` is 5 meters and `--extension` is jpg by default. An extension is at most 32 letters and digits. |
 | `record FOLDER` | Takes in pictures from standard input, and keeps the sample in FOLDER/pictures. |
 | `report FOLDER` | Shows what each band has seen and kept. |
 | `list FOLDER` | Prints a CSV row for each survivor, with its file, depth and weight. |

@@ -19,11 +19,14 @@ type Command =
   | verify(folder: cli.File)                 // check the survivors' files against their checksums
 
 data InitOptions {
-  seed: u64,                     // the same seed gives the same sample
-  capacity: Capacity,            // how many pictures to keep in all
-  band_width: BandWidth = 5,     // the height of a depth band
-  extension: Extension = "jpg",  // what the pictures' names end with
+  seed: u64,                        // the same seed gives the same sample
+  capacity: Capacity,               // how many pictures to keep in all
+  band_width: BandWidth = 5,        // the height of a depth band
+  extension: NewExtension = "jpg",  // what the pictures' names end with
 }
+
+// The limit isn't on Extension, since a manifest that has a longer one still has to load.
+type NewExtension = Extension where it.size <= 32, "must be at most 32 characters"
 
 data RecordOptions {
   acknowledge: Bool,  // print "saved N" once the first N frames need no replay
