@@ -1,21 +1,11 @@
 # Notes
 
 ## Open questions
-- **How do pictures arrive?** SPEC.md doesn't say. They come on standard input, each after a line
-  that gives its frame number, depth and size, so any camera needs only a small feeder.
-- **What if the camera can't replay?** A stream that skips a frame is refused, since the frame lost
-  to a full disk or a kill is likelier to be a large one. If it's gone for good, the sample so far
-  stands, and the rest of the tow needs a new survey.
-- **Is the bound in pictures or in bytes?** In pictures. A bound in bytes would favor small ones.
-- **What if there are more bands than the capacity has places?** Intake stops at the first picture
-  of the band that doesn't fit, since some band would be left with nothing to represent it.
-- **Should a stray depth reading open a band?** It does, even one above the surface, and the
-  others' shares shrink for good. A feeder has to correct the readings that it doesn't believe.
-  Four strays cut a band of 100 survivors to 20. The plan could have a range of depths instead.
-- **Should a header name its tow?** It doesn't, so another tow that starts at exactly the next frame
-  is taken for the rest of this one.
-- **Will it record to FAT or exFAT, as on most memory cards?** Nothing stops that, but they have no
-  journal, so a power cut there can lose the manifest. `init` could refuse them.
+- **Should `verify` follow a survivor's link out of pictures/?** `record` does, to learn its size.
+  `verify` says that access is denied and exits with 3, so nothing checks that picture's contents.
+- **Should `record` refuse a survivor that's a link to another frame's file,** as a tool that merges
+  duplicates may leave? It's accepted. If that other file is then removed from pictures/, the survivor
+  is lost, and only the next `record` or `verify` says so.
 
 ## Rules that must always hold
 1. Each band keeps exactly the best-ranked of the pictures that it has seen, and a picture's size
@@ -32,17 +22,28 @@
 9. `record` takes in nothing if it starts with a survivor that's missing or cut short.
 
 ## Other rules
+- Pictures come on standard input, so any camera needs only a small feeder.
+- A stream that skips a frame is refused. If that frame is gone for good, the sample so far stands,
+  and the rest of the tow needs a new survey.
+- The bound is in pictures, since one in bytes would favor small ones.
+- Intake stops at the first picture of a band that the capacity has no place for.
+- A stray depth opens a band, even above the surface, and the others' shares shrink for good. A
+  feeder has to correct the readings that it doesn't believe.
+- A header doesn't name its tow, so another tow that starts at exactly the next frame is taken for
+  the rest of this one.
+- FAT and exFAT are allowed, though a power cut there can lose the manifest.
 - Bands get equal shares: the capacity divided by the number of bands, rounded down. A sparse
   band's spare places aren't lent to the others.
 - A depth on the border of two bands belongs to the deeper one.
 - If two ranks tie, the earlier picture wins.
 - A depth has to be within 11,000 m of the surface, and a header's line at most 256 bytes with its
-  newline. A picture may be empty, and its bytes are never interpreted.
+  checksum and newline. A picture may be empty, and its bytes are never interpreted.
 - A survey's plan can't change. `init` with the same plan keeps the survey, and another is refused.
 - `init` refuses an extension of over 32 characters even if the survey already has that one.
 - To `init`, a folder with lost+found isn't empty, so a survey on a new disk needs a subfolder.
 - A second `record` or `init` on a survey that's being recorded is refused, and doesn't wait.
 - If a survey's folder is moved during a recording, intake stops at the next write, with exit code 1.
+  A swap in the few system calls between that check and the write goes unnoticed.
 - While the stream stalls inside a picture or its header, unsaved counts wait for it to go on.
 - Within one run's stream, each frame has to follow the one before it. A replay needs a new run.
 - A replay is refused if frame 1, a survivor or the last counted frame differs in depth, size or

@@ -35,7 +35,7 @@ depth (m)  seen  kept  each represents
 | `record FOLDER` | Takes in pictures from standard input, and keeps the sample in FOLDER/pictures. |
 | `report FOLDER` | Shows what each band has seen and kept. |
 | `list FOLDER` | Prints a CSV row for each survivor, with its file, depth and weight. |
-| `verify FOLDER` | Checks each survivor's file against its checksum. |
+| `verify FOLDER` | Checks that each survivor's file is as it was recorded. |
 
 The last three can run during a recording. The exit code is 1 for refused input or a damaged survey,
 2 for a wrong command line, and 3 if a file, the input or the output couldn't be read or written.
@@ -77,6 +77,9 @@ which holds the counts and the selection. It's rewritten for each kept picture, 
 capacity of up to some tens of thousands. This version reads the first version's manifests, but that
 one calls this one's damaged, so don't go back to it during a survey.
 
+Stop a recording before you move its folder. `record` checks for a move just before each write, but
+if another survey takes the folder's name in the few system calls between, that write goes to it.
+
 ## How sure it is
 
 **Proved, for any plan and stream:**
@@ -96,6 +99,12 @@ one calls this one's damaged, so don't go back to it during a survey.
 - `saved N` is printed only after a manifest that counts N frames has been saved.
 - A picture whose file can't be written isn't counted. Once a picture or the manifest couldn't be
   written, that run takes in no other picture, and the recording fails.
+- A picture is counted, evicts another or passes as a repeat only if the bytes that were read for it
+  have its header's size, and its checksum if it has one. Once one hasn't, that run takes in no other
+  picture, and the recording fails. That a kept file has just those bytes, and that a refused
+  picture leaves none, is only tested.
+- `record` takes in and removes nothing until it has found that each survivor is, or leads to, a
+  file of at least its recorded size. It looks only once, at the start.
 - A weight is the band's count divided by its survivors, to the nearest millionth, and a band's
   borders enclose its pictures' depths. Putting those numbers in `report` and `list` is only tested.
 
@@ -106,13 +115,15 @@ tested that the next run finds on the disk what the last one left there. They al
 signal cancels the work, and that a path always leads to the same folder.
 
 **Checked at run time:** that a manifest matches its checksum and its counts add up, that each frame
-of a stream follows the one before it, that every survivor's name is in pictures/ when recording
-starts, and, just before each write, that the survey's folder hasn't been moved.
+of a stream follows the one before it, and, just before each write, that the survey's folder hasn't
+been moved.
 
 **Only tested:**
 - The sample is the same with or without kills, power cuts and disk failures. They're simulated at
   the file operations, also while a new band evicts several pictures and while `record` clears up
   after a kill. The built program gets real kills and a real failed write, but no real power cut.
+- The sample is the same with or without checksums, and after any number of garbled tries.
+- Each length of extension that `init` takes can be stored, and a survey with a longer one opens.
 - A signal at any sync leaves just the survivors in pictures/, and doesn't hide a write that failed.
 - Ranks follow the formula above, and give every frame the same chance.
 - The files, `list` and `report` match a plain model, for generated plans and depths.
