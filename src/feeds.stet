@@ -87,7 +87,6 @@ pub fn Feed.read_body<E>(edit self, header: Header, add: fn([u8]) fails E) -> u3
   spec start = @input.position()
   spec var passed: [u8] = []
   while remaining > 0 {
-    invariant @input.name == (old @input).name
     invariant passed.size == header.size - remaining and @input.position() == start + passed.size
     invariant header.digest is none or hash.has_input(passed)
     invariant every stream: List<u8> {

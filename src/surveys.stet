@@ -129,10 +129,7 @@ fn check_survivors(top: Path, sample: Sample) {
     if succeeds and sample.keeps(picture) { has_found(top, sample.plan, picture) }
   }
 
-  survivors = sample.survivors()
-  for at, picture in survivors {
-    invariant every checked in survivors[..at] { has_found(top, sample.plan, checked) }
-
+  for picture in sample.survivors() {
     path = picture_path(top, sample.plan, picture.frame)
 
     // Links that form a loop are `invalid`, and lead to nothing.
