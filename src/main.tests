@@ -477,6 +477,16 @@ test "even an empty picture needs a file" with scenarios {
   })
 }
 
+test "a survivor that can't be looked up stops record, but isn't called lost" with scenarios {
+  with_survey(() => {
+    expect record(dive[..4]) == CommandResult {}
+    main_host().edit_disk(disk => { disk.denied = ["s/pictures/00000004.jpg"] })
+    stderr = "reef: \"s/pictures/00000004.jpg\": access is denied\n"
+    expect run_command("record s --acknowledge", input: stream(dive))
+      == CommandResult { exit_code: 3, stderr }
+  })
+}
+
 test "nothing that a kill left is removed while a survivor is lost" with scenarios {
   with_setup(narrow, () => {
     leave(each(Wreck.all))
