@@ -1,15 +1,11 @@
 # Notes
 
 ## Open questions
-- **Should `verify` follow a survivor's link out of pictures/?** `record` does, to learn its size.
-  `verify` says that access is denied and exits with 3, so nothing checks that picture's contents.
-- **Should `record` refuse a survivor that's a link to another frame's file,** as a tool that merges
-  duplicates may leave? It's accepted. If that other file is then removed from pictures/, the survivor
-  is lost, and only the next `record` or `verify` says so.
+None.
 
 ## Rules that must always hold
-1. Each band keeps exactly the best-ranked of the pictures that it has seen, and a picture's size
-   or contents never affect its chance.
+1. Each band keeps exactly the best-ranked of the pictures that it has seen, however its places have
+   changed, and a picture's size or contents never affect its chance.
 2. The sample never exceeds the capacity, and no band that has been seen is left without a picture.
 3. Every picture is counted exactly once, whatever is replayed.
 4. The same seed and input give the same sample, with or without kills and power cuts.
@@ -20,25 +16,35 @@
 8. The same pictures give the same sample with or without checksums, however many garbled tries were
    refused on the way.
 9. `record` takes in nothing if it starts with a survivor that's missing or cut short.
+10. A picture that's set aside is counted exactly once, is never written or kept, and its arrival
+    changes no band's count, survivors or weight.
+11. With `--fill`, after every frame, the sample holds as many pictures as the capacity, or all that
+    weren't set aside if those are fewer.
 
 ## Other rules
 - Pictures come on standard input, so any camera needs only a small feeder.
 - A stream that skips a frame is refused. If that frame is gone for good, the sample so far stands,
   and the rest of the tow needs a new survey.
 - The bound is in pictures, since one in bytes would favor small ones.
-- Intake stops at the first picture of a band that the capacity has no place for.
-- A stray depth opens a band, even above the surface, and the others' shares shrink for good. A
-  feeder has to correct the readings that it doesn't believe.
+- Intake stops at the first picture of a band that the capacity has no place for, even with `--fill`.
+- A stray depth that the limits don't rule out opens a band, even above the surface. Without
+  `--fill`, the others' shares then shrink for good.
+- A picture that's set aside is otherwise a frame like any other. It's numbered in order, checked
+  against its checksum, saved in the counts, acknowledged, and skipped in a replay.
+- A limit is a depth, so it may be negative, but not `?`. Given only one, `init` doesn't count the
+  bands, and takes even a limit that leaves no depth inside.
 - A header doesn't name its tow, so another tow that starts at exactly the next frame is taken for
   the rest of this one.
 - FAT and exFAT are allowed, though a power cut there can lose the manifest.
-- Bands get equal shares: the capacity divided by the number of bands, rounded down. A sparse
-  band's spare places aren't lent to the others.
+- Without `--fill`, bands get equal shares: the capacity divided by the number of bands, rounded
+  down. A sparse band's spare places aren't lent to the others.
 - A depth on the border of two bands belongs to the deeper one.
 - If two ranks tie, the earlier picture wins.
-- A depth has to be within 11,000 m of the surface, and a header's line at most 256 bytes with its
-  checksum and newline. A picture may be empty, and its bytes are never interpreted.
-- A survey's plan can't change. `init` with the same plan keeps the survey, and another is refused.
+- A depth has to be `?` or within 11,000 m of the surface, whatever the limits, and a header's line
+  at most 256 bytes with its checksum and newline. A picture may be empty, and its bytes are never
+  interpreted.
+- A survey's plan, which includes its limits and `--fill`, can't change. `init` with the same plan
+  keeps the survey, and another is refused.
 - `init` refuses an extension of over 32 characters even if the survey already has that one.
 - To `init`, a folder with lost+found isn't empty, so a survey on a new disk needs a subfolder.
 - A second `record` or `init` on a survey that's being recorded is refused, and doesn't wait.
@@ -48,11 +54,13 @@
 - Within one run's stream, each frame has to follow the one before it. A replay needs a new run.
 - A replay is refused if frame 1, a survivor or the last counted frame differs in depth, size or
   contents. Other frames aren't remembered, so they aren't compared. Nor is frame 1 in a survey that
-  reef's first version began.
+  reef's first version began. A frame that was set aside is compared by the depth that it came with,
+  and `?` differs from every number.
 - A picture that fails its checksum is reported as that, and not as another tow or a band too many.
   If the input ends inside a picture, that's what is reported, with or without a checksum.
 - `record` looks at the survivors only as it starts, and names the first bad one. A link that dangles
   or loops counts as missing. A survivor that can't be looked up stops it with exit code 3.
+- `verify` follows a survivor's link wherever it leads, and one that dangles or loops is damage.
 - Evicting a survivor that's a link removes only the link.
 - In pictures/, `record` removes unfinished files, and any file that's named like a frame's picture
   but isn't in the sample. It stops if it can't remove a picture, whole or unfinished. It leaves
