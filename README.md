@@ -65,7 +65,9 @@ any later is refused, since dropping the picture that didn't fit would favor sma
 `record` refuses to start, with exit code 1, while a survivor's file is missing, is shorter than was
 recorded or isn't a file. It names the file and removes nothing, and putting it back lets it go on. A
 file of the same size or longer will do, as labels may have been written into it. A link is judged by
-what it leads to, even on another disk, though `verify` can't read one that leaves pictures/.
+what it leads to, even on another disk, and `verify` follows it too. That includes a link to another
+frame's file, as a tool that merges duplicates may leave. But if that frame is evicted, the survivor
+is lost with it, and only the next `record` or `verify` says so.
 
 A feeder that can't hold the whole tow passes `--acknowledge` and reads the recorder's output. It
 prints `saved N` at the start and after each save, and the feeder can then forget frames 1 to N. A

@@ -3,6 +3,6 @@ stet 55 sha384:26ddffcae810c9e652173bd82c143449b901fbec22662ef3d37be99e9c436ea6b
 // All that this program may access. If its code needs more, stet check says what to add.
 limits src/main.stet
   may edit args
-  // A survivor may be a link to another disk, and `record` looks up the size of what it leads to.
+  // A survivor may be a link to another disk, which `record` and `verify` follow.
   may read anything
-  only src/surveys may use Path.any_links
+  only src/audits, src/surveys may use Path.any_links

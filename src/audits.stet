@@ -24,7 +24,8 @@ pub fn audit(top: Path) -> List<Finding> {
 fn inspect(path: Path, picture: Picture) -> Finding? {
   frame = picture.frame
   is_whole = has_contents_of(path, picture) catch e {
-    is_damage = e.reason is :missing | :not_file | :is_folder | :not_folder
+    // Links that form a loop are `invalid`, and lead to nothing.
+    is_damage = e.reason is :missing | :invalid | :not_file | :is_folder | :not_folder
     return Finding { frame, problem: e.unquoted(), is_damage }
   }
 
@@ -33,7 +34,7 @@ fn inspect(path: Path, picture: Picture) -> Finding? {
 }
 
 fn has_contents_of(path: Path, picture: Picture) -> Bool {
-  file = io.open(path)
+  file = io.open(path.any_links())  // A survivor may be a link to another disk.
   if file.size() != picture.size { return false }
 
   var checksum: u32 = 0

@@ -1085,6 +1085,33 @@ test "verify reports damage even beside a survivor that it can't read" with scen
   })
 }
 
+test "verify judges a link by what it leads to, wherever that is" with scenarios {
+  stand_in = each(StandIn.all)
+  with_survey(() => {
+    expect record(dive) == CommandResult {}
+    target = system.any_path(each("/here/s/pictures/moved", "/here/s/moved", "/tmp/moved"))
+    put(stand_in, target, dive[3].contents)
+    io.remove("s/pictures/00000004.jpg")
+    file_details.make_symlink(target, system.any_path("/here/s/pictures/00000004.jpg"))
+
+    check = run_command("verify s")
+    if stand_in is :original {
+      expect check == CommandResult { stdout: "every survivor is intact\n" }
+    } else {
+      expect check.exit_code == 1 and check.stdout.starts_with("s/pictures/00000004.jpg: ")
+    }
+  })
+}
+
+test "a survivor that links to another frame's file is accepted" with scenarios {
+  with_survey(() => {
+    expect run_command("record s", input: "1 2 4\nreef2 2 4\nreef") == CommandResult {}
+    io.remove("s/pictures/00000002.jpg")
+    file_details.make_symlink("00000001.jpg", "s/pictures/00000002.jpg")
+    expect record([]) == CommandResult {} and run_command("verify s").exit_code == 0
+  })
+}
+
 test "verify doesn't take an eviction for a loss" with scenarios {
   with_survey(() => {
     expect record(dive[..3]) == CommandResult {}

@@ -74,7 +74,9 @@ expect_exit 1 "$PROGRAM" record linked < tow
 head -c 100 original > moved
 expect_exit 1 "$PROGRAM" record linked < tow
 grep -q '00000001.jpg has only 100 of its 101 bytes' err || fail "unexpected message: $(cat err)"
+expect_exit 1 "$PROGRAM" verify linked
 cp original moved
+"$PROGRAM" verify linked
 "$PROGRAM" record linked < tow
 diff -r calm linked
 cmp original moved
