@@ -1,6 +1,6 @@
 #!/bin/sh
 # Turns a tow's log into the stream that `reef record` reads. The log comes on standard input, and
-# each of its lines is a depth in meters, a space, and a picture's path.
+# each of its lines is a depth in meters, or ? for no reading, a space, and a picture's path.
 set -e
 
 frame=0

@@ -2,8 +2,13 @@
 import bytes { Bytes }
 import ./plans { Depth, Frame, Share }
 
-// What's known of a picture, apart from its bytes. `checksum` is their CRC-32C.
-pub data Picture { frame: Frame, depth: Depth, rank: u64, size: Size, checksum: u32 }
+// What's known of a picture, apart from its bytes. `checksum` is their CRC-32C, and `depth` is none
+// if there was no reading.
+pub data Picture { frame: Frame, depth: Depth?, rank: u64, size: Size, checksum: u32 }
+
+pub fn Picture.banded_depth(self) -> Depth {
+  @depth else panic("a picture with no depth belongs to no band")
+}
 
 pub type Band { pub readonly seen: Size = 0, pub readonly kept: List<Picture> = [] }
   claim every i in 1..@kept.size { @kept[i - 1].rank <= @kept[i].rank }

@@ -1,5 +1,5 @@
 // Reads the camera's stream. Each picture is a line, FRAME DEPTH SIZE with an optional CHECKSUM,
-// and then SIZE bytes.
+// and then SIZE bytes. DEPTH is ? if there was no reading.
 import codec
 import crc
 import io
@@ -13,7 +13,7 @@ const max_header_bytes = 256
 // The SHA-256 of a picture's bytes, as the feeder knew them.
 pub type Digest = List<u8> where it.size == 32
 
-pub data Header { frame: Frame, depth: Depth, size: Size, digest: Digest? }
+pub data Header { frame: Frame, depth: Depth?, size: Size, digest: Digest? }
 
 spec fn Header.describes(self, picture: [u8]) -> Bool {
   picture.size == @size and if @digest is some(digest) { sha256.sha256_of(picture) == digest }
@@ -123,7 +123,7 @@ fn parse_header(line: [u8]) -> Header? {
   [frame, depth, size, ..] = fields else return none
   Header {
     frame: try Frame.of(try frame.to_int()),
-    depth: try Depth.of(try Meters.read(depth)),
+    depth: if depth == "?" { none } else { try Depth.of(try Meters.read(depth)) },
     size: try Size.of(try size.to_int()),
     digest: match fields[3..] {
       [] => none

@@ -10,7 +10,8 @@ fn read_all(stream: [u8]) -> List<Text> {
     var body = List<u8>()
     checksum = feed.read_body(header, piece => body.extend(piece))
     expect body.size == header.size and checksum == crc.crc32c(0, body)
-    pictures.push("{header.frame} {header.depth} {body.utf8_lossy()}")
+    depth = if header.depth is some(meters) { "{meters}" } else { "none" }
+    pictures.push("{header.frame} {depth} {body.utf8_lossy()}")
   }
 
   pictures
@@ -20,6 +21,10 @@ test "pictures may hold any bytes, or none" {
   expect read_all("").is_empty()
   expect read_all("8 1.5 3\na\nb9 -0.02 0\r\n10 11000 1\nc")
     == ["8 1.500 a\nb", "9 -0.020 ", "10 11000.000 c"]
+}
+
+test "a depth may be a question mark" {
+  expect read_all("1 ? 1\na2 ? 3 {sum_abc}\nabc3 0 0\n") == ["1 none a", "2 none abc", "3 0.000 "]
 }
 
 test "a picture may be larger than one read" {
@@ -38,6 +43,11 @@ test "a bad header is refused with its offset" {
     "2 11000.001 1\n",
     "2 -11000.001 1\n",
     "2 3.0001 1\n",
+    "2 ?? 1\n",
+    "2 -? 1\n",
+    "2 3? 1\n",
+    "? 3 1\n",
+    "2 3 ?\n",
     "2 3 -1\n",
     "2 3 9223372036854775807\n",
     "2 3 0",

@@ -9,7 +9,9 @@ import server/scenarios {
 import unix
 import ./manifest
 import ./samples { Sample }
-import ./tows { Setup, Shot, fair_list, fair_report, fair_sample, stream, tow, tow_in_mm }
+import ./tows {
+  Setup, Shot, fair_list, fair_report, fair_sample, stream, tow, tow_in_mm, without_depths,
+}
 
 const init = "init s --seed 7 --capacity 4"
 
@@ -45,6 +47,10 @@ fn files_below(folder: Str) -> Map<Text, Text> {
   }
 
   files
+}
+
+fn single_spaced(report: Str) -> List<Text> {
+  report.lines().map(line => line.words().list().join(" "))
 }
 
 fn refusal(message: Str) -> CommandResult {
@@ -179,7 +185,8 @@ test "a replay that differs in the first frame, a survivor or the last is refuse
   var other = copy dive
   edit changed = other[frame - 1]
   if each(true, false) {
-    changed.depth_mm += each(1, 1000)
+    offset = each(1, 1000)
+    changed.depth_mm = changed.depth_mm.map(depth_mm => depth_mm + offset)
   } else {
     changed.contents = changed.contents.replace("<", "(")
   }
@@ -370,6 +377,52 @@ test "intake stops at a band that the capacity has no place for" with scenarios 
   })
 }
 
+test "a picture with no depth is counted and acknowledged, but never written" with scenarios {
+  // The first four frames take every place, and a band more would stop intake.
+  shots = tow([0, 5, 10, 15]) + [Shot { frame: 5, depth_mm: none, contents: "big".repeat(100_000) }]
+  with_survey(() => {
+    expect record(shots[..4]) == CommandResult {}
+    main_host().edit_disk(disk => { disk.free_bytes = 100_000 })
+    running = start_command("record s --acknowledge")
+    running.type_text(stream(shots))
+    wait(2s)
+    expect running.stdout() == "saved 4\nsaved 5\n"
+
+    power_loss()
+    expect record(shots) == CommandResult {} and stored_files() == fair_sample(shots[..4])
+    expect run_command("report s").stdout == """
+      seed 7, capacity 4: 5 seen, 4 kept
+      depth (m)  seen  kept  each represents
+      0 to 5        1     1                1
+      5 to 10       1     1                1
+      10 to 15      1     1                1
+      15 to 20      1     1                1
+      set aside: 1 with no depth
+
+      """
+  })
+}
+
+test "a picture with no depth has to match its checksum" with scenarios {
+  frame = each(1, 4)
+  with_survey(() => {
+    expect_garbling_is_refused(without_depths(dive, [1, 4]), 0, frame, each(Mishap.all), Setup {})
+  })
+}
+
+test "in a replay, no depth differs from every number" with scenarios {
+  frame = each(1, 3)
+  read = tow([0, 0, 0])
+  unread = without_depths(read, [frame])
+  (original, other) = each((read, unread), (unread, read))
+  with_survey(() => {
+    expect record(original) == CommandResult {}
+    cause = "this isn't a replay, since frame {frame} differs from the recorded one"
+    expect record(other) == CommandResult { exit_code: 1, stderr: stop_message(4, cause) }
+    expect record(original) == CommandResult {}
+  })
+}
+
 test "record needs a survey, with all of its pictures" with scenarios {
   with_survey(() => {
     expect run_command("record elsewhere") == refusal("there's no survey in elsewhere")
@@ -529,7 +582,8 @@ fn expect_fair_so_far(shots: [Shot], setup: Setup = Setup {}) {
   expected = fair_sample(shots[..sample.seen()], setup)
   selected = sample.survivors().map(picture => sample.plan.file_name(picture.frame))
   expect selected.sorted() == expected.keys().sorted()
-  expect sample.bands.values().sum(band => Int(band.seen)) == sample.seen()
+  expect sample.bands.values().sum(band => Int(band.seen)) + sample.aside.total() == sample.seen()
+  expect single_spaced(reports.summary(sample)) == fair_report(shots[..sample.seen()], setup)
   expect reports.survivors_csv(sample) == fair_list(shots[..sample.seen()], setup)
 
   files = stored_files()
@@ -1013,8 +1067,7 @@ test "for any plan, the files, the list and the report match the model after a r
     expect record(shots) == CommandResult {}
     expect stored_files() == fair_sample(shots, setup)
     expect run_command("list s") == CommandResult { stdout: fair_list(shots, setup) }
-    expect run_command("report s").stdout.lines().map(line => line.words().list().join(" "))
-      == fair_report(shots, setup)
+    expect single_spaced(run_command("report s").stdout) == fair_report(shots, setup)
     expect run_command("verify s").exit_code == 0
   })
 }

@@ -11,7 +11,7 @@ fn example() -> Sample {
 
 test "a sample reads back as it was written" { expect decode(encode(example())) == example() }
 
-data Arrival { depth: Depth, rank: u64, size: Size, checksum: u32 }
+data Arrival { depth: Depth?, rank: u64, size: Size, checksum: u32 }
 
 test "a sample that's read back after every picture equals one that never was" (
   seed: u64,
@@ -39,6 +39,17 @@ test "an empty sample reads back, and so does one with every number at its limit
   expect decode(encode(sample)) == sample
 }
 
+fn recorded(plan: Plan, shots: [(Depth, Str)]) -> Sample {
+  var sample = Sample(plan)
+  for (depth, contents) in shots {
+    frame = sample.seen() + 1
+    checksum = crc.crc32c(0, contents)
+    sample.add(Picture { frame, depth, rank: plan.rank_of(frame), size: contents.size, checksum })
+  }
+
+  sample
+}
+
 // The first version of reef wrote this. A survey that's under way has to survive an upgrade.
 const first_version =
   "83d355d970f8bb6401822f9638af02a105bc329f60aca387abfcfa1fb7d2cfc09f301c111987130300002082"
@@ -47,18 +58,25 @@ const first_version =
 
 test "a manifest from the first version is still read as it was meant" {
   plan = Plan { seed: 7, capacity: 3, band_width: 2.5, extension: "png" }
-  shots: List<(Depth, Str)> = [(3.2, "a"), (-0.1, "bb"), (4.999, "")]
-  var sample = Sample(plan)
-  for (depth, contents) in shots {
-    frame = sample.seen() + 1
-    checksum = crc.crc32c(0, contents)
-    sample.add(Picture { frame, depth, rank: plan.rank_of(frame), size: contents.size, checksum })
-  }
-
+  sample = recorded(plan, [(3.2, "a"), (-0.1, "bb"), (4.999, "")])
   contents = codec.from_hex(first_version) else panic("that isn't hex")
   loaded = decode(contents) else panic("the manifest isn't read")
   expect (loaded.plan, loaded.bands, loaded.last) == (plan, sample.bands, sample.last)
   expect loaded.first is none
+}
+
+// The last version that set no picture aside wrote this.
+const before_setting_aside =
+  "84d355d970c090f8bb6400822f9638af02a105bc329f60aca387abfcfa1fb7d2cfc09f301c1119c309030000"
+    + "20822f9638af01a105bc329f60aca387abfcfa1f0cb9748175a38e8d3863021baf8145d60284164591a545b8"
+    + "e9ec19c4090343706e670785bc329f60aca387abfcfa1fe3b01eb6e7cea0d700011b3043d0c10185bc329f60"
+    + "aca387abfcfa1fb7d2cfc09f301c1119c30903000081eed7c7"
+
+test "so is one from before pictures could be set aside" {
+  plan = Plan { seed: 7, capacity: 3, band_width: 2.5, extension: "png" }
+  sample = recorded(plan, [(0, "a"), (-0.1, "bb"), (2.499, "")])
+  contents = codec.from_hex(before_setting_aside) else panic("that isn't hex")
+  expect decode(contents) == sample
 }
 
 test "any flipped bit or missing end is noticed" {

@@ -25,6 +25,16 @@ pub fn Plan.rank_of(self, frame: Frame) -> u64 {
   sha256.sha256("{@seed}:{frame}").be64(0) else panic("a digest has 32 bytes")
 }
 
+// Why a picture is set aside, which means that it's counted, but belongs to no band.
+pub type Reason = no_depth
+
+pub type Destination = band(Int) | aside(Reason)
+
+pub fn Plan.destination_of(self, reading: Depth?) -> Destination {
+  depth = reading else return :aside(:no_depth)
+  :band(@band_of(depth))
+}
+
 // Band 0 starts at the surface.
 pub fn Plan.band_of(self, depth: Depth) -> Int {
   claim result * @band_width.units <= depth.units < (result + 1) * @band_width.units

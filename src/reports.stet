@@ -5,7 +5,8 @@ import ./samples { Sample }
 
 type Weight = Decimal(6)
 
-// A table with a row for each band, shallowest first.
+// A table with a row for each band, shallowest first, and then a line for each kind that was set
+// aside.
 pub fn summary(sample: Sample) -> Text {
   plan = sample.plan
   var rows: List<List<Text>> = [["depth (m)", "seen", "kept", "each represents"]]
@@ -16,7 +17,14 @@ pub fn summary(sample: Sample) -> Text {
 
   kept = sample.survivors().size
   heading = "seed {plan.seed}, capacity {plan.capacity}: {sample.seen()} seen, {kept} kept\n"
-  heading + unicode.format_table(rows, [:left, :right, :right, :right])
+  heading + unicode.format_table(rows, [:left, :right, :right, :right]) + aside_lines(sample)
+}
+
+fn aside_lines(sample: Sample) -> Text {
+  aside = sample.aside
+  var lines = ""
+  if aside.no_depth > 0 { lines.add("set aside: {aside.no_depth} with no depth\n") }
+  lines
 }
 
 // A row for each survivor, by band and then by frame. No cell can hold anything that needs quoting.
@@ -28,7 +36,7 @@ pub fn survivors_csv(sample: Sample) -> Text {
     counts = "{band.seen},{band.kept.size},{brief(weight(band))}"
     for picture in band.kept.sorted_by(picture => picture.frame) {
       file = plan.file_name(picture.frame)
-      output.add("{file},{picture.frame},{brief(picture.depth)},{depths},{counts}\n")
+      output.add("{file},{picture.frame},{brief(picture.banded_depth())},{depths},{counts}\n")
     }
   }
 

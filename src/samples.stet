@@ -1,7 +1,7 @@
 // The selection across all bands. It decides what to keep, and knows nothing of files.
 import bytes { Bytes }
 import ./bands { Band, Picture }
-import ./plans { Depth, Frame, Plan, Share }
+import ./plans { Depth, Frame, Plan, Reason, Share }
 
 // `first` and `last` are the oldest and newest pictures that have been counted, whether or not they
 // were kept. A survey whose first picture was counted by reef's first version has no `first`.
@@ -10,6 +10,7 @@ pub type Sample {
   pub readonly bands: Map<Int, Band> = Map(),
   pub readonly first: Picture? = none,
   pub readonly last: Picture? = none,
+  pub readonly aside: Aside = Aside {},
 }
   claim @bands.size <= @plan.capacity
 
@@ -18,13 +19,24 @@ pub type Sample {
     band.kept.size >= 1 and band.kept.size == min(band.seen, @plan.capacity / @bands.size)
   }
 
-  // The bands' counts add up to the frames seen, and every survivor is one of those frames.
-  claim @bands.values().sum(band => band.seen) == (@last?.frame else 0)
+  // The counts add up to the frames seen, and every survivor is one of those frames.
+  claim @bands.values().sum(band => band.seen) + @aside.total() == (@last?.frame else 0)
   claim every _, band in @bands {
     every picture in band.kept { picture.frame <= (@last?.frame else 0) }
   }
 
 pub Sample is Bytes { is_saved = true }
+
+// How many pictures have been set aside, for each reason.
+pub data Aside { no_depth: Size = 0 }
+
+pub fn Aside.total(self) -> Int { @no_depth }
+
+fn Aside.count(edit self, reason: Reason) {
+  match reason {
+    :no_depth => @no_depth += 1
+  }
+}
 
 pub data TooManyBands { frame: Frame, depth: Depth }
 
@@ -41,17 +53,28 @@ pub fn Sample.new(plan: Plan) -> Sample {
 }
 
 // Whether every band has the best of its pictures in `stream`, as if it had had today's share from
-// the start.
+// the start, and the other pictures have been counted as set aside.
 pub spec fn Sample.is_sample_of(self, stream: [Picture]) -> Bool {
   @seen() == stream.size
-    and (every picture in stream { @bands.has(@plan.band_of(picture.depth)) })
+    and @aside.no_depth == count_aside(stream, @plan, :no_depth)
+    and has_every_band(@bands, stream, @plan)
     and every index, band in @bands {
       band.is_sample_of(in_band(stream, @plan, index), @plan.share(@bands.size))
     }
 }
 
 spec fn in_band(stream: [Picture], plan: Plan, index: Int) -> [Picture] {
-  stream.filter(picture => plan.band_of(picture.depth) == index)
+  stream.filter(picture => plan.destination_of(picture.depth) == :band(index))
+}
+
+spec fn count_aside(stream: [Picture], plan: Plan, reason: Reason) -> Int {
+  stream.count(picture => plan.destination_of(picture.depth) == :aside(reason))
+}
+
+spec fn has_every_band(by_index: Map<Int, Band>, stream: [Picture], plan: Plan) -> Bool {
+  every picture in stream {
+    if plan.destination_of(picture.depth) is :band(index) { by_index.has(index) }
+  }
 }
 
 // How many pictures have been counted. They're the frames from 1 to that number.
@@ -79,8 +102,9 @@ pub fn Sample.survivors(self) -> List<Picture> {
 pub fn Sample.kept_frames(self) -> Set<Frame> { Set.of(@survivors().map(picture => picture.frame)) }
 
 // Whether `add` would keep the next picture. It's decided before any of its bytes are read.
-pub fn Sample.would_keep(self, depth: Depth, rank: u64) -> Bool {
-  band = @bands.get(@plan.band_of(depth)) else return @bands.size < @plan.capacity
+pub fn Sample.would_keep(self, depth: Depth?, rank: u64) -> Bool {
+  :band(index) = @plan.destination_of(depth) else return false
+  band = @bands.get(index) else return @bands.size < @plan.capacity
   band.place_of(rank) < @plan.share(@bands.size)
 }
 
@@ -88,7 +112,9 @@ pub fn Sample.add(edit self, picture: Picture) {
   require picture.frame == @seen() + 1
   claim @plan == old @plan
   claim fails
-    == (old @bands.size == @plan.capacity and not (old @bands).has(@plan.band_of(picture.depth)))
+    == (@plan.destination_of(picture.depth) is :band(index)
+      and old @bands.size == @plan.capacity
+      and not (old @bands).has(index))
   claim if fails { identical(self, old self) } else { @last == picture }
   claim if succeeds {
     @first == if picture.frame == 1 { picture } else { old @first }
@@ -105,32 +131,40 @@ pub fn Sample.add(edit self, picture: Picture) {
     }
   }
 
-  index = @plan.band_of(picture.depth)
-  is_new = not @bands.has(index)
-  band_count = if is_new { @bands.size + 1 } else { @bands.size }
-  if band_count > @plan.capacity {
-    fail TooManyBands { frame: picture.frame, depth: picture.depth }
-  }
+  // A picture that's set aside changes no band.
+  claim if @plan.destination_of(picture.depth) is :aside(_) { identical(@bands, old @bands) }
 
-  share = @plan.share(band_count)
-  if is_new { shrink_all(edit @bands, share) }
+  match @plan.destination_of(picture.depth) {
+    :aside(reason) => @aside.count(reason)
+    :band(index) => {
+      is_new = not @bands.has(index)
+      band_count = if is_new { @bands.size + 1 } else { @bands.size }
+      if band_count > @plan.capacity {
+        fail TooManyBands { frame: picture.frame, depth: picture.banded_depth() }
+      }
 
-  // Each band is now as it would be had it always had this share.
-  prove if old @bands.size > 0 { share <= @plan.share(old @bands.size) }
-  prove every stream: [Picture] {
-    if (old self).is_sample_of(stream) { are_samples_of(@bands, stream, @plan, share) }
-  }
+      share = @plan.share(band_count)
+      if is_new { shrink_all(edit @bands, share) }
 
-  prove share >= 1
-  prove every _, band in @bands { band.seen >= 1 and band.kept.size == min(band.seen, share) }
-  prove every other, band in @bands {
-    every kept in band.kept {
-      (old @bands)[other].kept.has(kept) and kept.frame < picture.frame
+      // Each band is now as it would be had it always had this share.
+      prove if old @bands.size > 0 { share <= @plan.share(old @bands.size) }
+      prove every stream: [Picture] {
+        if (old self).is_sample_of(stream) { are_samples_of(@bands, stream, @plan, share) }
+      }
+
+      prove share >= 1
+      prove every _, band in @bands { band.seen >= 1 and band.kept.size == min(band.seen, share) }
+      prove every other, band in @bands {
+        every kept in band.kept {
+          (old @bands)[other].kept.has(kept) and kept.frame < picture.frame
+        }
+      }
+
+      add_to_band(edit @bands, @plan, index, picture, share)
+      prove @bands.size == band_count and share == @plan.capacity / @bands.size
     }
   }
 
-  add_to_band(edit @bands, @plan, picture, share)
-  prove @bands.size == band_count and share == @plan.capacity / @bands.size
   if picture.frame == 1 { @first = picture }
   @last = picture
 }
@@ -141,13 +175,19 @@ spec fn are_samples_of(
   plan: Plan,
   share: Int,
 ) -> Bool {
-  (every picture in stream { by_index.has(plan.band_of(picture.depth)) })
+  has_every_band(by_index, stream, plan)
     and every index, band in by_index { band.is_sample_of(in_band(stream, plan, index), share) }
 }
 
-fn add_to_band(edit by_index: Map<Int, Band>, plan: Plan, picture: Picture, share: Share) {
-  claim by_index.size
-    == (old by_index).size + if (old by_index).has(plan.band_of(picture.depth)) { 0 } else { 1 }
+fn add_to_band(
+  edit by_index: Map<Int, Band>,
+  plan: Plan,
+  index: Int,
+  picture: Picture,
+  share: Share,
+) {
+  proved require plan.destination_of(picture.depth) == :band(index)
+  claim by_index.size == (old by_index).size + if (old by_index).has(index) { 0 } else { 1 }
   claim by_index.values().sum(band => band.seen)
     == (old by_index).values().sum(band => band.seen) + 1
   claim every stream: [Picture] {
@@ -159,14 +199,10 @@ fn add_to_band(edit by_index: Map<Int, Band>, plan: Plan, picture: Picture, shar
   claim every at, band in by_index {
     was = (old by_index).get(at) else Band()
     every kept in band.kept {
-      was.kept.has(kept)
-        or (kept == picture
-          and at == plan.band_of(picture.depth)
-          and was.place_of(picture.rank) < share)
+      was.kept.has(kept) or (kept == picture and at == index and was.place_of(picture.rank) < share)
     }
   }
 
-  index = plan.band_of(picture.depth)
   spec target = by_index.get(index) else Band()
   prove every stream: [Picture] {
     if are_samples_of(by_index, stream, plan, share) and not by_index.has(index) {
@@ -220,7 +256,7 @@ proof fn has_bands_of(one: Sample, other: Sample, stream: [Picture]) {
 pub proof fn no_worse_survives(sample: Sample, stream: [Picture], kept: Picture, dropped: Picture) {
   require sample.is_sample_of(stream), sample.keeps(kept)
   require stream.has(dropped), not sample.keeps(dropped)
-  require sample.plan.band_of(kept.depth) == sample.plan.band_of(dropped.depth)
+  require sample.plan.destination_of(kept.depth) == sample.plan.destination_of(dropped.depth)
   claim kept.rank <= dropped.rank
 
   prove every index, band in sample.bands {

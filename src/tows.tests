@@ -3,7 +3,7 @@
 import codec
 import sha256
 
-pub data Shot { frame: Int, depth_mm: Int, contents: Text, checksum: Text? = none }
+pub data Shot { frame: Int, depth_mm: Int?, contents: Text, checksum: Text? = none }
 
 // What a survey is started with.
 pub data Setup { seed: u64 = 7, capacity: Int = 4, band_mm: Int = 5000, extension: Text = "jpg" }
@@ -12,6 +12,11 @@ data ModelBand { top_mm: Int, seen: Int, kept: List<Shot> }
 
 // A tow at depths in whole meters.
 pub fn tow(depths: [Int]) -> List<Shot> { tow_in_mm(depths.map(meters => meters * 1000)) }
+
+// The same tow, but with no depth reading for those frames.
+pub fn without_depths(shots: [Shot], frames: [Int]) -> List<Shot> {
+  shots.map(shot => if frames.has(shot.frame) { Shot { ..shot, depth_mm: none } } else { shot })
+}
 
 // Each picture has other contents, and another size, than its neighbors.
 pub fn tow_in_mm(depths: [Int]) -> List<Shot> {
@@ -30,8 +35,10 @@ pub fn Shot.with_checksum(self) -> Shot {
 
 pub fn Shot.header(self) -> Text {
   ending = if @checksum is some(digits) { " {digits}" } else { "" }
-  "{@frame} {in_meters(@depth_mm)} {@contents.size}{ending}\n"
+  "{@frame} {@depth()} {@contents.size}{ending}\n"
 }
+
+fn Shot.depth(self) -> Text { in_meters(@depth_mm else return "?") }
 
 pub fn stream(shots: [Shot]) -> Text { shots.map(shot => shot.header() + shot.contents).join("") }
 
@@ -55,7 +62,7 @@ pub fn fair_list(shots: [Shot], setup: Setup = Setup {}) -> Text {
   var output = "file,frame,depth_m,band_from_m,band_to_m,band_seen,band_kept,represents\n"
   for band in model_bands(shots, setup) {
     for shot in band.kept {
-      output.add("{file_name(shot, setup)},{shot.frame},{in_meters(shot.depth_mm)},")
+      output.add("{file_name(shot, setup)},{shot.frame},{shot.depth()},")
       output.add("{in_meters(band.top_mm)},{in_meters(band.top_mm + setup.band_mm)},")
       output.add("{band.seen},{band.kept.size},{weight(band)}\n")
     }
@@ -76,12 +83,19 @@ pub fn fair_report(shots: [Shot], setup: Setup) -> List<Text> {
     lines.push("{depths} {band.seen} {band.kept.size} {weight(band)}")
   }
 
+  unread = shots.count(shot => shot.depth_mm is none)
+  if unread != 0 { lines.push("set aside: {unread} with no depth") }
   lines
 }
 
 // The bands from the shallowest down, each with its survivors in the order of their frames.
 fn model_bands(shots: [Shot], setup: Setup) -> List<ModelBand> {
-  by_top = shots.group_by(shot => shot.depth_mm - shot.depth_mm.floor_mod(setup.band_mm))
+  var by_top = Map<Int, List<Shot>>()
+  for shot in shots {
+    depth_mm = shot.depth_mm else continue
+    by_top.get_or_insert(depth_mm - depth_mm.floor_mod(setup.band_mm), []).push(shot)
+  }
+
   bands = by_top.map((top_mm, in_band) => {
     ranked = in_band.sorted_by(shot => codec.hex(sha256.sha256("{setup.seed}:{shot.frame}")))
     kept = ranked.first_items(setup.capacity / by_top.size).sorted_by(shot => shot.frame)
