@@ -5,7 +5,7 @@ import io
 import sockets
 import ./audits
 import ./manifest
-import ./plans { BandWidth, Capacity, Extension, Plan }
+import ./plans { BandWidth, Capacity, Depth, Extension, Plan }
 import ./recorder
 import ./reports
 import ./surveys
@@ -23,7 +23,14 @@ data InitOptions {
   capacity: Capacity,               // how many pictures to keep in all
   band_width: BandWidth = 5,        // the height of a depth band
   extension: NewExtension = "jpg",  // what the pictures' names end with
+  min_depth: Depth?,                // set aside the pictures that are shallower than this
+  max_depth: Depth?,                // set aside the pictures that are this deep or deeper
 }
+  where if min_depth is some(top) and max_depth is some(bottom) { top < bottom },
+    "--min-depth must be less than --max-depth",
+    if min_depth is some(top) and max_depth is some(bottom) {
+      plans.bands_reached(top, bottom, band_width) <= capacity
+    }, "those depths reach into more bands than the capacity has places"
 
 // The limit isn't on Extension, since a manifest that has a longer one still has to load.
 type NewExtension = Extension where it.size <= 32, "must be at most 32 characters"
@@ -34,7 +41,12 @@ data RecordOptions {
 
 Command is cli.Cli
 RecordOptions is cli.Cli
-InitOptions is cli.Cli { band_width as "--band-width METERS" }
+
+InitOptions is cli.Cli {
+  band_width as "--band-width METERS",
+  min_depth as "--min-depth METERS",
+  max_depth as "--max-depth METERS"
+}
 
 // The claims in surveys.stet say when a picture may be removed. These rule out other ways to do it.
 claim never uses files except [
@@ -58,10 +70,14 @@ const disk_failed: u8 = 3
 
 const shutdown_grace = 5s
 
+fn InitOptions.plan(self) -> Plan {
+  InitOptions { seed, capacity, band_width, extension, min_depth, max_depth } = self
+  Plan { seed, capacity, band_width, extension, min_depth, max_depth }
+}
+
 fn run(command: Command) {
   match command {
-    :init(folder, InitOptions { seed, capacity, band_width, extension }) =>
-      surveys.create(folder.path(), Plan { seed, capacity, band_width, extension })
+    :init(folder, options) => surveys.create(folder.path(), options.plan())
     :record(folder, options) => record_until_signal(folder.path(), options)
     :report(folder) => print(reports.summary(manifest.load(folder.path())))
     :list(folder) => print(reports.survivors_csv(manifest.load(folder.path())))

@@ -10,7 +10,8 @@ import unix
 import ./manifest
 import ./samples { Sample }
 import ./tows {
-  Setup, Shot, fair_list, fair_report, fair_sample, stream, tow, tow_in_mm, without_depths,
+  Setup, Shot, fair_list, fair_report, fair_sample, stream, tow, tow_in_mm, tow_of_readings,
+  without_depths,
 }
 
 const init = "init s --seed 7 --capacity 4"
@@ -76,6 +77,8 @@ test "init keeps a survey that's under way, and so does one that's refused" with
     Setup { capacity: 5 },
     Setup { band_mm: 5001 },
     Setup { extension: "png" },
+    Setup { min_mm: 0 },
+    Setup { max_mm: 15_000 },
   )
   with_survey(() => {
     expect record(dive) == CommandResult {}
@@ -83,6 +86,67 @@ test "init keeps a survey that's under way, and so does one that's refused" with
     expect run_command("init s {other.options()}")
       == refusal("the folder s has a survey with another plan")
     expect run_command("list s").stdout == fair_list(dive) and stored_files() == fair_sample(dive)
+  })
+}
+
+test "init refuses to change or drop a limit" with scenarios {
+  setup = Setup { min_mm: 3000, max_mm: 12_000 }
+  other = each(
+    Setup { ..setup, min_mm: 3001 },
+    Setup { ..setup, max_mm: 11_999 },
+    Setup { ..setup, min_mm: none },
+    Setup { ..setup, max_mm: none },
+  )
+  with_setup(setup, () => {
+    expect run_command("init s {other.options()}")
+      == refusal("the folder s has a survey with another plan")
+    expect run_command("{init} --min-depth 3.000 --max-depth 12.0") == CommandResult {}
+  })
+}
+
+test "init refuses limits with no depth, or too many bands, between them" with scenarios {
+  (limits, cause) = each(
+    ("--min-depth 5 --max-depth 5", "less than"),
+    ("--min-depth 5 --max-depth -5", "less than"),
+    ("--min-depth 4.999 --max-depth 10.001", "more bands"),
+    ("--min-depth -0.001 --max-depth 10", "more bands"),
+  )
+  with_machine(() => {
+    attempt = run_command("init s --seed 7 --capacity 2 {limits}")
+    expect attempt.exit_code == 2 and attempt.stdout == "" and not io.exists("s")
+    expect attempt.stderr.contains(cause)
+    expect run_command("init s --seed 7 --capacity 2 --min-depth 0 --max-depth 10")
+      == CommandResult {}
+  })
+}
+
+test "a limit is written like a header's depth" with scenarios {
+  option = each("--min-depth", "--max-depth")
+  depth = each(
+    "3",
+    "+3",
+    "-2.5",
+    "-0",
+    "03",
+    "3.",
+    ".5",
+    "-.5",
+    "3.0000",
+    "3.0001",
+    "1e1",
+    "1_0",
+    "3m",
+    "nan",
+    "11000",
+    "-11000",
+    "11000.001",
+    "-11000.001",
+  )
+  with_survey(() => {
+    is_depth = run_command("record s", input: "1 {depth} 0\n").exit_code == 0
+    expect run_command("init t --seed 7 --capacity 4 {option} {depth}").exit_code
+      == if is_depth { 0 } else { 2 }
+    expect io.exists("t") == is_depth
   })
 }
 
@@ -101,6 +165,7 @@ test "a plan that's out of range is a usage error" with scenarios {
     "--seed -1 --capacity 4",
     "--seed 7 --capacity 4 --band-width 0",
     "--seed 7 --capacity 4 --extension a/b",
+    "--seed 7 --capacity 4 --min-depth ?",
   )
   with_machine(() => { expect run_command("init s {options}").exit_code == 2 })
 }
@@ -420,6 +485,22 @@ test "in a replay, no depth differs from every number" with scenarios {
     cause = "this isn't a replay, since frame {frame} differs from the recorded one"
     expect record(other) == CommandResult { exit_code: 1, stderr: stop_message(4, cause) }
     expect record(original) == CommandResult {}
+  })
+}
+
+test "a depth beyond the sea makes a bad header, even outside the limits" with scenarios {
+  with_setup(Setup { min_mm: 3000, max_mm: 12_000 }, () => {
+    attempt = run_command("record s", input: "1 {each("11000.001", "-11000.001")} 0\n")
+    expect attempt.exit_code == 1 and attempt.stderr.contains("expected FRAME DEPTH SIZE")
+    expect saved_sample().seen() == 0
+  })
+}
+
+test "a replay has to have the depth that a picture was set aside for" with scenarios {
+  with_setup(Setup { min_mm: 3000 }, () => {
+    expect run_command("record s", input: "1 2 0\n") == CommandResult {}
+    attempt = run_command("record s", input: "1 {each("1", "?")} 0\n")
+    expect attempt.exit_code == 1 and attempt.stderr.contains("isn't a replay")
   })
 }
 
@@ -1052,6 +1133,16 @@ fn Spot.depth_mm(self, band_mm: Int) -> Int {
   @band * band_mm + below_top
 }
 
+fn expect_model_after_restart(shots: [Shot], setup: Setup) {
+  expect record(shots[..shots.size / 3]) == CommandResult {}
+  power_loss()
+  expect record(shots) == CommandResult {}
+  expect stored_files() == fair_sample(shots, setup)
+  expect run_command("list s") == CommandResult { stdout: fair_list(shots, setup) }
+  expect single_spaced(run_command("report s").stdout) == fair_report(shots, setup)
+  expect run_command("verify s").exit_code == 0
+}
+
 test "for any plan, the files, the list and the report match the model after a restart" (
   seed: u64,
   capacity: RoomForAll,
@@ -1061,14 +1152,28 @@ test "for any plan, the files, the list and the report match the model after a r
   setup = Setup { seed, capacity, band_mm, extension: "cr2" }
   depths = spots.map(spot => spot.depth_mm(band_mm))
   shots = tow_in_mm(depths + depths.reversed())
-  with_setup(setup, () => {
-    expect record(shots[..shots.size / 3]) == CommandResult {}
-    power_loss()
-    expect record(shots) == CommandResult {}
-    expect stored_files() == fair_sample(shots, setup)
-    expect run_command("list s") == CommandResult { stdout: fair_list(shots, setup) }
-    expect single_spaced(run_command("report s").stdout) == fair_report(shots, setup)
-    expect run_command("verify s").exit_code == 0
+  with_setup(setup, () => expect_model_after_restart(shots, setup))
+}
+
+test "they also match it with any limits, and some depths missing" (
+  seed: u64,
+  capacity: RoomForAll,
+  band_mm: BandHeight,
+  limits: (Spot?, Spot?),
+  spots: List<Spot?>,
+) with scenarios {
+  (min_mm, max_mm) = (limits.0?.depth_mm(band_mm), limits.1?.depth_mm(band_mm))
+  setup = Setup { seed, capacity, band_mm, min_mm, max_mm }
+  depths = (spots + [limits.0, limits.1] + spots).map(spot => spot?.depth_mm(band_mm))
+  shots = tow_of_readings(depths)
+  with_machine(() => {
+    attempt = run_command("init s {setup.options()}")
+    if min_mm is some(top) and max_mm is some(bottom) and top >= bottom {
+      expect attempt.exit_code == 2
+    } else {
+      expect attempt == CommandResult {}
+      expect_model_after_restart(shots, setup)
+    }
   })
 }
 

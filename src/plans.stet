@@ -18,7 +18,14 @@ pub type Extension = Text
   where not it.is_empty() and it.bytes.all(byte => byte.is_letter() or byte.is_digit()),
     "must be letters and digits"
 
-pub data Plan { seed: u64, capacity: Capacity, band_width: BandWidth, extension: Extension = "jpg" }
+pub data Plan {
+  seed: u64,
+  capacity: Capacity,
+  band_width: BandWidth,
+  extension: Extension = "jpg",
+  min_depth: Depth? = none,
+  max_depth: Depth? = none,
+}
 
 // A lower rank is better. Changing this would change the sample of every survey that's under way.
 pub fn Plan.rank_of(self, frame: Frame) -> u64 {
@@ -26,13 +33,20 @@ pub fn Plan.rank_of(self, frame: Frame) -> u64 {
 }
 
 // Why a picture is set aside, which means that it's counted, but belongs to no band.
-pub type Reason = no_depth
+pub type Reason = too_shallow | too_deep | no_depth
 
 pub type Destination = band(Int) | aside(Reason)
 
 pub fn Plan.destination_of(self, reading: Depth?) -> Destination {
   depth = reading else return :aside(:no_depth)
+  if @min_depth is some(limit) and depth < limit { return :aside(:too_shallow) }
+  if @max_depth is some(limit) and depth >= limit { return :aside(:too_deep) }
   :band(@band_of(depth))
+}
+
+// How many bands the depths from `min_depth` to just above `max_depth` reach into.
+pub fn bands_reached(min_depth: Depth, max_depth: Depth, band_width: BandWidth) -> Int {
+  max_depth.units.ceil_div(band_width.units) - min_depth.units.floor_div(band_width.units)
 }
 
 // Band 0 starts at the surface.
@@ -45,11 +59,23 @@ pub fn Plan.band_of(self, depth: Depth) -> Int {
 // The depth at which a band begins, which is where the one above it ends.
 pub fn Plan.top_of(self, band: Int) -> Meters { Meters.units(band * @band_width.units) }
 
-// The borders that are given for a picture's band enclose its depth, and are one band apart.
+// Before they're cut, the borders of a picture's band enclose its depth, and are one band apart.
 pub proof fn borders_enclose(plan: Plan, depth: Depth) {
   spec band = plan.band_of(depth)
   claim plan.top_of(band) <= depth < plan.top_of(band + 1)
   claim plan.top_of(band + 1).units - plan.top_of(band).units == plan.band_width.units
+}
+
+// Where a band begins and ends, cut to the limits.
+pub fn Plan.borders_of(self, band: Int) -> (Meters, Meters) {
+  (top, bottom) = (@top_of(band), @top_of(band + 1))
+  (max(top, @min_depth else top), min(bottom, @max_depth else bottom))
+}
+
+// Those are the borders of exactly the depths that go to that band.
+pub proof fn borders_are_exact(plan: Plan, band: Int, depth: Depth) {
+  claim (plan.destination_of(depth) == :band(band))
+    == (plan.borders_of(band).0 <= depth < plan.borders_of(band).1)
 }
 
 // How many pictures each band may keep.

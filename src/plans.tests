@@ -23,6 +23,24 @@ test "a depth on a border belongs to the deeper band" {
   expect example.band_of(2.5) == 1
 }
 
+test "the minimum depth is inside the limits, and the maximum is outside" {
+  plan = Plan { ..example, min_depth: 3, max_depth: 12 }
+  expect plan.destination_of(2.999) == :aside(:too_shallow)
+  expect plan.destination_of(3) == :band(1)
+  expect plan.destination_of(11.999) == :band(4)
+  expect plan.destination_of(12) == :aside(:too_deep)
+  expect plan.destination_of(none) == :aside(:no_depth)
+}
+
+test bands_reached {
+  5, 10, 5               => 1
+  4.999, 10, 5           => 2
+  4.999, 10.001, 5       => 3
+  -5, 0, 5               => 1
+  -5.001, -0.001, 5      => 2
+  -11_000, 11_000, 0.001 => 22_000_000
+}
+
 test "shares are equal, and rounded down" {
   expect [1, 2, 3, 10].map(band_count => example.share(band_count)) == [10, 5, 3, 1]
 }

@@ -11,7 +11,8 @@ pub fn summary(sample: Sample) -> Text {
   plan = sample.plan
   var rows: List<List<Text>> = [["depth (m)", "seen", "kept", "each represents"]]
   for (index, band) in by_depth(sample) {
-    depths = "{brief(plan.top_of(index))} to {brief(plan.top_of(index + 1))}"
+    (top, bottom) = plan.borders_of(index)
+    depths = "{brief(top)} to {brief(bottom)}"
     rows.push([depths, "{band.seen}", "{band.kept.size}", brief(weight(band))])
   }
 
@@ -23,6 +24,14 @@ pub fn summary(sample: Sample) -> Text {
 fn aside_lines(sample: Sample) -> Text {
   aside = sample.aside
   var lines = ""
+  if aside.too_shallow > 0 and sample.plan.min_depth is some(limit) {
+    lines.add("set aside: {aside.too_shallow} shallower than {brief(limit)} m\n")
+  }
+
+  if aside.too_deep > 0 and sample.plan.max_depth is some(limit) {
+    lines.add("set aside: {aside.too_deep} at {brief(limit)} m or deeper\n")
+  }
+
   if aside.no_depth > 0 { lines.add("set aside: {aside.no_depth} with no depth\n") }
   lines
 }
@@ -32,7 +41,8 @@ pub fn survivors_csv(sample: Sample) -> Text {
   plan = sample.plan
   var output = "file,frame,depth_m,band_from_m,band_to_m,band_seen,band_kept,represents\n"
   for (index, band) in by_depth(sample) {
-    depths = "{brief(plan.top_of(index))},{brief(plan.top_of(index + 1))}"
+    (top, bottom) = plan.borders_of(index)
+    depths = "{brief(top)},{brief(bottom)}"
     counts = "{band.seen},{band.kept.size},{brief(weight(band))}"
     for picture in band.kept.sorted_by(picture => picture.frame) {
       file = plan.file_name(picture.frame)

@@ -28,12 +28,14 @@ pub type Sample {
 pub Sample is Bytes { is_saved = true }
 
 // How many pictures have been set aside, for each reason.
-pub data Aside { no_depth: Size = 0 }
+pub data Aside { too_shallow: Size = 0, too_deep: Size = 0, no_depth: Size = 0 }
 
-pub fn Aside.total(self) -> Int { @no_depth }
+pub fn Aside.total(self) -> Int { @too_shallow + @too_deep + @no_depth }
 
 fn Aside.count(edit self, reason: Reason) {
   match reason {
+    :too_shallow => @too_shallow += 1
+    :too_deep => @too_deep += 1
     :no_depth => @no_depth += 1
   }
 }
@@ -56,6 +58,8 @@ pub fn Sample.new(plan: Plan) -> Sample {
 // the start, and the other pictures have been counted as set aside.
 pub spec fn Sample.is_sample_of(self, stream: [Picture]) -> Bool {
   @seen() == stream.size
+    and @aside.too_shallow == count_aside(stream, @plan, :too_shallow)
+    and @aside.too_deep == count_aside(stream, @plan, :too_deep)
     and @aside.no_depth == count_aside(stream, @plan, :no_depth)
     and has_every_band(@bands, stream, @plan)
     and every index, band in @bands {

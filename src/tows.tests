@@ -6,9 +6,16 @@ import sha256
 pub data Shot { frame: Int, depth_mm: Int?, contents: Text, checksum: Text? = none }
 
 // What a survey is started with.
-pub data Setup { seed: u64 = 7, capacity: Int = 4, band_mm: Int = 5000, extension: Text = "jpg" }
+pub data Setup {
+  seed: u64 = 7,
+  capacity: Int = 4,
+  band_mm: Int = 5000,
+  extension: Text = "jpg",
+  min_mm: Int? = none,
+  max_mm: Int? = none,
+}
 
-data ModelBand { top_mm: Int, seen: Int, kept: List<Shot> }
+data ModelBand { top_mm: Int, bottom_mm: Int, seen: Int, kept: List<Shot> }
 
 // A tow at depths in whole meters.
 pub fn tow(depths: [Int]) -> List<Shot> { tow_in_mm(depths.map(meters => meters * 1000)) }
@@ -18,8 +25,10 @@ pub fn without_depths(shots: [Shot], frames: [Int]) -> List<Shot> {
   shots.map(shot => if frames.has(shot.frame) { Shot { ..shot, depth_mm: none } } else { shot })
 }
 
+pub fn tow_in_mm(depths: [Int]) -> List<Shot> { tow_of_readings(depths.map(depth => some(depth))) }
+
 // Each picture has other contents, and another size, than its neighbors.
-pub fn tow_in_mm(depths: [Int]) -> List<Shot> {
+pub fn tow_of_readings(depths: [Int?]) -> List<Shot> {
   List.filled_by(depths.size, index => {
     Shot {
       frame: index + 1,
@@ -44,7 +53,19 @@ pub fn stream(shots: [Shot]) -> Text { shots.map(shot => shot.header() + shot.co
 
 pub fn Setup.options(self) -> Text {
   width = in_meters(@band_mm)
-  "--seed {@seed} --capacity {@capacity} --band-width {width} --extension {@extension}"
+  var options =
+    "--seed {@seed} --capacity {@capacity} --band-width {width} --extension {@extension}"
+  if @min_mm is some(limit) { options.add(" --min-depth {in_meters(limit)}") }
+  if @max_mm is some(limit) { options.add(" --max-depth {in_meters(limit)}") }
+  options
+}
+
+fn Setup.is_too_shallow(self, shot: Shot) -> Bool {
+  shot.depth_mm is some(depth_mm) and @min_mm is some(limit) and depth_mm < limit
+}
+
+fn Setup.is_too_deep(self, shot: Shot) -> Bool {
+  shot.depth_mm is some(depth_mm) and @max_mm is some(limit) and depth_mm >= limit
 }
 
 // The files that a survey should have, by name.
@@ -63,7 +84,7 @@ pub fn fair_list(shots: [Shot], setup: Setup = Setup {}) -> Text {
   for band in model_bands(shots, setup) {
     for shot in band.kept {
       output.add("{file_name(shot, setup)},{shot.frame},{shot.depth()},")
-      output.add("{in_meters(band.top_mm)},{in_meters(band.top_mm + setup.band_mm)},")
+      output.add("{in_meters(band.top_mm)},{in_meters(band.bottom_mm)},")
       output.add("{band.seen},{band.kept.size},{weight(band)}\n")
     }
   }
@@ -79,8 +100,22 @@ pub fn fair_report(shots: [Shot], setup: Setup) -> List<Text> {
     "depth (m) seen kept each represents",
   ]
   for band in model_bands(shots, setup) {
-    depths = "{in_meters(band.top_mm)} to {in_meters(band.top_mm + setup.band_mm)}"
+    depths = "{in_meters(band.top_mm)} to {in_meters(band.bottom_mm)}"
     lines.push("{depths} {band.seen} {band.kept.size} {weight(band)}")
+  }
+
+  if setup.min_mm is some(limit) {
+    shallow = shots.count(shot => setup.is_too_shallow(shot))
+    if shallow != 0 {
+      lines.push("set aside: {shallow} shallower than {in_meters(limit)} m")
+    }
+  }
+
+  if setup.max_mm is some(limit) {
+    deep = shots.count(shot => setup.is_too_deep(shot))
+    if deep != 0 {
+      lines.push("set aside: {deep} at {in_meters(limit)} m or deeper")
+    }
   }
 
   unread = shots.count(shot => shot.depth_mm is none)
@@ -93,13 +128,19 @@ fn model_bands(shots: [Shot], setup: Setup) -> List<ModelBand> {
   var by_top = Map<Int, List<Shot>>()
   for shot in shots {
     depth_mm = shot.depth_mm else continue
+    if setup.is_too_shallow(shot) or setup.is_too_deep(shot) { continue }
     by_top.get_or_insert(depth_mm - depth_mm.floor_mod(setup.band_mm), []).push(shot)
   }
 
   bands = by_top.map((top_mm, in_band) => {
     ranked = in_band.sorted_by(shot => codec.hex(sha256.sha256("{setup.seed}:{shot.frame}")))
     kept = ranked.first_items(setup.capacity / by_top.size).sorted_by(shot => shot.frame)
-    ModelBand { top_mm, seen: in_band.size, kept }
+    ModelBand {
+      top_mm: max(top_mm, setup.min_mm else Int.min_value()),
+      bottom_mm: min(top_mm + setup.band_mm, setup.max_mm else Int.max_value()),
+      seen: in_band.size,
+      kept,
+    }
   })
 
   bands.sorted_by(band => band.top_mm)
