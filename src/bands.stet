@@ -51,7 +51,7 @@ pub fn Band.add(edit self, picture: Picture, share: Share) {
   @kept.truncate(share)
 }
 
-// Shares only ever shrink. A larger one couldn't be filled fairly, as the runners-up are gone.
+// This is for good. A larger share couldn't be filled fairly, as the runners-up are gone.
 pub fn Band.shrink_to(edit self, share: Share) { @kept.truncate(share) }
 
 pub proof fn keeps_the_best(band: Band, arrivals: [Picture], share: Int) {

@@ -25,6 +25,7 @@ data InitOptions {
   extension: NewExtension = "jpg",  // what the pictures' names end with
   min_depth: Depth?,                // set aside the pictures that are shallower than this
   max_depth: Depth?,                // set aside the pictures that are this deep or deeper
+  fill: Bool,                       // give the places that sparse bands leave to the others
 }
   where if min_depth is some(top) and max_depth is some(bottom) { top < bottom },
     "--min-depth must be less than --max-depth",
@@ -71,8 +72,8 @@ const disk_failed: u8 = 3
 const shutdown_grace = 5s
 
 fn InitOptions.plan(self) -> Plan {
-  InitOptions { seed, capacity, band_width, extension, min_depth, max_depth } = self
-  Plan { seed, capacity, band_width, extension, min_depth, max_depth }
+  InitOptions { seed, capacity, band_width, extension, min_depth, max_depth, fill } = self
+  Plan { seed, capacity, band_width, extension, min_depth, max_depth, fills: fill }
 }
 
 fn run(command: Command) {

@@ -79,6 +79,7 @@ test "init keeps a survey that's under way, and so does one that's refused" with
     Setup { extension: "png" },
     Setup { min_mm: 0 },
     Setup { max_mm: 15_000 },
+    Setup { fills: true },
   )
   with_survey(() => {
     expect record(dive) == CommandResult {}
@@ -434,7 +435,7 @@ test "whatever else fails, a garbled picture never gets a picture's name or plac
 
 test "intake stops at a band that the capacity has no place for" with scenarios {
   shots = tow([0, 5, 10, 15, 20, 0])
-  with_survey(() => {
+  with_setup(Setup { fills: each(false, true) }, () => {
     stderr =
       stop_message(5, "frame 5, at 20.000 m, would open more bands than the capacity has places")
     expect record(shots) == CommandResult { exit_code: 1, stderr }
@@ -1087,6 +1088,53 @@ test "report and list say how many pictures each survivor represents, after a re
   })
 }
 
+// What sha256sum gives for AAA and MMM.
+const sum_aaa = "cb1ad2119d8fafb69566510ee712661f9f14b83385006ef92aec47f523a38358"
+const sum_mmm = "e850e8dee292beeaf2c81d10985825dff13bb57786964eee183fc68a522810d3"
+
+test "a survey with limits and filling spends its capacity between them" with scenarios {
+  limited = "init s --seed 7 --capacity 5 --min-depth 3 --max-depth 12"
+  middle = "2 2.999 3\nBBB3 3 3\nCCC4 12 3\nDDD5 6 3\nEEE6 5 3\nFFF7 9.999 3\nGGG8 7 3\nHHH"
+    + "9 11.999 3\nIII10 655.35 3\nJJJ"
+  with_machine(() => {
+    expect run_command("{limited} --fill") == CommandResult {}
+    expect run_command("record s", input: "1 ? 3 {sum_aaa}\nAAA{middle}") == CommandResult {}
+    expect run_command("report s").stdout == """
+      seed 7, capacity 5: 10 seen, 5 kept
+      depth (m)  seen  kept  each represents
+      3 to 5        1     1                1
+      5 to 10       4     3         1.333333
+      10 to 12      1     1                1
+      set aside: 1 shallower than 3 m
+      set aside: 2 at 12 m or deeper
+      set aside: 1 with no depth
+
+      """
+
+    longer = "1 ? 3\nAAA{middle}11 10 3\nKKK12 4.5 3\nLLL13 ? 3 {sum_mmm}\nMMX"
+    expect run_command("record s --acknowledge", input: longer) == CommandResult {
+      exit_code: 1,
+      stdout: "saved 10\nsaved 11\nsaved 12\n",
+      stderr: stop_message(13, mismatch(13)),
+    }
+
+    expect run_command("list s").stdout == """
+      file,frame,depth_m,band_from_m,band_to_m,band_seen,band_kept,represents
+      00000003.jpg,3,3,3,5,2,2,1
+      00000012.jpg,12,4.5,3,5,2,2,1
+      00000007.jpg,7,9.999,5,10,4,2,2
+      00000008.jpg,8,7,5,10,4,2,2
+      00000011.jpg,11,10,10,12,2,1,2
+
+      """
+
+    cause = "this isn't a replay, since frame 1 differs from the recorded one"
+    expect run_command("record s", input: "1 0 3\nAAA")
+      == CommandResult { exit_code: 1, stderr: stop_message(13, cause) }
+    expect run_command(limited) == refusal("the folder s has a survey with another plan")
+  })
+}
+
 test "borders and depths are printed to the millimeter" with scenarios {
   with_machine(() => {
     expect run_command("init s --seed 7 --capacity 10 --band-width 0.375") == CommandResult {}
@@ -1155,15 +1203,16 @@ test "for any plan, the files, the list and the report match the model after a r
   with_setup(setup, () => expect_model_after_restart(shots, setup))
 }
 
-test "they also match it with any limits, and some depths missing" (
+test "they also match it with any limits, with or without filling, and some depths missing" (
   seed: u64,
   capacity: RoomForAll,
   band_mm: BandHeight,
   limits: (Spot?, Spot?),
+  fills: Bool,
   spots: List<Spot?>,
 ) with scenarios {
   (min_mm, max_mm) = (limits.0?.depth_mm(band_mm), limits.1?.depth_mm(band_mm))
-  setup = Setup { seed, capacity, band_mm, min_mm, max_mm }
+  setup = Setup { seed, capacity, band_mm, min_mm, max_mm, fills }
   depths = (spots + [limits.0, limits.1] + spots).map(spot => spot?.depth_mm(band_mm))
   shots = tow_of_readings(depths)
   with_machine(() => {

@@ -17,9 +17,13 @@ test "a sample that's read back after every picture equals one that never was" (
   seed: u64,
   capacity: Capacity,
   band_width: BandWidth,
+  min_depth: Depth?,
+  max_depth: Depth?,
+  fills: Bool,
   arrivals: List<Arrival>,
 ) {
-  var calm = Sample(Plan { seed, capacity, band_width, extension: "CR2" }), restarted = copy calm
+  plan = Plan { seed, capacity, band_width, extension: "CR2", min_depth, max_depth, fills }
+  var calm = Sample(plan), restarted = copy calm
   for Arrival { depth, rank, size, checksum } in arrivals {
     picture = Picture { frame: calm.seen() + 1, depth, rank, size, checksum }
     calm.add(picture) catch samples.TooManyBands(_) { continue }

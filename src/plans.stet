@@ -25,6 +25,7 @@ pub data Plan {
   extension: Extension = "jpg",
   min_depth: Depth? = none,
   max_depth: Depth? = none,
+  fills: Bool = false,  // whether places are dealt, and not shared equally
 }
 
 // A lower rank is better. Changing this would change the sample of every survey that's under way.
@@ -78,7 +79,7 @@ pub proof fn borders_are_exact(plan: Plan, band: Int, depth: Depth) {
     == (plan.borders_of(band).0 <= depth < plan.borders_of(band).1)
 }
 
-// How many pictures each band may keep.
+// How many pictures each band may keep, unless the plan fills the capacity.
 pub fn Plan.share(self, band_count: Int) -> Share {
   require band_count >= 1
   claim result * band_count <= @capacity < (result + 1) * band_count

@@ -1,6 +1,7 @@
 // The selection across all bands. It decides what to keep, and knows nothing of files.
 import bytes { Bytes }
 import ./bands { Band, Picture }
+import ./deals
 import ./plans { Depth, Frame, Plan, Reason, Share }
 
 // `first` and `last` are the oldest and newest pictures that have been counted, whether or not they
@@ -14,9 +15,21 @@ pub type Sample {
 }
   claim @bands.size <= @plan.capacity
 
-  // Every band is represented, and has its full share if it has seen that many.
-  claim every _, band in @bands {
-    band.kept.size >= 1 and band.kept.size == min(band.seen, @plan.capacity / @bands.size)
+  // Every band is represented.
+  claim every _, band in @bands { 1 <= band.kept.size <= band.seen }
+
+  // Without filling, it has its full share if it has seen that many.
+  claim if not @plan.fills {
+    every _, band in @bands {
+      band.kept.size == min(band.seen, @plan.capacity / @bands.size)
+    }
+  }
+
+  // With filling, places have been dealt in turn until the capacity or the pictures ran out.
+  claim if @plan.fills {
+    deals.are_in_turn(@bands)
+      and @bands.values().sum(band => band.kept.size)
+        == min(@plan.capacity, @bands.values().sum(band => band.seen))
   }
 
   // The counts add up to the frames seen, and every survivor is one of those frames.
@@ -54,17 +67,15 @@ pub fn Sample.new(plan: Plan) -> Sample {
   Sample { plan }
 }
 
-// Whether every band has the best of its pictures in `stream`, as if it had had today's share from
-// the start, and the other pictures have been counted as set aside.
+// Whether every band has the best of its pictures in `stream`, as if it had had today's places from
+// the start, and the other pictures have been counted as set aside. The claims on Sample say how
+// many places that is.
 pub spec fn Sample.is_sample_of(self, stream: [Picture]) -> Bool {
   @seen() == stream.size
     and @aside.too_shallow == count_aside(stream, @plan, :too_shallow)
     and @aside.too_deep == count_aside(stream, @plan, :too_deep)
     and @aside.no_depth == count_aside(stream, @plan, :no_depth)
-    and has_every_band(@bands, stream, @plan)
-    and every index, band in @bands {
-      band.is_sample_of(in_band(stream, @plan, index), @plan.share(@bands.size))
-    }
+    and are_samples_of(@bands, stream, @plan)
 }
 
 spec fn in_band(stream: [Picture], plan: Plan, index: Int) -> [Picture] {
@@ -75,10 +86,13 @@ spec fn count_aside(stream: [Picture], plan: Plan, reason: Reason) -> Int {
   stream.count(picture => plan.destination_of(picture.depth) == :aside(reason))
 }
 
-spec fn has_every_band(by_index: Map<Int, Band>, stream: [Picture], plan: Plan) -> Bool {
-  every picture in stream {
+spec fn are_samples_of(by_index: Map<Int, Band>, stream: [Picture], plan: Plan) -> Bool {
+  (every picture in stream {
     if plan.destination_of(picture.depth) is :band(index) { by_index.has(index) }
-  }
+  })
+    and every index, band in by_index {
+      band.is_sample_of(in_band(stream, plan, index), band.kept.size)
+    }
 }
 
 // How many pictures have been counted. They're the frames from 1 to that number.
@@ -108,8 +122,8 @@ pub fn Sample.kept_frames(self) -> Set<Frame> { Set.of(@survivors().map(picture 
 // Whether `add` would keep the next picture. It's decided before any of its bytes are read.
 pub fn Sample.would_keep(self, depth: Depth?, rank: u64) -> Bool {
   :band(index) = @plan.destination_of(depth) else return false
-  band = @bands.get(index) else return @bands.size < @plan.capacity
-  band.place_of(rank) < @plan.share(@bands.size)
+  band = @bands.get(index) else return has_room_for(@bands, @plan, index)
+  band.place_of(rank) < next_share(@bands, @plan, index)
 }
 
 pub fn Sample.add(edit self, picture: Picture) {
@@ -141,31 +155,11 @@ pub fn Sample.add(edit self, picture: Picture) {
   match @plan.destination_of(picture.depth) {
     :aside(reason) => @aside.count(reason)
     :band(index) => {
-      is_new = not @bands.has(index)
-      band_count = if is_new { @bands.size + 1 } else { @bands.size }
-      if band_count > @plan.capacity {
+      if not has_room_for(@bands, @plan, index) {
         fail TooManyBands { frame: picture.frame, depth: picture.banded_depth() }
       }
 
-      share = @plan.share(band_count)
-      if is_new { shrink_all(edit @bands, share) }
-
-      // Each band is now as it would be had it always had this share.
-      prove if old @bands.size > 0 { share <= @plan.share(old @bands.size) }
-      prove every stream: [Picture] {
-        if (old self).is_sample_of(stream) { are_samples_of(@bands, stream, @plan, share) }
-      }
-
-      prove share >= 1
-      prove every _, band in @bands { band.seen >= 1 and band.kept.size == min(band.seen, share) }
-      prove every other, band in @bands {
-        every kept in band.kept {
-          (old @bands)[other].kept.has(kept) and kept.frame < picture.frame
-        }
-      }
-
-      add_to_band(edit @bands, @plan, index, picture, share)
-      prove @bands.size == band_count and share == @plan.capacity / @bands.size
+      admit(edit @bands, @plan, index, picture)
     }
   }
 
@@ -173,14 +167,34 @@ pub fn Sample.add(edit self, picture: Picture) {
   @last = picture
 }
 
-spec fn are_samples_of(
-  by_index: Map<Int, Band>,
-  stream: [Picture],
-  plan: Plan,
-  share: Int,
-) -> Bool {
-  has_every_band(by_index, stream, plan)
-    and every index, band in by_index { band.is_sample_of(in_band(stream, plan, index), share) }
+// Every band needs a place.
+fn has_room_for(by_index: Map<Int, Band>, plan: Plan, index: Int) -> Bool {
+  by_index.has(index) or by_index.size < plan.capacity
+}
+
+// How many pictures a band may keep once it has seen one more.
+fn next_share(by_index: Map<Int, Band>, plan: Plan, index: Int) -> Share {
+  if plan.fills {
+    places = deals.places_of(by_index, index)
+    if deals.extra_place(by_index, plan.capacity, index) is none { places } else { places + 1 }
+  } else {
+    plan.share(if by_index.has(index) { by_index.size } else { by_index.size + 1 })
+  }
+}
+
+// Adds a picture to its band, after taking from the others any places that they lose to it.
+fn admit(edit by_index: Map<Int, Band>, plan: Plan, index: Int, picture: Picture) {
+  share = next_share(by_index, plan, index)
+  if plan.fills {
+    if deals.extra_place(by_index, plan.capacity, index) is some(:taken_from(other)) {
+      edit loser = by_index[other]
+      loser.shrink_to(loser.kept.size - 1)
+    }
+  } else if not by_index.has(index) {
+    shrink_all(edit by_index, share)
+  }
+
+  add_to_band(edit by_index, plan, index, picture, share)
 }
 
 fn add_to_band(
@@ -195,8 +209,8 @@ fn add_to_band(
   claim by_index.values().sum(band => band.seen)
     == (old by_index).values().sum(band => band.seen) + 1
   claim every stream: [Picture] {
-    if are_samples_of(old by_index, stream, plan, share) {
-      are_samples_of(by_index, stream + [picture], plan, share)
+    if are_samples_of(old by_index, stream, plan) {
+      are_samples_of(by_index, stream + [picture], plan)
     }
   }
 
@@ -209,20 +223,20 @@ fn add_to_band(
 
   spec target = by_index.get(index) else Band()
   prove every stream: [Picture] {
-    if are_samples_of(by_index, stream, plan, share) and not by_index.has(index) {
+    if are_samples_of(by_index, stream, plan) and not by_index.has(index) {
       in_band(stream, plan, index) == []
     }
   }
 
   prove every stream: [Picture] {
-    if are_samples_of(by_index, stream, plan, share) {
+    if are_samples_of(by_index, stream, plan) {
       target.is_sample_of(in_band(stream, plan, index), share)
     }
   }
 
   by_index.get_or_insert(index, Band()).add(picture, share)
   prove every stream: [Picture] {
-    if are_samples_of(old by_index, stream, plan, share) {
+    if are_samples_of(old by_index, stream, plan) {
       by_index[index].is_sample_of(in_band(stream, plan, index) + [picture], share)
     }
   }
@@ -267,6 +281,6 @@ pub proof fn no_worse_survives(sample: Sample, stream: [Picture], kept: Picture,
     if band.kept.has(kept) { kept.rank <= dropped.rank }
   } by {
     spec arrivals = in_band(stream, sample.plan, index)
-    bands.keeps_the_best(band, arrivals, sample.plan.share(sample.bands.size))
+    bands.keeps_the_best(band, arrivals, band.kept.size)
   }
 }

@@ -1,3 +1,5 @@
+import ./tows
+
 // Few depths and ranks, so that bands fill up and ranks tie.
 data Arrival { meters: Small, rank: Small }
 type Small = Int where 0 <= it <= 5
@@ -8,8 +10,8 @@ fn Sample.next_picture(self, arrival: Arrival) -> Picture {
   Picture { frame: @seen() + 1, depth, rank: u64(arrival.rank), size: 0, checksum: 0 }
 }
 
-fn sample_of(capacity: Int, arrivals: [(Int, Int)]) -> Sample {
-  var sample = Sample(Plan { seed: 0, capacity, band_width: 1 })
+fn sample_of(capacity: Int, arrivals: [(Int, Int)], fills: Bool = false) -> Sample {
+  var sample = Sample(Plan { seed: 0, capacity, band_width: 1, fills })
   for (meters, rank) in arrivals { sample.add(sample.next_picture(Arrival { meters, rank })) }
   sample
 }
@@ -22,14 +24,44 @@ test "a new band shrinks the others' shares" {
 }
 
 test "a band that would have no place is refused" {
-  expect sample_of(2, [(0, 0), (1, 0), (0, 0), (2, 0)]) fails TooManyBands { frame: 4, .. }
+  expect sample_of(2, [(0, 0), (1, 0), (0, 0), (2, 0)], each(false, true)) fails TooManyBands {
+    frame: 4,
+    ..,
+  }
+}
+
+// The places of bands that have seen that many pictures, a band at a time.
+fn dealt_places(capacity: Int, seen: [Int]) -> List<Int> {
+  var arrivals = List<(Int, Int)>()
+  for meters, count in seen { arrivals.grow_by(count, (meters, 0)) }
+  sample = sample_of(capacity, arrivals, fills: true)
+  expect sample.bands.values().map(band => Int(band.seen)) == seen
+  sample.bands.values().map(band => Int(band.kept.size))
+}
+
+test dealt_places {
+  8, [9, 1, 9, 9] => [3, 1, 2, 2]
+  8, [9, 2, 9, 9] => [2, 2, 2, 2]
+  8, [1, 9, 9, 9] => [1, 3, 2, 2]
+  8, [2, 1, 3]    => [2, 1, 3]
+  3, [9, 9, 9]    => [1, 1, 1]
+}
+
+test "with filling, a sparse band that grows takes its places back" {
+  arrivals: List<(Int, Int)> = [(1, 3), (1, 1), (1, 2), (1, 0), (0, 5), (0, 5), (0, 5)]
+  frames = [4, 5, 6, 7].map(count => {
+    sample_of(4, arrivals[..count], fills: true).survivors().map(picture => Int(picture.frame))
+  })
+
+  expect frames == [[4, 2, 3, 1], [4, 2, 3, 5], [4, 2, 5, 6], [4, 2, 5, 6]]
 }
 
 test "matches sorting all of each band's pictures" (
   capacity: SmallCapacity,
+  fills: Bool,
   arrivals: List<Arrival>,
 ) {
-  var sample = sample_of(capacity, []), all = Map<Int, List<Picture>>()
+  var sample = sample_of(capacity, [], fills), all = Map<Int, List<Picture>>()
   for arrival in arrivals {
     picture = sample.next_picture(arrival)
     is_wanted = sample.would_keep(picture.depth, picture.rank)
@@ -41,13 +73,21 @@ test "matches sorting all of each band's pictures" (
     }
 
     expect sample.survivors().has(picture) == is_wanted
+    sample.expect_best_of(all)
   }
+}
 
-  expect sample.bands.size == all.size and sample.survivors().size <= capacity
+fn Sample.expect_best_of(self, all: Map<Int, List<Picture>>) {
+  capacity = @plan.capacity
+  expect @bands.size == all.size and @survivors().size <= capacity
+  if @plan.fills { expect @survivors().size == min(capacity, @seen()) }
+
+  dealt = tows.deal(Map.of(all.keys(), meters => (meters, Int(all[meters].size))), capacity)
   for meters, pictures in all {
     ranked = pictures.sorted_by(picture => (picture.rank, picture.frame))
-    expect sample.bands.get(meters) is some(band)
+    expect @bands.get(meters) is some(band)
       and band.seen == pictures.size
-      and band.kept == ranked.first_items(capacity / all.size)
+      and band.kept
+        == ranked.first_items(if @plan.fills { dealt[meters] } else { capacity / all.size })
   }
 }

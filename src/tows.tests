@@ -13,6 +13,7 @@ pub data Setup {
   extension: Text = "jpg",
   min_mm: Int? = none,
   max_mm: Int? = none,
+  fills: Bool = false,
 }
 
 data ModelBand { top_mm: Int, bottom_mm: Int, seen: Int, kept: List<Shot> }
@@ -57,6 +58,7 @@ pub fn Setup.options(self) -> Text {
     "--seed {@seed} --capacity {@capacity} --band-width {width} --extension {@extension}"
   if @min_mm is some(limit) { options.add(" --min-depth {in_meters(limit)}") }
   if @max_mm is some(limit) { options.add(" --max-depth {in_meters(limit)}") }
+  if @fills { options.add(" --fill") }
   options
 }
 
@@ -132,9 +134,12 @@ fn model_bands(shots: [Shot], setup: Setup) -> List<ModelBand> {
     by_top.get_or_insert(depth_mm - depth_mm.floor_mod(setup.band_mm), []).push(shot)
   }
 
+  dealt =
+    deal(Map.of_pairs(by_top.map((top_mm, in_band) => (top_mm, Int(in_band.size)))), setup.capacity)
   bands = by_top.map((top_mm, in_band) => {
     ranked = in_band.sorted_by(shot => codec.hex(sha256.sha256("{setup.seed}:{shot.frame}")))
-    kept = ranked.first_items(setup.capacity / by_top.size).sorted_by(shot => shot.frame)
+    places = if setup.fills { dealt[top_mm] } else { setup.capacity / by_top.size }
+    kept = ranked.first_items(places).sorted_by(shot => shot.frame)
     ModelBand {
       top_mm: max(top_mm, setup.min_mm else Int.min_value()),
       bottom_mm: min(top_mm + setup.band_mm, setup.max_mm else Int.max_value()),
@@ -144,6 +149,21 @@ fn model_bands(shots: [Shot], setup: Setup) -> List<ModelBand> {
   })
 
   bands.sorted_by(band => band.top_mm)
+}
+
+// Deals from the start, a card at a time. Both Maps are by band, and lower keys are shallower.
+pub fn deal(seen: Map<Int, Int>, capacity: Int) -> Map<Int, Int> {
+  var places = Map.of(seen.keys(), band => (band, 0)), left = capacity
+  while left > 0 and places != seen {
+    for band in seen.keys().sorted() {
+      if left > 0 and seen[band] > places[band] {
+        places.increment(band)
+        left -= 1
+      }
+    }
+  }
+
+  places
 }
 
 fn file_name(shot: Shot, setup: Setup) -> Text { "{shot.frame.zero_pad(8)}.{setup.extension}" }
