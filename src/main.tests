@@ -739,6 +739,36 @@ test "whatever fails, a new band that evicts several pictures loses no other" wi
   })
 }
 
+const filling = Setup { min_mm: 3000, max_mm: 15_000, fills: true }
+
+// With that plan, frames 1, 7 and 10 are set aside, and frames 2 to 5 take every place. Frame 6
+// opens a shallower band, which takes one of them. Frame 8 takes another, and frame 9 earns none.
+const ascent: List<Shot> = without_depths(tow([0, 7, 7, 7, 7, 4, 15, 3, 4, 2, 12]), [1])
+
+test "whatever fails, a band that grows costs another only its worst picture" with scenarios {
+  set_time_limit(120s)
+  frame = each(6, 8)
+  with_setup(filling, () => {
+    expect record(ascent[..frame - 1]) == CommandResult {}
+    attempt = simulate(() => record(ascent[frame - 1..frame + 1]))
+    expect_fair_so_far(ascent, filling)
+    if each(true, false) { power_loss() }
+    expect_fair_so_far(ascent, filling)
+    if attempt.exit_code == 0 { expect saved_sample().seen() == frame + 1 }
+
+    expect record(ascent) == CommandResult {} and stored_files() == fair_sample(ascent, filling)
+    expect saved_sample().seen() == ascent.size
+    expect_fair_so_far(ascent, filling)
+  })
+}
+
+test "a reader sees a full sample while a place changes bands" with scenarios {
+  with_setup(filling, () => {
+    expect record(ascent[..7]) == CommandResult {}
+    check_concurrent("record s", each("list s", "verify s"), first_input: stream(ascent[7..8]))
+  })
+}
+
 // The syncs that a kept picture takes, in order, and what a kill in each leaves of frame 15.
 table Wreck     | files: Int | counted: Int {
   picture       | 9          | 14

@@ -9,6 +9,16 @@ awk 'BEGIN { for (frame = 1; frame <= 1000000; frame++) printf "%d %d 4\nreef", 
 [ "$("$PROGRAM" list long | awk -F , 'NR > 1 { total += $8 } END { print total }')" = 1000000 ]
 "$PROGRAM" verify long
 
+# The same with limits and filling. Half the pictures are in 60 bands, and a few have no depth.
+"$PROGRAM" init filled --seed 1 --capacity 200 --band-width 0.5 --min-depth 10 --max-depth 40 --fill
+awk 'BEGIN { for (frame = 1; frame <= 1000000; frame++)
+  printf "%d %s 4\nreef", frame, frame % 1000 ? frame % 120 / 2 : "?" }' | "$PROGRAM" record filled
+"$PROGRAM" report filled > report
+grep -q '1000000 seen, 200 kept' report
+grep -q '^set aside: 1000 with no depth$' report
+[ "$("$PROGRAM" list filled | wc -l)" = 201 ]
+"$PROGRAM" verify filled
+
 "$PROGRAM" init huge --seed 1 --capacity 1
 { echo 1 5 100000000; head -c 100000000 /dev/zero; } | "$PROGRAM" record huge
 [ "$(wc -c < huge/pictures/00000001.jpg)" = 100000000 ]
