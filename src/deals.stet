@@ -4,6 +4,8 @@
 // Nothing is dealt again from the start. A picture only adds one turn to the deal, which can only
 // push out the last. So a band that has ever missed a turn never gains a place, which it couldn't
 // fill fairly, as its runners-up are gone.
+part proofs/deals
+
 import ./bands { Band }
 import ./plans { Capacity }
 
@@ -13,19 +15,55 @@ type Turn = (Int, Int)
 // Where a band gets one more place from.
 pub type Source = spare | taken_from(Int)
 
-// Whether no band has been passed over for a turn that comes after its own.
+// Whether the bands have the places that dealing gives them.
+pub spec fn is_deal(by_index: Map<Int, Band>, capacity: Int) -> Bool {
+  (every _, band in by_index { 1 <= band.kept.size <= band.seen })
+    and nobody_is_skipped(by_index)
+    and total_kept(by_index) == min(capacity, total_seen(by_index))
+}
+
+// While a band could use another place, only a shallower one has more, and then only one more.
+spec fn nobody_is_skipped(by_index: Map<Int, Band>) -> Bool {
+  every index, band in by_index {
+    every other_index, other in by_index {
+      band.kept.size == band.seen
+        or other.kept.size <= band.kept.size + if other_index < index { 1 } else { 0 }
+    }
+  }
+}
+
+pub spec fn total_kept(by_index: Map<Int, Band>) -> Int {
+  by_index.values().sum(band => band.kept.size)
+}
+
+pub spec fn total_seen(by_index: Map<Int, Band>) -> Int { by_index.values().sum(band => band.seen) }
+
+// Each manifest that's read is tested by this, so it doesn't compare every pair of bands.
 pub fn are_in_turn(by_index: Map<Int, Band>) -> Bool {
+  claim result == nobody_is_skipped(by_index)
+
   last = last_turn(by_index) else return true
   by_index.all((index, band) => band.kept.size == band.seen or last < (band.kept.size + 1, index))
 }
 
 // Returns none if that band's next picture won't earn it a place.
 pub fn extra_place(by_index: Map<Int, Band>, capacity: Capacity, index: Int) -> Source? {
+  proved require is_deal(by_index, capacity) and (by_index.has(index) or by_index.size < capacity)
+  claim is_source(result, by_index, capacity, index)
+
+  proof drops_show(by_index)
+
   // This is the answer for most pictures, which so needn't look at the other bands.
   if by_index.get(index) is some(band) and band.kept.size < band.seen { return none }
   if by_index.map((_, band) => band.kept.size).sum() < capacity { return :spare }
 
   last = last_turn(by_index) else panic("a full sample has a band")
+
+  // A new band always gets a place, since the others have more than one each between them.
+  prove if not by_index.has(index) { last.0 >= 2 } by {
+    if last.0 < 2 { sum_bounds(by_index.values(), band => band.kept.size, 1, 1) }
+  }
+
   if (places_of(by_index, index) + 1, index) < last { :taken_from(last.1) } else { none }
 }
 
@@ -35,5 +73,12 @@ pub fn places_of(by_index: Map<Int, Band>, index: Int) -> Size {
 
 // The last turn that got a place.
 fn last_turn(by_index: Map<Int, Band>) -> Turn? {
+  claim (result is none) == by_index.is_empty()
+  claim if result is some((round, holder)) {
+    by_index.has(holder) and by_index[holder].kept.size == round and every index, band in by_index {
+      band.kept.size < round or (band.kept.size == round and index <= holder)
+    }
+  }
+
   by_index.map((index, band) => (Int(band.kept.size), index)).max()
 }

@@ -45,7 +45,7 @@ pub data Aside { too_shallow: Size = 0, too_deep: Size = 0, no_depth: Size = 0 }
 
 pub fn Aside.total(self) -> Int { @too_shallow + @too_deep + @no_depth }
 
-fn Aside.count(edit self, reason: Reason) {
+fn Aside.add(edit self, reason: Reason) {
   match reason {
     :too_shallow => @too_shallow += 1
     :too_deep => @too_deep += 1
@@ -104,12 +104,17 @@ pub spec fn Sample.keeps(self, picture: Picture) -> Bool {
 
 pub fn Sample.survivors(self) -> List<Picture> {
   claim result.size <= @plan.capacity
+  claim if @plan.fills { result.size == min(@plan.capacity, @seen() - @aside.total()) }
   claim every picture: Picture { result.has(picture) == @keeps(picture) }
 
   var survivors = List<Picture>()
   for _, band in @bands {
-    invariant @bands.is_empty()
+    invariant @plan.fills
+      or @bands.is_empty()
       or survivors.size <= (@bands.size - _rest.size()) * @plan.share(@bands.size)
+
+    invariant survivors.size + _rest.entry_list().sum(entry => entry.value.kept.size)
+      == deals.total_kept(@bands)
 
     survivors.extend(band.kept)
   }
@@ -153,7 +158,7 @@ pub fn Sample.add(edit self, picture: Picture) {
   claim if @plan.destination_of(picture.depth) is :aside(_) { identical(@bands, old @bands) }
 
   match @plan.destination_of(picture.depth) {
-    :aside(reason) => @aside.count(reason)
+    :aside(reason) => @aside.add(reason)
     :band(index) => {
       if not has_room_for(@bands, @plan, index) {
         fail TooManyBands { frame: picture.frame, depth: picture.banded_depth() }
@@ -167,6 +172,18 @@ pub fn Sample.add(edit self, picture: Picture) {
   @last = picture
 }
 
+// What the claims on Sample say of its bands' sizes.
+spec fn have_their_places(by_index: Map<Int, Band>, plan: Plan) -> Bool {
+  by_index.size <= plan.capacity
+    and if plan.fills {
+      deals.is_deal(by_index, plan.capacity)
+    } else {
+      every _, band in by_index {
+        band.kept.size >= 1 and band.kept.size == min(band.seen, plan.capacity / by_index.size)
+      }
+    }
+}
+
 // Every band needs a place.
 fn has_room_for(by_index: Map<Int, Band>, plan: Plan, index: Int) -> Bool {
   by_index.has(index) or by_index.size < plan.capacity
@@ -174,6 +191,8 @@ fn has_room_for(by_index: Map<Int, Band>, plan: Plan, index: Int) -> Bool {
 
 // How many pictures a band may keep once it has seen one more.
 fn next_share(by_index: Map<Int, Band>, plan: Plan, index: Int) -> Share {
+  proved require have_their_places(by_index, plan) and has_room_for(by_index, plan, index)
+
   if plan.fills {
     places = deals.places_of(by_index, index)
     if deals.extra_place(by_index, plan.capacity, index) is none { places } else { places + 1 }
@@ -184,17 +203,66 @@ fn next_share(by_index: Map<Int, Band>, plan: Plan, index: Int) -> Share {
 
 // Adds a picture to its band, after taking from the others any places that they lose to it.
 fn admit(edit by_index: Map<Int, Band>, plan: Plan, index: Int, picture: Picture) {
+  proved require plan.destination_of(picture.depth) == :band(index)
+  proved require have_their_places(by_index, plan) and has_room_for(by_index, plan, index)
+  claim have_their_places(by_index, plan)
+  claim deals.total_seen(by_index) == deals.total_seen(old by_index) + 1
+  claim every stream: [Picture] {
+    if are_samples_of(old by_index, stream, plan) {
+      are_samples_of(by_index, stream + [picture], plan)
+    }
+  }
+
+  claim every at, band in by_index {
+    was = (old by_index).get(at) else Band()
+    every kept in band.kept {
+      was.kept.has(kept)
+        or (kept == picture
+          and at == index
+          and was.place_of(picture.rank) < next_share(old by_index, plan, index))
+    }
+  }
+
   share = next_share(by_index, plan, index)
+  spec source = if plan.fills { deals.extra_place(by_index, plan.capacity, index) } else { none }
   if plan.fills {
     if deals.extra_place(by_index, plan.capacity, index) is some(:taken_from(other)) {
-      edit loser = by_index[other]
-      loser.shrink_to(loser.kept.size - 1)
+      drop_worst(edit by_index, other)
     }
   } else if not by_index.has(index) {
     shrink_all(edit by_index, share)
   }
 
+  // Each band is now as it would be had it always had these places.
+  prove if not plan.fills and (old by_index).size > 0 { share <= plan.share((old by_index).size) }
+  prove share >= 1
+  prove if not plan.fills {
+    every _, band in by_index { band.seen >= 1 and band.kept.size == min(band.seen, share) }
+  }
+
+  prove every at, band in by_index {
+    (old by_index).get(at) is some(was)
+      and band.seen == was.seen
+      and band.kept.size <= was.kept.size
+      and band.kept == was.kept[..band.kept.size]
+  }
+
+  prove every stream: [Picture] {
+    if are_samples_of(old by_index, stream, plan) { are_samples_of(by_index, stream, plan) }
+  }
+
   add_to_band(edit by_index, plan, index, picture, share)
+  prove if not plan.fills { share == plan.capacity / by_index.size }
+  prove if plan.fills { deals.is_deal(by_index, plan.capacity) } by {
+    deals.deal_goes_on(old by_index, by_index, plan.capacity, index, source)
+  }
+}
+
+fn drop_worst(edit by_index: Map<Int, Band>, index: Int) {
+  claim deals.total_kept(by_index) == deals.total_kept(old by_index) - 1
+
+  edit band = by_index[index]
+  band.shrink_to(band.kept.size - 1)
 }
 
 fn add_to_band(
@@ -205,6 +273,21 @@ fn add_to_band(
   share: Share,
 ) {
   proved require plan.destination_of(picture.depth) == :band(index)
+
+  // A band can only gain a place if it has dropped nothing.
+  proved require if by_index.get(index) is some(band) { band.kept.size == min(band.seen, share) }
+
+  claim every at, band in by_index {
+    was = (old by_index).get(at) else Band()
+    if at == index {
+      band.seen == was.seen + 1 and band.kept.size == min(band.seen, share)
+    } else {
+      (old by_index).has(at) and band == was
+    }
+  }
+
+  claim deals.total_kept(by_index) - by_index[index].kept.size
+    == deals.total_kept(old by_index) - deals.places_of(old by_index, index)
   claim by_index.size == (old by_index).size + if (old by_index).has(index) { 0 } else { 1 }
   claim by_index.values().sum(band => band.seen)
     == (old by_index).values().sum(band => band.seen) + 1
@@ -257,11 +340,14 @@ fn shrink_all(edit by_index: Map<Int, Band>, share: Share) {
 // A sample depends only on its plan and its stream, and not on where its runs began and ended.
 pub proof fn stream_decides(one: Sample, other: Sample, stream: [Picture]) {
   require one.plan == other.plan, one.is_sample_of(stream), other.is_sample_of(stream)
-  claim one.seen() == other.seen()
+  claim one.seen() == other.seen() and one.aside == other.aside
   claim every index: Int { one.bands.get(index) == other.bands.get(index) }
 
   has_bands_of(one, other, stream)
   has_bands_of(other, one, stream)
+  if one.plan.fills {
+    deals.counts_decide(one.bands, other.bands, one.plan.capacity)
+  }
 }
 
 proof fn has_bands_of(one: Sample, other: Sample, stream: [Picture]) {
