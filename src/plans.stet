@@ -39,6 +39,15 @@ pub type Reason = too_shallow | too_deep | no_depth
 pub type Destination = band(Int) | aside(Reason)
 
 pub fn Plan.destination_of(self, reading: Depth?) -> Destination {
+  claim (result == :aside(:no_depth)) == (reading is none)
+  claim if reading is some(depth) {
+    is_shallow = @min_depth is some(top) and depth < top
+    is_deep = @max_depth is some(bottom) and bottom <= depth
+    (result == :band(@band_of(depth))) == not (is_shallow or is_deep)
+      and (if result == :aside(:too_shallow) { is_shallow })
+      and (if result == :aside(:too_deep) { is_deep })
+  }
+
   depth = reading else return :aside(:no_depth)
   if @min_depth is some(limit) and depth < limit { return :aside(:too_shallow) }
   if @max_depth is some(limit) and depth >= limit { return :aside(:too_deep) }
@@ -47,6 +56,11 @@ pub fn Plan.destination_of(self, reading: Depth?) -> Destination {
 
 // How many bands the depths from `min_depth` to just above `max_depth` reach into.
 pub fn bands_reached(min_depth: Depth, max_depth: Depth, band_width: BandWidth) -> Int {
+  claim result
+    == (max_depth.units - 1).floor_div(band_width.units)
+      - min_depth.units.floor_div(band_width.units)
+      + 1
+
   max_depth.units.ceil_div(band_width.units) - min_depth.units.floor_div(band_width.units)
 }
 
@@ -75,6 +89,7 @@ pub fn Plan.borders_of(self, band: Int) -> (Meters, Meters) {
 
 // Those are the borders of exactly the depths that go to that band.
 pub proof fn borders_are_exact(plan: Plan, band: Int, depth: Depth) {
+  require -11_000_000 <= band <= 11_000_000  // Even a band of a millimeter is one of these.
   claim (plan.destination_of(depth) == :band(band))
     == (plan.borders_of(band).0 <= depth < plan.borders_of(band).1)
 }

@@ -370,3 +370,41 @@ pub proof fn no_worse_survives(sample: Sample, stream: [Picture], kept: Picture,
     bands.keeps_the_best(band, arrivals, band.kept.size)
   }
 }
+
+// Every survivor is in the band of its depth, so none is a picture that was set aside.
+pub proof fn survivors_belong(sample: Sample, stream: [Picture]) {
+  require sample.is_sample_of(stream)
+  claim every index, band in sample.bands {
+    every kept in band.kept { sample.plan.destination_of(kept.depth) == :band(index) }
+  } by {
+    bands.keeps_the_best(band, in_band(stream, sample.plan, index), band.kept.size)
+  }
+}
+
+// Between two limits that `init` takes, no depth can stop intake as a band too many.
+pub proof fn limits_leave_room(
+  sample: Sample,
+  stream: [Picture],
+  top: Depth,
+  bottom: Depth,
+  depth: Depth,
+) {
+  spec plan = sample.plan
+
+  require sample.is_sample_of(stream), plan.min_depth == top, plan.max_depth == bottom
+  require top < bottom, plans.bands_reached(top, bottom, plan.band_width) <= plan.capacity
+
+  claim if plan.destination_of(depth) is :band(index) { has_room_for(sample.bands, plan, index) }
+
+  spec first = plan.band_of(top)
+  spec end = first + plans.bands_reached(top, bottom, plan.band_width)
+  survivors_belong(sample, stream)
+  prove every index, band in sample.bands { first <= index < end } by {
+    prove plan.destination_of(band.kept[0].depth) == :band(index)
+  }
+
+  if plan.destination_of(depth) is :band(newest) and not sample.bands.has(newest) {
+    prove first <= newest < end
+    pigeonhole_in_range(sample.bands.keys() + [newest], index => index, first, end)
+  }
+}

@@ -168,6 +168,11 @@ pub fn Survey.take_in(edit self, header: Header, edit feed: Feed) {
   claim before Sample.add(_, _) { Feed.read_body(_, header) returned _ }
   claim before Survey.commit(_) { Feed.read_body(_, header) returned _ }
 
+  // One that's set aside is never written.
+  claim if (old @sample).plan.destination_of(header.depth) is :aside(_) {
+    io.save_with never called
+  }
+
   // Whatever fails, the sample is as it was, or has fairly gained just this picture.
   claim identical(@sample, old @sample) or has_gained(old @sample, header, @sample)
   claim before Survey.commit(survey) { has_gained(old @sample, header, survey.sample) }
