@@ -404,7 +404,6 @@ pub proof fn limits_leave_room(
   }
 
   if plan.destination_of(depth) is :band(newest) and not sample.bands.has(newest) {
-    prove first <= newest < end
     pigeonhole_in_range(sample.bands.keys() + [newest], index => index, first, end)
   }
 }

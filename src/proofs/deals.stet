@@ -104,7 +104,6 @@ proof fn sums_compare(
   if less.last() is some(entry) {
     spec at =
       more.find_where(other => other.key == entry.key and f(entry.value) <= f(other.value)) else 0
-    sum_without(more, at, other => f(other.value))
     sums_compare(less[..less.size - 1], more.without(at), f)
   }
 }
