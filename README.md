@@ -31,9 +31,9 @@ depth (m)  seen  kept  each represents
 
 | Command | What it does |
 |-|-|
-| `init FOLDER --seed N --capacity N` | Starts a survey in an empty folder. `--band-width` is 5 meters and `--extension` is jpg by default. An extension is at most 32 letters and digits. |
+| `init FOLDER --seed N --capacity N` | Starts a survey in an empty folder. `--band-width` is 5 meters and `--extension` is jpg by default. An extension is at most 32 letters and digits. `--min-depth`, `--max-depth` and `--fill` are described below. |
 | `record FOLDER` | Takes in pictures from standard input, and keeps the sample in FOLDER/pictures. |
-| `report FOLDER` | Shows what each band has seen and kept. |
+| `report FOLDER` | Shows what each band has seen and kept, and how many pictures were set aside. |
 | `list FOLDER` | Prints a CSV row for each survivor, with its file, depth and weight. |
 | `verify FOLDER` | Checks that each survivor's file is as it was recorded. |
 
@@ -41,12 +41,38 @@ The last three can run during a recording. The exit code is 1 for refused input 
 2 for a wrong command line, and 3 if a file, the input or the output couldn't be read or written.
 `verify` gives 1 if it found any damage, even beside a file that it couldn't read.
 
+## Spending the capacity
+
+Every depth that's seen opens a band, and by default the bands get equal shares. So time on deck and
+stray readings take places, and a sparse band leaves some empty. `init` has options for both, which
+are part of the survey's plan and can't be changed later.
+
+**`--min-depth METERS` and `--max-depth METERS`,** either or both, limit the depths to survey. The
+minimum is inside, and the maximum is outside. Bands are still measured from the surface, but their
+borders are shown cut to the limits, as in `3 to 5`. Given both, `init` exits with 2 unless the
+minimum is less than the maximum, and the capacity has a place for each band that they reach into.
+
+A picture outside the limits is set aside, and so is one with no depth. It's counted, but never
+written, and opens no band. `report` includes these in its total, and ends with a line for each kind
+that there is:
+
+```
+set aside: 1221 shallower than 3 m
+set aside: 2 at 30 m or deeper
+set aside: 9 with no depth
+```
+
+**`--fill`** deals the places like cards. Each round gives one to every band that has seen more
+pictures than it has places, shallowest first, until the capacity is spent or every picture has a
+place. So at capacity 8, bands that have seen 9, 1, 9 and 9 keep 3, 1, 2 and 2. That holds after
+every frame, so a sparse band that grows takes its places back.
+
 ## The stream
 
 Each picture is a line, `FRAME DEPTH SIZE CHECKSUM`, and then exactly SIZE bytes. Frames count up
-from 1 over the whole survey. A depth is in meters, with at most three decimal places. A picture's
-rank is the first 8 bytes of the SHA-256 of `SEED:FRAME`, and lower is better, so anyone can check a
-selection with `printf 7:42 | sha256sum`.
+from 1 over the whole survey. A depth is in meters, with at most three decimal places, or is `?` for
+no reading. A picture's rank is the first 8 bytes of the SHA-256 of `SEED:FRAME`, and lower is
+better, so anyone can check a selection with `printf 7:42 | sha256sum`.
 
 CHECKSUM is the SHA-256 of the picture's bytes, as 64 hexadecimal digits in either case. Each one is
 checked, even if its picture would lose or is a repeat. If it doesn't match, intake stops with exit
@@ -76,8 +102,8 @@ SIGINT, SIGTERM or SIGHUP.
 
 The disk needs room for one picture more than the capacity, and for two copies of FOLDER/manifest,
 which holds the counts and the selection. It's rewritten for each kept picture, which suits a
-capacity of up to some tens of thousands. This version reads the first version's manifests, but that
-one calls this one's damaged, so don't go back to it during a survey.
+capacity of up to some tens of thousands. This version reads earlier versions' manifests, but they
+call any that it has saved damaged, so don't go back to one during a survey.
 
 Stop a recording before you move its folder. `record` checks for a move just before each write, but
 if another survey takes the folder's name in the few system calls between, that write goes to it.
@@ -86,12 +112,20 @@ if another survey takes the folder's name in the few system calls between, that 
 
 **Proved, for any plan and stream:**
 - Adding a picture to the selection leaves each band with the right count, and with exactly the
-  best-ranked of all the pictures that it has seen, even after its share has shrunk. So no picture
+  best-ranked of all the pictures that it has seen, however its places have changed. So no picture
   is dropped for a worse one in its band, and a stream has only one possible sample.
+- Without `--fill`, each band keeps an equal share, or all that it has seen. With it, the sample
+  holds as many pictures as the capacity, or all that weren't set aside if those are fewer. And
+  while a band could use another place, no other has more, except that a shallower one may have one
+  more.
+- A picture is set aside exactly when it has no depth or is outside the limits. It's then counted
+  once under its reason, is never written or kept, and changes no band.
+- If two limits reach into no more bands than the capacity, no picture is a band too many. That
+  `init` refuses other pairs is only tested.
 - That selection is the one that's saved. A run starts from the manifest that it read, only taking
   in a picture changes the selection, and a manifest reads back as it was written.
-- Only the next frame is counted: a repeat changes nothing, and a gap is refused. The bands' counts
-  add up to the frames seen.
+- Only the next frame is counted: a repeat changes nothing, and a gap is refused. The counts of
+  the bands and of the pictures set aside add up to the frames seen.
 - The selection never exceeds the capacity, and every band has a picture in it.
 - A picture is selected only once its file has been stored, and a survivor is never stored again. A
   file is evicted only after a manifest that doesn't select it has been saved. Storing or evicting a
@@ -108,7 +142,8 @@ if another survey takes the folder's name in the few system calls between, that 
 - `record` takes in and removes nothing until it has found that each survivor is, or leads to, a
   file of at least its recorded size. It looks only once, at the start.
 - A weight is the band's count divided by its survivors, to the nearest millionth, and a band's
-  borders enclose its pictures' depths. Putting those numbers in `report` and `list` is only tested.
+  borders, cut to the limits, enclose exactly the depths that go to it. Putting those numbers, and
+  the counts set aside, in `report` and `list` is only tested.
 
 **Where the proofs stop.** They begin at a header that has been parsed, and end at the library's
 calls to read, save and remove a file, whose saves they trust to be whole and durable. Each is about
@@ -116,19 +151,21 @@ one step, such as opening a survey, taking in a picture or saving. None spans a 
 tested that the next run finds on the disk what the last one left there. They also assume that no
 signal cancels the work, and that a path always leads to the same folder.
 
-**Checked at run time:** that a manifest matches its checksum and its counts add up, that each frame
-of a stream follows the one before it, and, just before each write, that the survey's folder hasn't
-been moved.
+**Checked at run time:** that a manifest matches its checksum, and its counts and places add up, that
+each frame of a stream follows the one before it, and, just before each write, that the survey's
+folder hasn't been moved.
 
 **Only tested:**
 - The sample is the same with or without kills, power cuts and disk failures. They're simulated at
-  the file operations, also while a new band evicts several pictures and while `record` clears up
-  after a kill. The built program gets real kills and a real failed write, but no real power cut.
+  the file operations, also while a new band evicts several pictures, while a place changes bands,
+  and while `record` clears up after a kill. The built program gets real kills and a real failed
+  write, but no real power cut.
 - The sample is the same with or without checksums, and after any number of garbled tries.
 - Each length of extension that `init` takes can be stored, and a survey with a longer one opens.
 - A signal at any sync leaves just the survivors in pictures/, and doesn't hide a write that failed.
 - Ranks follow the formula above, and give every frame the same chance.
-- The files, `list` and `report` match a plain model, for generated plans and depths.
-- Reading the stream, reading the first version's manifests, telling a picture by its name, clearing
+- The files, `list` and `report` match a plain model, for generated plans, limits and depths. With
+  `--fill`, the model deals from the start, a card at a time.
+- Reading the stream, reading earlier versions' manifests, telling a picture by its name, clearing
   up unfinished files, telling a replay from another tow, how soon counts are saved, that a picture
   which loses isn't written, that good input is taken at all, `verify`, and the exit codes.
