@@ -60,7 +60,8 @@ None.
   If the input ends inside a picture, that's what is reported, with or without a checksum.
 - `record` looks at the survivors only as it starts, and names the first bad one. A link that dangles
   or loops counts as missing. A survivor that can't be looked up stops it with exit code 3.
-- `verify` follows a survivor's link wherever it leads, and one that dangles or loops is damage.
+- `verify` follows a survivor's link wherever it leads. One that dangles, loops or leads to
+  anything but a file is damage.
 - Evicting a survivor that's a link removes only the link.
 - In pictures/, `record` removes unfinished files, and any file that's named like a frame's picture
   but isn't in the sample. It stops if it can't remove a picture, whole or unfinished. It leaves

@@ -34,7 +34,14 @@ fn inspect(path: Path, picture: Picture) -> Finding? {
 }
 
 fn has_contents_of(path: Path, picture: Picture) -> Bool {
-  file = io.open(path.any_links())  // A survivor may be a link to another disk.
+  // A survivor may be a link to another disk. But then `open` also takes a device, which may pass
+  // for an empty picture, or never end.
+  target = path.any_links()
+  if io.stat(target) is some(found) and not (found.kind is :file | :folder) {
+    fail io.error(path, :not_file)
+  }
+
+  file = io.open(target)
   if file.size() != picture.size { return false }
 
   var checksum: u32 = 0

@@ -609,6 +609,7 @@ test "even an empty picture needs a file" with scenarios {
     io.remove("s/pictures/00000001.jpg")
     put(stand_in, "s/pictures/00000001.jpg", "")
     expect record([]).exit_code == if stand_in.is_accepted { 0 } else { 1 }
+    expect run_command("verify s").exit_code == if stand_in.is_accepted { 0 } else { 1 }
   })
 }
 

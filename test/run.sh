@@ -81,6 +81,14 @@ cp original moved
 diff -r calm linked
 cmp original moved
 
+# A link to a device isn't a picture, even an empty one.
+start_survey empty
+echo 1 5 0 | "$PROGRAM" record empty
+for device in /dev/null /dev/zero; do
+  ln -sf "$device" empty/pictures/00000001.jpg
+  expect_exit 1 timeout 10 "$PROGRAM" verify empty
+done
+
 # A recorder that's waiting on a pipe keeps another out, and ends by the signal that stops it.
 start_survey live
 mkfifo camera
