@@ -1,7 +1,10 @@
 # Notes
 
 ## Open questions
-None.
+- Should `resize` be able to add places to a band that has already dropped a picture? The ticket
+  allows any higher capacity, but that band's runners-up are gone, so later and worse pictures would
+  get the places. That breaks rule 1, and leaving them empty breaks rule 11. For now the rules win,
+  and such a raise is refused (rule 14). To keep the choice, start with a high capacity and lower it.
 
 ## Rules that must always hold
 1. Each band keeps exactly the best-ranked of the pictures that it has seen, however its places have
@@ -20,6 +23,12 @@ None.
     changes no band's count, survivors or weight.
 11. With `--fill`, after every frame, the sample holds as many pictures as the capacity, or all that
     weren't set aside if those are fewer.
+12. Resizing changes no count, and no file of a picture that stays. One that's refused changes nothing.
+13. After a kill, a power cut or a failed write in `resize`, the survey has either its old capacity
+    and sample or its new ones, with every survivor's file in place. The same `resize` then finishes
+    the job.
+14. A resized survey has the sample that it would have had with that capacity from the start. So a
+    capacity that would add a place to a band that has dropped a picture is refused.
 
 ## Other rules
 - Pictures come on standard input, so any camera needs only a small feeder.
@@ -28,7 +37,7 @@ None.
 - The bound is in pictures, since one in bytes would favor small ones.
 - Intake stops at the first picture of a band that the capacity has no place for, even with `--fill`.
 - A stray depth that the limits don't rule out opens a band, even above the surface. Without
-  `--fill`, the others' shares then shrink for good.
+  `--fill`, the others' shares then shrink, and what they drop is gone for good.
 - A picture that's set aside is otherwise a frame like any other. It's numbered in order, checked
   against its checksum, saved in the counts, acknowledged, and skipped in a replay.
 - A limit is a depth, so it may be negative, but not `?`. Given only one, `init` doesn't count the
@@ -43,11 +52,16 @@ None.
 - A depth has to be `?` or within 11,000 m of the surface, whatever the limits, and a header's line
   at most 256 bytes with its checksum and newline. A picture may be empty, and its bytes are never
   interpreted.
-- A survey's plan, which includes its limits and `--fill`, can't change. `init` with the same plan
-  keeps the survey, and another is refused.
+- Of a survey's plan, which includes its limits and `--fill`, only the capacity can change. `init`
+  with the plan as it now is keeps the survey, and another is refused.
+- `resize` needs every survivor in place, even one that it would give up. It clears up pictures/ as
+  `record` does, even if the capacity stays the same, but not if it refuses.
+- `resize` refuses while a survivor that stays is a symbolic link to the same file as a picture that
+  it would remove, since the link may lead through that picture. Hard links don't matter.
 - `init` refuses an extension of over 32 characters even if the survey already has that one.
 - To `init`, a folder with lost+found isn't empty, so a survey on a new disk needs a subfolder.
-- A second `record` or `init` on a survey that's being recorded is refused, and doesn't wait.
+- A `record`, `resize` or `init` on a survey that's being recorded or resized is refused, and doesn't
+  wait.
 - If a survey's folder is moved during a recording, intake stops at the next write, with exit code 1.
   A swap in the few system calls between that check and the write goes unnoticed.
 - While the stream stalls inside a picture or its header, unsaved counts wait for it to go on.
