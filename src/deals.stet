@@ -10,7 +10,7 @@ import ./bands { Band }
 import ./plans { Capacity }
 
 // A round and a band, so that turns compare in the order that they come.
-type Turn = (Int, Int)
+pub type Turn = (Int, Int)
 
 // Where a band gets one more place from.
 pub type Source = spare | taken_from(Int)
@@ -72,7 +72,7 @@ pub fn places_of(by_index: Map<Int, Band>, index: Int) -> Size {
 }
 
 // The last turn that got a place.
-fn last_turn(by_index: Map<Int, Band>) -> Turn? {
+pub fn last_turn(by_index: Map<Int, Band>) -> Turn? {
   claim (result is none) == by_index.is_empty()
   claim if result is some((round, holder)) {
     by_index.has(holder) and by_index[holder].kept.size == round and every index, band in by_index {

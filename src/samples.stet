@@ -2,7 +2,7 @@
 import bytes { Bytes }
 import ./bands { Band, Picture }
 import ./deals
-import ./plans { Depth, Frame, Plan, Reason, Share }
+import ./plans { Capacity, Depth, Frame, Plan, Reason, Share }
 
 // `first` and `last` are the oldest and newest pictures that have been counted, whether or not they
 // were kept. A survey whose first picture was counted by reef's first version has no `first`.
@@ -58,6 +58,20 @@ pub data TooManyBands { frame: Frame, depth: Depth }
 pub TooManyBands is Shown {
   fn text(self) -> LogLine {
     "frame {@frame}, at {@depth} m, would open more bands than the capacity has places"
+  }
+}
+
+// Why a sample can't have some capacity, with the bound that it's beyond.
+pub type WrongCapacity = fewer_than_bands(Int) | fewer_than_reached(Int) | too_late_to_grow(Int)
+
+pub WrongCapacity is Shown {
+  fn text(self) -> LogLine {
+    match self {
+      :fewer_than_bands(count) => "the survey has {count} bands, and each needs a place"
+      :fewer_than_reached(count) =>
+        "the depth limits reach into {count} bands, and each needs a place"
+      :too_late_to_grow(most) => "the capacity can't go above {most}, since the pictures that would deserve the new places have been dropped"
+    }
   }
 }
 
@@ -170,6 +184,41 @@ pub fn Sample.add(edit self, picture: Picture) {
 
   if picture.frame == 1 { @first = picture }
   @last = picture
+}
+
+// Makes this the sample that it would have been with that capacity from the start.
+pub fn Sample.resize(edit self, capacity: Capacity) {
+  if @objection_to(capacity) is some(objection) { fail objection }
+
+  plan = Plan { ..@plan, capacity }
+  if plan.fills {
+    take_back_places(edit @bands, capacity)
+  } else if not @bands.is_empty() {
+    shrink_all(edit @bands, plan.share(@bands.size))
+  }
+
+  @plan = plan
+}
+
+fn Sample.objection_to(self, capacity: Capacity) -> WrongCapacity? {
+  if capacity < @bands.size { return :fewer_than_bands(@bands.size) }
+  if @plan.min_depth is some(top) and @plan.max_depth is some(bottom) {
+    reached = plans.bands_reached(top, bottom, @plan.band_width)
+    if capacity < reached { return :fewer_than_reached(reached) }
+  }
+
+  // A band that has dropped a picture can't gain a place, since a later and worse one would get it.
+  if @bands.all((_, band) => band.kept.size == band.seen) { return none }
+  most = if @plan.fills { @plan.capacity } else { (@plan.share(@bands.size) + 1) * @bands.size - 1 }
+  if capacity > most { :too_late_to_grow(most) } else { none }
+}
+
+// Undoes the deal's last turns, until it fits the capacity.
+fn take_back_places(edit by_index: Map<Int, Band>, capacity: Capacity) {
+  for _ in capacity..by_index.map((_, band) => band.kept.size).sum() {
+    (_, holder) = deals.last_turn(by_index) else panic("a sample with a picture has a band")
+    drop_worst(edit by_index, holder)
+  }
 }
 
 // What the claims on Sample say of its bands' sizes.

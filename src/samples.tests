@@ -77,6 +77,75 @@ test "matches sorting all of each band's pictures" (
   }
 }
 
+fn Sample.frames(self) -> List<Int> { @survivors().map(picture => Int(picture.frame)) }
+
+test "a lower capacity costs the bands their worst pictures" {
+  arrivals: List<(Int, Int)> = [(1, 3), (1, 1), (1, 2), (0, 5), (0, 4), (0, 4)]
+  var equal = sample_of(9, arrivals), filled = sample_of(9, arrivals, fills: true)
+  equal.resize(3)
+  filled.resize(3)
+  expect equal.frames() == [2, 5] and filled.frames() == [2, 5, 6]
+  expect filled.resize(1) fails :fewer_than_bands(2)
+}
+
+test "a capacity can't be too low for the bands that two limits reach into" {
+  var sample =
+    Sample(Plan { seed: 0, capacity: 9, band_width: 5, min_depth: 4.999, max_depth: 10.001 })
+  expect sample.resize(2) fails :fewer_than_reached(3)
+  sample.resize(3)
+}
+
+test "once a picture has been dropped, a higher capacity can't give its band a place" {
+  arrivals: List<(Int, Int)> = [(0, 1), (0, 2), (0, 3), (0, 4), (1, 0)]
+  var equal = sample_of(4, arrivals), filled = sample_of(4, arrivals, fills: true)
+  expect filled.resize(5) fails :too_late_to_grow(4)
+  expect equal.resize(6) fails :too_late_to_grow(5)
+  equal.resize(5)
+  expect equal.frames() == [1, 2, 5]
+}
+
+test "until then, any higher capacity will do" {
+  var sample = sample_of(2, each([], [(0, 1), (1, 2)]), each(false, true))
+  frames = sample.frames()
+  sample.resize(Int.max_value())
+  expect sample.frames() == frames and sample.plan.capacity == Int.max_value()
+}
+
+type Event = arrive(Arrival) | resize(SmallCapacity)
+
+test "resizing gives what that capacity would have from the start, unless that needs a lost picture" (
+  capacity: SmallCapacity,
+  fills: Bool,
+  events: List<Event>,
+) {
+  var sample = sample_of(capacity, [], fills), arrivals = List<(Int, Int)>()
+  for event in events {
+    match event {
+      :arrive(arrival) => {
+        sample.add(sample.next_picture(arrival)) catch TooManyBands(_) { continue }
+        arrivals.push((arrival.meters, arrival.rank))
+      }
+      :resize(wanted) => {
+        before = copy sample
+        if wanted < Set.of(arrivals.map(arrival => arrival.0)).size {
+          expect sample.resize(wanted) fails :fewer_than_bands(_)
+          expect sample == before
+        } else if sample_of(wanted, arrivals, fills)
+            .frames()
+            .all(frame => before.frames().has(frame)) {
+          sample.resize(wanted)
+          expect sample.plan.capacity == wanted
+        } else {
+          expect sample.resize(wanted) fails :too_late_to_grow(_)
+          expect sample == before
+        }
+      }
+    }
+
+    expect sample == sample_of(sample.plan.capacity, arrivals, fills)
+  }
+}
+
 fn Sample.expect_best_of(self, all: Map<Int, List<Picture>>) {
   capacity = @plan.capacity
   expect @bands.size == all.size and @survivors().size <= capacity
