@@ -83,14 +83,20 @@ pub fn Survey.open(top: Path) -> Survey {
   claim before Survey.commit(_) { has_found_survivors(top) }
   claim if succeeds { has_found_survivors(top) }
 
+  var survey = Survey.load(top)
+  survey.settle()
+  survey
+}
+
+// Locks the survey and checks it, but changes nothing.
+fn Survey.load(top: Path) -> Survey {
+  claim never uses files except [files.read, io.lock]
+
   manifest.check_exists(top)
   lock = lock_folder(top)
   locked = io.stat(top) else fail moved(top)
   sample = manifest.load(top)
   check_survivors(top, sample)
-  io.make_folders(pictures_in(top))
-  check_in_place(top, locked)
-  remove_unfinished(pictures_in(top), sample.plan)
   stored = stored_frames(top, sample.plan)
 
   // Evictions go by this listing, so a survivor that isn't in it would never be removed.
@@ -98,10 +104,17 @@ pub fn Survey.open(top: Path) -> Survey {
     fail lost(picture_path(top, sample.plan, unlisted.frame))
   }
 
-  // The manifest is saved again before anything is removed, since it may not be durable yet.
-  var survey = Survey { top, lock, locked, saved: sample.seen(), sample, stored }
-  survey.commit()
-  survey
+  Survey { top, lock, locked, saved: sample.seen(), sample, stored }
+}
+
+// Leaves the folder with this sample, and no other picture.
+fn Survey.settle(edit self) {
+  io.make_folders(pictures_in(@top))
+  check_in_place(@top, @locked)
+  remove_unfinished(pictures_in(@top), @sample.plan)
+
+  // Even a manifest that hasn't changed is saved before any eviction, as it may not be durable yet.
+  @commit()
 }
 
 spec fn Survey.is_loaded_from(self, top: Path) -> Bool {
@@ -305,7 +318,9 @@ fn is_unfinished_picture(name: Str, plan: Plan) -> Bool {
 
 // A file with any other kind of name, such as a picture's labels, is left alone.
 fn stored_frames(top: Path, plan: Plan) -> Set<Frame> {
-  Set.of(io.list_names(pictures_in(top)).filter_map(name => plan.frame_named(name)))
+  // A survey that has only been started has no such folder.
+  names = io.list_names(pictures_in(top)) catch io.Error { reason: :missing, .. } { [] }
+  Set.of(names.filter_map(name => plan.frame_named(name)))
 }
 
 // The kernel releases the lock however the process ends, so it's never left stale.
