@@ -14,6 +14,7 @@ import ./surveys
 type Command =
   | init(folder: cli.File, InitOptions)      // start a survey in an empty folder
   | record(folder: cli.File, RecordOptions)  // take in pictures from standard input
+  | resize(folder: cli.File, ResizeOptions)  // change the capacity between recordings
   | report(folder: cli.File)                 // show what each band has seen and kept
   | list(folder: cli.File)                   // list the survivors and their weights as CSV
   | verify(folder: cli.File)                 // check the survivors' files against their checksums
@@ -40,8 +41,13 @@ data RecordOptions {
   acknowledge: Bool,  // print "saved N" once the first N frames need no replay
 }
 
+data ResizeOptions {
+  capacity: Capacity,  // how many pictures to keep in all
+}
+
 Command is cli.Cli
 RecordOptions is cli.Cli
+ResizeOptions is cli.Cli
 
 InitOptions is cli.Cli {
   band_width as "--band-width METERS",
@@ -80,6 +86,7 @@ fn run(command: Command) {
   match command {
     :init(folder, options) => surveys.create(folder.path(), options.plan())
     :record(folder, options) => record_until_signal(folder.path(), options)
+    :resize(folder, options) => surveys.resize(folder.path(), options.capacity)
     :report(folder) => print(reports.summary(manifest.load(folder.path())))
     :list(folder) => print(reports.survivors_csv(manifest.load(folder.path())))
     :verify(folder) => verify(folder.path())

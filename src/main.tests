@@ -634,13 +634,13 @@ test "nothing that a kill left is removed while a survivor is lost" with scenari
 }
 
 test "a damaged manifest is refused, and costs no picture" with scenarios {
-  command = each("record", "report", "list", "verify")
+  command = each("record s", "resize s --capacity 3", "report s", "list s", "verify s")
   with_survey(() => {
     expect record(dive) == CommandResult {}
     var damaged = read_file_bytes("s/manifest") else panic("the manifest is missing")
     damaged[damaged.size / 2] ^= 1
     write_file("s/manifest", damaged)
-    expect run_command("{command} s") == refusal("the manifest in s is damaged")
+    expect run_command(command) == refusal("the manifest in s is damaged")
     expect stored_files() == fair_sample(dive) and read_file_bytes("s/manifest") == damaged
   })
 }
@@ -1030,11 +1030,11 @@ test "two recorders never work on one survey at once" with scenarios {
   })
 }
 
-test "during a recording, another record or init is refused at once" with scenarios {
+test "during a recording, another record, a resize or an init is refused at once" with scenarios {
   with_survey(() => {
     start_command("record s").type_text(stream(dive[..4]))
     wait(2s)
-    second = start_command(each("record s", init))
+    second = start_command(each("record s", "resize s --capacity 3", init))
     expect second.wait_for_exit(100ms) == 1
     expect second.stderr() == "reef: another recorder is using s\n"
     expect run_command("list s") == CommandResult { stdout: fair_list(dive[..4]) }
@@ -1354,5 +1354,159 @@ test "verify doesn't take an eviction for a loss" with scenarios {
   with_survey(() => {
     expect record(dive[..3]) == CommandResult {}
     check_concurrent("verify s", "record s", second_input: stream(dive[3..]))
+  })
+}
+
+fn resize(capacity: Int) -> CommandResult { run_command("resize s --capacity {capacity}") }
+
+test "a survey can be given more places, and then fewer" with scenarios {
+  first = "1 2 3\nAAA2 3 3\nBBB3 7 3\nCCC"
+  rest = "4 1 3\nDDD5 ? 3\nEEE6 8 3\nFFF7 4 3\nGGG8 6 3\nHHH9 2.5 3\nIII10 12 3\nJJJ11 9 3\nKKK"
+    + "12 3.5 3\nLLL"
+  with_setup(Setup { capacity: 3, fills: true }, () => {
+    expect run_command("record s", input: first) == CommandResult {}
+    expect resize(8) == CommandResult {}
+    expect run_command("record s", input: first + rest) == CommandResult {}
+    expect stored_files().size == 8
+    expect resize(5) == CommandResult {}
+    expect run_command("list s").stdout == """
+      file,frame,depth_m,band_from_m,band_to_m,band_seen,band_kept,represents
+      00000004.jpg,4,1,0,5,6,2,3
+      00000007.jpg,7,4,0,5,6,2,3
+      00000003.jpg,3,7,5,10,4,2,2
+      00000008.jpg,8,6,5,10,4,2,2
+      00000010.jpg,10,12,10,15,1,1,1
+
+      """
+    expect stored_files().values().sorted() == ["CCC", "DDD", "GGG", "HHH", "JJJ"]
+
+    expect resize(2) == refusal("the survey has 3 bands, and each needs a place")
+    expect run_command("report s").stdout == """
+      seed 7, capacity 5: 12 seen, 5 kept
+      depth (m)  seen  kept  each represents
+      0 to 5        6     2                3
+      5 to 10       4     2                2
+      10 to 15      1     1                1
+      set aside: 1 with no depth
+
+      """
+  })
+}
+
+test "init takes the new capacity, and refuses the old one" with scenarios {
+  capacity = each(3, 5)
+  with_survey(() => {
+    if each(true, false) { expect record(dive) == CommandResult {} }
+    expect resize(capacity) == CommandResult {}
+    expect run_command(init) == refusal("the folder s has a survey with another plan")
+    expect run_command("init s --seed 7 --capacity {capacity}") == CommandResult {}
+  })
+}
+
+test "resize reads a capacity as init does, and takes no other option" with scenarios {
+  capacity =
+    each("6", "+6", "06", "9223372036854775807", "9223372036854775808", "0", "-1", "6.0", "x")
+  with_survey(() => {
+    expect run_command("resize s --capacity {capacity}").exit_code
+      == run_command("init t --seed 7 --capacity {capacity}").exit_code
+    for wrong in ["resize s", "resize --capacity 6", "resize s --capacity 6 --fill"] {
+      expect run_command(wrong).exit_code == 2
+    }
+  })
+}
+
+test "a resize that's refused says why, and doesn't even clear up" with scenarios {
+  // Each of three bands has one place, and the limits reach into a fourth.
+  (capacity, cause) = each(
+    (2, "the survey has 3 bands, and each needs a place"),
+    (3, "the depth limits reach into 4 bands, and each needs a place"),
+    (
+      6,
+      "the capacity can't go above 5, since the pictures that would deserve the new places have been dropped",
+    ),
+  )
+  with_setup(Setup { min_mm: 0, max_mm: 15_001 }, () => {
+    expect record(dive) == CommandResult {}
+    write_file("s/pictures/00000099.jpg", "a spare")
+    untouched = files_below("s")
+    expect resize(capacity) == refusal(cause) and files_below("s") == untouched
+  })
+}
+
+test "resize needs a survey, and even the survivors that it would give up" with scenarios {
+  stand_in = each(StandIn.all)
+  (name, original) =
+    each(fair_sample(dive[..4]).map((name, contents) => (copy name, copy contents)))
+  with_survey(() => {
+    expect run_command("resize elsewhere --capacity 2") == refusal("there's no survey in elsewhere")
+    expect record(dive[..4]) == CommandResult {}
+    path: Path = system.any_path("/here/s/pictures/{name}")
+    io.remove(path)
+    put(stand_in, path, original)
+    write_file("s/pictures/notes.txt", "staghorn")
+
+    untouched = files_below("s")
+    attempt = resize(2)
+    if stand_in.is_accepted {
+      staying = fair_sample(dive[..4], Setup { capacity: 2 }).keys() + ["notes.txt"]
+      expect attempt == CommandResult {} and stored_files().keys().sorted() == staying.sorted()
+      for kept, contents in stored_files() { expect untouched["pictures/{kept}"] == contents }
+    } else {
+      expect attempt.exit_code == 1 and attempt.stderr.contains("s/pictures/{name}")
+      expect files_below("s") == untouched
+    }
+  })
+}
+
+test "a survey that an earlier version started can be resized" with scenarios {
+  old_manifest = codec.from_hex(long_extension_manifest) else panic("that isn't hex")
+  with_machine(() => {
+    write_file("s/manifest", old_manifest)
+    expect resize(9) == CommandResult {} and record(dive) == CommandResult {}
+    expect stored_files() == fair_sample(dive, Setup { capacity: 9, extension: "a".repeat(40) })
+  })
+}
+
+test "a higher capacity lets intake go on past a band too many" with scenarios {
+  shots = tow([0, 0, 5, 10, 15, 20, 0])
+  with_survey(() => {
+    expect record(shots).exit_code == 1
+    expect resize(5) == CommandResult {} and record(shots[5..]) == CommandResult {}
+    expect stored_files() == fair_sample(shots, Setup { capacity: 5 })
+  })
+}
+
+// Some more pictures, and then another capacity.
+data Leg { depths: List<ShotDepth?>, capacity: RoomForAll }
+type Legs = List<Leg> where it.size <= 5
+
+test "however a survey is resized, it matches the model of one that always had that capacity" (
+  seed: u64,
+  capacity: RoomForAll,
+  fills: Bool,
+  is_limited: Bool,
+  legs: Legs,
+) with scenarios {
+  shots = tow_of_readings(
+    legs.flat_map(leg => leg.depths).map(depth => depth.map(meters => meters * 1000))
+  )
+  var setup = Setup { seed, capacity, fills }, counted = 0
+  if is_limited { setup = Setup { ..setup, min_mm: -2000, max_mm: 12_000 } }
+  with_setup(copy setup, () => {
+    for leg in legs {
+      counted += leg.depths.size
+      expect record(shots[..counted]) == CommandResult {}
+
+      // It's refused exactly if that survey would have a picture that this one has dropped.
+      wanted = Setup { ..setup, capacity: leg.capacity }
+      is_possible = fair_sample(shots[..counted], wanted).all((name, _) => stored_files().has(name))
+      expect resize(leg.capacity).exit_code == if is_possible { 0 } else { 1 }
+      if is_possible { setup = wanted }
+
+      power_loss()
+      expect saved_sample().seen() == counted
+      expect stored_files() == fair_sample(shots[..counted], setup)
+      expect_fair_so_far(shots, setup)
+    }
   })
 }

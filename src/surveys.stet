@@ -10,10 +10,10 @@ import io
 import ./bands { Picture }
 import ./feeds { Feed, Header }
 import ./manifest
-import ./plans { Frame, Plan }
+import ./plans { Capacity, Frame, Plan }
 import ./samples { Sample }
 
-// A survey that's open for recording.
+// A survey that's open for recording or resizing.
 pub type Survey {
   top: Path,
   lock: io.Lock,
@@ -86,6 +86,14 @@ pub fn Survey.open(top: Path) -> Survey {
   var survey = Survey.load(top)
   survey.settle()
   survey
+}
+
+// The capacity and the selection change together, when the manifest is replaced. If only the
+// evictions were left undone, the same capacity again finishes them.
+pub fn resize(top: Path, capacity: Capacity) {
+  var survey = Survey.load(top)
+  survey.sample.resize(capacity)
+  survey.settle()
 }
 
 // Locks the survey and checks it, but changes nothing.
