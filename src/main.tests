@@ -661,6 +661,12 @@ fn saved_sample() -> Sample {
 
 // Checks, without any recovery, that the disk has a fair sample of the frames that were counted.
 fn expect_fair_so_far(shots: [Shot], setup: Setup = Setup {}) {
+  expect_fair_beside_spares(shots, setup)
+  expect stored_files().size <= setup.capacity + 1
+}
+
+// The same, but with any number of files that have yet to be evicted.
+fn expect_fair_beside_spares(shots: [Shot], setup: Setup) {
   sample = saved_sample()
   expected = fair_sample(shots[..sample.seen()], setup)
   selected = sample.survivors().map(picture => sample.plan.file_name(picture.frame))
@@ -671,7 +677,6 @@ fn expect_fair_so_far(shots: [Shot], setup: Setup = Setup {}) {
 
   files = stored_files()
   for name, contents in expected { expect files.get(name) == contents }
-  expect files.size <= setup.capacity + 1
 }
 
 test "whatever fails, the sample stays fair, and a replay gives the same one" with scenarios {
@@ -840,7 +845,7 @@ test "record doesn't start while an unfinished picture can't be removed" with sc
 }
 
 test "whatever fails, no command blames a good stream or a sound survey" with scenarios {
-  command = each(init, "record s", "report s", "list s", "verify s")
+  command = each(init, "record s", "resize s --capacity 2", "report s", "list s", "verify s")
   with_survey(() => {
     expect record(dive[..3]) == CommandResult {}
     attempt = simulate(() => run_command(command, input: stream(dive[2..5])))
@@ -1508,5 +1513,76 @@ test "however a survey is resized, it matches the model of one that always had t
       expect stored_files() == fair_sample(shots[..counted], setup)
       expect_fair_so_far(shots, setup)
     }
+  })
+}
+
+test "whatever fails, a resize leaves the old sample or the new, and the same one finishes it"
+    with scenarios {
+  set_time_limit(120s)
+  (setup, shots, capacity) =
+    each((narrow, slope, 3), (filling, ascent[..9], 3), (narrow, slope[..2], 20))
+  resized = Setup { ..setup, capacity }
+  with_setup(setup, () => {
+    expect record(shots) == CommandResult {}
+    attempt = simulate(() => resize(capacity))
+    if each(true, false) { power_loss() }
+    now = if saved_sample().plan.capacity == capacity { resized } else { setup }
+    expect saved_sample().seen() == shots.size
+    expect_fair_beside_spares(shots, now)
+    if attempt.exit_code == 0 {
+      expect now == resized and stored_files() == fair_sample(shots, now)
+    }
+
+    expect resize(capacity) == CommandResult {}
+    power_loss()
+    expect saved_sample().seen() == shots.size and stored_files() == fair_sample(shots, resized)
+    expect_fair_so_far(shots, resized)
+  })
+}
+
+test "that also holds if the second resize is cut short" with scenarios {
+  set_time_limit(120s)
+  with_survey(() => {
+    expect record(dive[..4]) == CommandResult {}
+    check_all_or_nothing("resize s --capacity 2", reads: ["report s", "list s", "verify s"])
+  })
+}
+
+test "a resize clears up after a recording that was killed, which can then go on" with scenarios {
+  wreck = each(Wreck.all)
+  resized = Setup { ..narrow, capacity: each(8, 4) }
+  with_setup(narrow, () => {
+    leave(wreck)
+    expect resize(resized.capacity) == CommandResult {}
+    power_loss()
+    expect stored_files() == fair_sample(slope[..wreck.counted], resized)
+    expect record(slope) == CommandResult {} and stored_files() == fair_sample(slope, resized)
+  })
+}
+
+test "a resize that can't save the manifest says so, and gives up no picture" with scenarios {
+  with_survey(() => {
+    expect record(dive[..4]) == CommandResult {}
+    untouched = files_below("s")
+    set_disk_fault(:full)
+    expect resize(2)
+      == CommandResult { exit_code: 3, stderr: "reef: \"s/manifest\": the disk is full\n" }
+    expect files_below("s") == untouched
+  })
+}
+
+test "a resize and another command at once do what they would in turn" with scenarios {
+  other = each("resize s --capacity 3", "record s", init, "list s", "verify s")
+  (first, second) = each(("resize s --capacity 2", other), (other, "resize s --capacity 2"))
+  input = stream(dive[4..7])
+  with_survey(() => {
+    expect record(dive[..4]) == CommandResult {}
+    check_concurrent(
+      first,
+      second,
+      busy: ["another recorder"],
+      first_input: input,
+      second_input: input,
+    )
   })
 }

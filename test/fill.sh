@@ -1,6 +1,6 @@
 #!/bin/sh
 # Records a six-hour tow with limits and filling on the built program, $PROGRAM, with and without
-# real kills.
+# real kills, and then resizes it.
 set -eu
 
 # A picture a second: on deck, down through the shallows, over three bands of reef, and on deck
@@ -50,3 +50,14 @@ done
 [ "$kills" -gt 0 ]
 "$PROGRAM" record killed < tow
 diff -r calm killed
+
+# A resize that's killed at any point leaves a whole survey, and ends as if the capacity had always
+# been 100.
+"$PROGRAM" init small --seed 7 --capacity 100 --min-depth 3 --max-depth 30 --fill
+"$PROGRAM" record small < tow
+for delay in 0.001 0.002 0.004 0.008 0.016 0.032; do
+  timeout --foreground --preserve-status -s KILL "$delay" "$PROGRAM" resize killed --capacity 100 || [ $? = 137 ]
+  "$PROGRAM" verify killed > /dev/null
+done
+"$PROGRAM" resize killed --capacity 100
+diff -r small killed

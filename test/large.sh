@@ -19,6 +19,13 @@ grep -q '^set aside: 1000 with no depth$' report
 [ "$("$PROGRAM" list filled | wc -l)" = 201 ]
 "$PROGRAM" verify filled
 
+# Both can be cut to a picture for each band.
+"$PROGRAM" resize long --capacity 8
+"$PROGRAM" report long | grep -q 'capacity 8: 1000000 seen, 8 kept'
+"$PROGRAM" resize filled --capacity 60
+[ "$(ls -A filled/pictures | wc -l)" = 60 ]
+"$PROGRAM" verify filled
+
 "$PROGRAM" init huge --seed 1 --capacity 1
 { echo 1 5 100000000; head -c 100000000 /dev/zero; } | "$PROGRAM" record huge
 [ "$(wc -c < huge/pictures/00000001.jpg)" = 100000000 ]
