@@ -1586,3 +1586,50 @@ test "a resize and another command at once do what they would in turn" with scen
     )
   })
 }
+
+// At capacity 2, frames 3 and 4 stay, and frame 2 goes. Frames 1 and 99 are spares.
+fn with_duplicates(scene: fn()) {
+  with_survey(() => {
+    expect record(dive[..4].map(shot => Shot { ..shot, contents: "reef" })) == CommandResult {}
+    write_file("s/pictures/00000001.jpg", "reef")
+    write_file("s/pictures/00000099.jpg", "reef")
+    write_file("elsewhere", "reef")
+    scene()
+  })
+}
+
+fn link(frame: Int, target: Str) {
+  path: Path = system.any_path("/here/s/pictures/{frame.zero_pad(8)}.jpg")
+  io.remove(path)
+  file_details.make_symlink(system.any_path(target), path)
+}
+
+test "resize doesn't remove a picture that a survivor's link leads to, or through" with scenarios {
+  needed = each(2, 99)
+  name = "{needed.zero_pad(8)}.jpg"
+  with_duplicates(() => {
+    if each(false, true) { link(needed, "/here/elsewhere") }
+    link(4, each(name, "/here/s/pictures/{name}"))
+    untouched = files_below("s")
+    expect resize(2) == refusal(
+      "the survivor s/pictures/00000004.jpg is a link that may need s/pictures/{name}, so make it a copy"
+    )
+
+    expect files_below("s") == untouched and run_command("verify s").exit_code == 0
+    io.remove("s/pictures/00000004.jpg")
+    write_file("s/pictures/00000004.jpg", "reef")
+    expect resize(2) == CommandResult {} and run_command("verify s").exit_code == 0
+  })
+}
+
+test "other links don't stop a resize, which removes only the link" with scenarios {
+  with_duplicates(() => {
+    link(4, "/here/elsewhere")
+    link(1, "00000003.jpg")
+    link(99, each("00000099.jpg", "nowhere"))
+    io.remove("s/pictures/00000002.jpg")
+    file_details.make_hard_link("s/pictures/00000003.jpg", "s/pictures/00000002.jpg")
+    expect resize(2) == CommandResult {} and run_command("verify s").exit_code == 0
+    expect io.list_names("s/pictures") == ["00000003.jpg", "00000004.jpg"]
+  })
+}

@@ -5,6 +5,7 @@
 // So a crash can leave spare files, but never a manifest that names a missing one.
 import error
 import file_changes
+import file_details
 import file_trees
 import io
 import ./bands { Picture }
@@ -93,6 +94,7 @@ pub fn Survey.open(top: Path) -> Survey {
 pub fn resize(top: Path, capacity: Capacity) {
   var survey = Survey.load(top)
   survey.sample.resize(capacity)
+  survey.check_links()
   survey.settle()
 }
 
@@ -152,10 +154,7 @@ fn check_survivors(top: Path, sample: Sample) {
 
   for picture in sample.survivors() {
     path = picture_path(top, sample.plan, picture.frame)
-
-    // Links that form a loop are `invalid`, and lead to nothing.
-    stat = io.stat(path.any_links()) catch io.Error { reason: :invalid, .. } { none }
-    found = stat else fail lost(path)
+    found = stat_through_links(path) else fail lost(path)
     if found.kind is not :file {
       fail error.other("the survivor {path.display()} isn't a file")
     }
@@ -166,6 +165,34 @@ fn check_survivors(top: Path, sample: Sample) {
       )
     }
   }
+}
+
+// A tool that merges duplicates may have made a survivor a link to another frame's file, and
+// evicting that frame would lose them both.
+fn Survey.check_links(self) {
+  var linked = Map<(Int, Int), Frame>()  // by the device and inode that they lead to
+  for picture in @sample.survivors() {
+    path = picture_path(@top, @sample.plan, picture.frame)
+    if file_details.metadata(path, follow: false)?.kind != :link { continue }
+    target = stat_through_links(path) else fail lost(path)
+    linked[(target.device, target.inode)] = picture.frame
+  }
+
+  if linked.is_empty() { return }
+  for frame in @stored.difference(@sample.kept_frames()) {
+    path = picture_path(@top, @sample.plan, frame)
+    target = stat_through_links(path) else continue
+    survivor =
+      picture_path(@top, @sample.plan, linked.get((target.device, target.inode)) else continue)
+    fail error.other(
+      "the survivor {survivor.display()} is a link that may need {path.display()}, so make it a copy"
+    )
+  }
+}
+
+// Links that form a loop are `invalid`, and lead to nothing.
+fn stat_through_links(path: Path) -> io.Stat? {
+  io.stat(path.any_links()) catch io.Error { reason: :invalid, .. } { none }
 }
 
 fn lost(path: Path) -> error.Error { error.other("the sample has lost {path.display()}") }
