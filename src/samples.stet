@@ -188,10 +188,14 @@ pub fn Sample.add(edit self, picture: Picture) {
 
 // Makes this the sample that it would have been with that capacity from the start.
 pub fn Sample.resize(edit self, capacity: Capacity) {
+  claim fails == not (old self).can_have(capacity)
+  claim if fails { identical(self, old self) } else { @is_resized(old self, capacity) }
+
   if @objection_to(capacity) is some(objection) { fail objection }
 
   plan = Plan { ..@plan, capacity }
   if plan.fills {
+    proof deals.drops_show(@bands)
     take_back_places(edit @bands, capacity)
   } else if not @bands.is_empty() {
     shrink_all(edit @bands, plan.share(@bands.size))
@@ -200,7 +204,46 @@ pub fn Sample.resize(edit self, capacity: Capacity) {
   @plan = plan
 }
 
+// Whether this is `was` with another capacity, the same counts and no picture that `was` lacks. If
+// `was` is the sample of a stream, this is too.
+pub spec fn Sample.is_resized(self, was: Sample, capacity: Capacity) -> Bool {
+  @plan == Plan { ..was.plan, capacity }
+    and (@first, @last, @aside) == (was.first, was.last, was.aside)
+    and are_cut_from(@bands, was.bands)
+    and every stream: [Picture] {
+      if was.is_sample_of(stream) { @is_sample_of(stream) }
+    }
+}
+
+// Whether these are the same bands with the same counts, less some of their worst pictures.
+spec fn are_cut_from(by_index: Map<Int, Band>, before: Map<Int, Band>) -> Bool {
+  by_index.keys() == before.keys() and every index, band in by_index {
+    before.get(index) is some(was)
+      and band.seen == was.seen
+      and band.kept.size <= was.kept.size
+      and band.kept == was.kept[..band.kept.size]
+  }
+}
+
+// Whether every band would have a place, and none that has dropped a picture would gain one.
+spec fn Sample.can_have(self, capacity: Capacity) -> Bool {
+  @bands.size <= capacity
+    and (if @plan.min_depth is some(top) and @plan.max_depth is some(bottom) {
+      plans.bands_reached(top, bottom, @plan.band_width) <= capacity
+    })
+    and every _, band in @bands {
+      band.kept.size == band.seen
+        or if @plan.fills {
+          capacity <= @plan.capacity
+        } else {
+          capacity / @bands.size <= band.kept.size
+        }
+    }
+}
+
 fn Sample.objection_to(self, capacity: Capacity) -> WrongCapacity? {
+  claim (result is none) == @can_have(capacity)
+
   if capacity < @bands.size { return :fewer_than_bands(@bands.size) }
   if @plan.min_depth is some(top) and @plan.max_depth is some(bottom) {
     reached = plans.bands_reached(top, bottom, @plan.band_width)
@@ -215,9 +258,26 @@ fn Sample.objection_to(self, capacity: Capacity) -> WrongCapacity? {
 
 // Undoes the deal's last turns, until it fits the capacity.
 fn take_back_places(edit by_index: Map<Int, Band>, capacity: Capacity) {
-  for _ in capacity..by_index.map((_, band) => band.kept.size).sum() {
-    (_, holder) = deals.last_turn(by_index) else panic("a sample with a picture has a band")
+  proved require by_index.size <= capacity
+  proved require deals.is_deal(by_index, max(capacity, deals.total_kept(by_index)))
+  claim deals.is_deal(by_index, capacity) and are_cut_from(by_index, old by_index)
+  claim deals.total_seen(by_index) == deals.total_seen(old by_index)
+
+  var kept = by_index.map((_, band) => band.kept.size).sum()
+  while kept > capacity {
+    invariant kept == deals.total_kept(by_index) and deals.is_deal(by_index, max(capacity, kept))
+    invariant are_cut_from(by_index, old by_index)
+    invariant deals.total_seen(by_index) == deals.total_seen(old by_index)
+
+    (round, holder) = deals.last_turn(by_index) else panic("a sample with a picture has a band")
+
+    // There are more pictures than bands, so this isn't that band's only one.
+    prove round >= 2 by {
+      if round < 2 { sum_bounds(by_index.values(), band => band.kept.size, 1, 1) }
+    }
+
     drop_worst(edit by_index, holder)
+    kept -= 1
   }
 }
 

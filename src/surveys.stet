@@ -92,6 +92,23 @@ pub fn Survey.open(top: Path) -> Survey {
 // The capacity and the selection change together, when the manifest is replaced. If only the
 // evictions were left undone, the same capacity again finishes them.
 pub fn resize(top: Path, capacity: Capacity) {
+  claim before manifest.load(_) { lock_folder(top) returned _ }
+
+  // Nothing changes until there's no reason left to refuse, and no picture is ever written.
+  claim never uses files except [files.read, io.lock, Survey.settle]
+  claim before Survey.settle(_) { has_found_survivors(top) and Survey.check_links returned _ }
+  claim Survey.store never called
+
+  // One manifest is saved, which is the one that was read, resized.
+  claim Survey.commit.calls.size <= 1
+  claim before Survey.commit(survey) {
+    survey.top == top
+      and last manifest.load(top) returned loaded
+      and survey.sample.is_resized(loaded, capacity)
+  }
+
+  claim if succeeds { Survey.commit returned _ }
+
   var survey = Survey.load(top)
   survey.sample.resize(capacity)
   survey.check_links()

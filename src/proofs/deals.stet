@@ -31,12 +31,11 @@ spec fn is_before(round: Int, index: Int, other_round: Int, other_index: Int) ->
 }
 
 // If a band has dropped a picture, the sample keeps fewer than it has seen.
-proof fn drops_show(by_index: Map<Int, Band>) {
+pub proof fn drops_show(by_index: Map<Int, Band>) {
   require every _, band in by_index { band.kept.size <= band.seen }
   claim total_kept(by_index) <= total_seen(by_index)
-  claim if total_kept(by_index) == total_seen(by_index) {
-    every _, band in by_index { band.kept.size == band.seen }
-  }
+  claim (total_kept(by_index) == total_seen(by_index))
+    == every _, band in by_index { band.kept.size == band.seen }
 }
 
 // Counting a picture, and moving the place that `extra_place` names, gives what a new deal would.
