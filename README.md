@@ -33,12 +33,14 @@ depth (m)  seen  kept  each represents
 |-|-|
 | `init FOLDER --seed N --capacity N` | Starts a survey in an empty folder. `--band-width` is 5 meters and `--extension` is jpg by default. An extension is at most 32 letters and digits. `--min-depth`, `--max-depth` and `--fill` are described below. |
 | `record FOLDER` | Takes in pictures from standard input, and keeps the sample in FOLDER/pictures. |
+| `resize FOLDER --capacity N` | Changes the capacity, between recordings. |
 | `report FOLDER` | Shows what each band has seen and kept, and how many pictures were set aside. |
 | `list FOLDER` | Prints a CSV row for each survivor, with its file, depth and weight. |
 | `verify FOLDER` | Checks that each survivor's file is as it was recorded. |
 
-The last three can run during a recording. The exit code is 1 for refused input or a damaged survey,
-2 for a wrong command line, and 3 if a file, the input or the output couldn't be read or written.
+The last three can run during a recording. The exit code is 1 for refused input, a refused change
+or a damaged survey, 2 for a wrong command line, and 3 if a file, the input or the output couldn't be
+read or written.
 `verify` gives 1 if it found any damage, even beside a file that it couldn't read.
 
 ## Spending the capacity
@@ -67,6 +69,28 @@ pictures than it has places, shallowest first, until the capacity is spent or ev
 place. So at capacity 8, bands that have seen 9, 1, 9 and 9 keep 3, 1, 2 and 2. That holds after
 every frame, so a sparse band that grows takes its places back.
 
+## Changing the capacity
+
+`resize` leaves the sample that the survey would have had with the new capacity from the start. A
+band with too many pictures gives up its worst-ranked ones, and their files are removed. The counts
+and the rest of the plan stay, and `record` goes on from the next frame. `init` then takes the new
+capacity, and refuses the old one, so update any boot script.
+
+**If in doubt, start high, since a capacity can't always be raised.** A band that has dropped a
+picture can't be given another place, as the picture that deserves it is gone, and a later and worse
+one would get it. So any raise works while every band still keeps all the pictures that it has seen.
+After that none does with `--fill`, and otherwise only one that's too small to increase the bands'
+share, which may still make room for more bands. The refusal names the highest capacity that works.
+
+`resize` also refuses, with exit code 1 and no change:
+- a capacity with fewer places than the survey has bands, or than its two limits reach into
+- whenever `record` wouldn't start, as during a recording or while a survivor is lost
+- while a survivor that would stay is a symbolic link to the same file as a picture that would go.
+  Replace the link with a copy first.
+
+After a kill, a power cut or a failed write, the survey has its old capacity and sample or its new
+ones. Run the same `resize` again to finish. It needs room for a second manifest before it frees any.
+
 ## The stream
 
 Each picture is a line, `FRAME DEPTH SIZE CHECKSUM`, and then exactly SIZE bytes. Frames count up
@@ -92,8 +116,8 @@ any later is refused, since dropping the picture that didn't fit would favor sma
 recorded or isn't a file. It names the file and removes nothing, and putting it back lets it go on. A
 file of the same size or longer will do, as labels may have been written into it. A link is judged by
 what it leads to, even on another disk, and `verify` follows it too. That includes a link to another
-frame's file, as a tool that merges duplicates may leave. But if that frame is evicted, the survivor
-is lost with it, and only the next `record` or `verify` says so.
+frame's file, as a tool that merges duplicates may leave. But if `record` evicts that frame, the
+survivor is lost with it, and only the next `record`, `resize` or `verify` says so.
 
 A feeder that can't hold the whole tow passes `--acknowledge` and reads the recorder's output. It
 prints `saved N` at the start and after each save, and the feeder can then forget frames 1 to N. A
@@ -122,16 +146,23 @@ if another survey takes the folder's name in the few system calls between, that 
   once under its reason, is never written or kept, and changes no band.
 - If two limits reach into no more bands than the capacity, no picture is a band too many. That
   `init` refuses other pairs is only tested.
+- Resizing gives the selection that the new capacity would have given from the start. It changes no
+  count and nothing else in the plan, and only takes a band's worst pictures away. The selection
+  refuses a capacity exactly when it's too low for the bands or the limits, or would add a place to a
+  band that has dropped a picture.
 - That selection is the one that's saved. A run starts from the manifest that it read, only taking
-  in a picture changes the selection, and a manifest reads back as it was written.
+  in a picture or resizing changes the selection, and a manifest reads back as it was written.
+- `resize` writes no picture, and saves the manifest at most once. It writes and removes nothing
+  until it has found every survivor, the capacity has been accepted and the check of links has
+  passed. That this check finds the links that matter is only tested.
 - Only the next frame is counted: a repeat changes nothing, and a gap is refused. The counts of
   the bands and of the pictures set aside add up to the frames seen.
 - The selection never exceeds the capacity, and every band has a picture in it.
 - A picture is selected only once its file has been stored, and a survivor is never stored again. A
   file is evicted only after a manifest that doesn't select it has been saved. Storing or evicting a
   frame touches only that frame's file, and no two frames have the same file name.
-- `record` and `init` take the survey's lock before they read its manifest. That they hold it to the
-  end is only tested.
+- `record`, `resize` and `init` take the survey's lock before they read its manifest. That they hold
+  it to the end is only tested.
 - `saved N` is printed only after a manifest that counts N frames has been saved.
 - A picture whose file can't be written isn't counted. Once a picture or the manifest couldn't be
   written, that run takes in no other picture, and the recording fails.
@@ -147,9 +178,9 @@ if another survey takes the folder's name in the few system calls between, that 
 
 **Where the proofs stop.** They begin at a header that has been parsed, and end at the library's
 calls to read, save and remove a file, whose saves they trust to be whole and durable. Each is about
-one step, such as opening a survey, taking in a picture or saving. None spans a crash, so it's only
-tested that the next run finds on the disk what the last one left there. They also assume that no
-signal cancels the work, and that a path always leads to the same folder.
+one step, such as opening a survey, taking in a picture, resizing or saving. None spans a crash, so
+it's only tested that the next run finds on the disk what the last one left there. They also assume
+that no signal cancels the work, and that a path always leads to the same folder.
 
 **Checked at run time:** that a manifest matches its checksum, and its counts and places add up, that
 each frame of a stream follows the one before it, and, just before each write, that the survey's
@@ -160,12 +191,15 @@ folder hasn't been moved.
   the file operations, also while a new band evicts several pictures, while a place changes bands,
   and while `record` clears up after a kill. The built program gets real kills and a real failed
   write, but no real power cut.
+- A `resize` that's cut short leaves the old sample or the new, and the same one finishes it. The
+  files that it gives up are gone when it ends, and it refuses a raise only if that needs a picture
+  which was dropped.
 - The sample is the same with or without checksums, and after any number of garbled tries.
 - Each length of extension that `init` takes can be stored, and a survey with a longer one opens.
 - A signal at any sync leaves just the survivors in pictures/, and doesn't hide a write that failed.
 - Ranks follow the formula above, and give every frame the same chance.
-- The files, `list` and `report` match a plain model, for generated plans, limits and depths. With
-  `--fill`, the model deals from the start, a card at a time.
+- The files, `list` and `report` match a plain model, for generated plans, limits, depths and
+  resizes. With `--fill`, the model deals from the start, a card at a time.
 - Reading the stream, reading earlier versions' manifests, telling a picture by its name, clearing
   up unfinished files, telling a replay from another tow, how soon counts are saved, that a picture
   which loses isn't written, that good input is taken at all, `verify`, and the exit codes.
