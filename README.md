@@ -134,53 +134,63 @@ if another survey takes the folder's name in the few system calls between, that 
 
 ## How sure it is
 
-**Proved, for any plan and stream:**
-- Adding a picture to the selection leaves each band with the right count, and with exactly the
-  best-ranked of all the pictures that it has seen, however its places have changed. So no picture
-  is dropped for a worse one in its band, and a stream has only one possible sample.
-- Without `--fill`, each band keeps an equal share, or all that it has seen. With it, the sample
-  holds as many pictures as the capacity, or all that weren't set aside if those are fewer. And
-  while a band could use another place, no other has more, except that a shallower one may have one
-  more.
-- A picture is set aside exactly when it has no depth or is outside the limits. It's then counted
-  once under its reason, is never written or kept, and changes no band.
-- If two limits reach into no more bands than the capacity, no picture is a band too many. That
-  `init` refuses other pairs is only tested.
-- Resizing gives the selection that the new capacity would have given from the start. It changes no
-  count and nothing else in the plan, and only takes a band's worst pictures away. The selection
-  refuses a capacity exactly when it's too low for the bands or the limits, or would add a place to a
-  band that has dropped a picture.
-- That selection is the one that's saved. A run starts from the manifest that it read, only taking
-  in a picture or resizing changes the selection, and a manifest reads back as it was written.
-- `resize` writes no picture, and saves the manifest at most once. It writes and removes nothing
-  until it has found every survivor, the capacity has been accepted and the check of links has
-  passed. That this check finds the links that matter is only tested.
+**Proved, for any plan and stream.** The selection is the manifest's list of survivors.
+
+Which pictures are selected:
+- After each picture, every band has the right count, and exactly the best-ranked of all the
+  pictures that it has seen, however its places have changed. So no picture is dropped for a worse
+  one in its band, and a stream has only one possible sample.
 - Only the next frame is counted: a repeat changes nothing, and a gap is refused. The counts of
   the bands and of the pictures set aside add up to the frames seen.
 - The selection never exceeds the capacity, and every band has a picture in it.
-- A picture is selected only once its file has been stored, and a survivor is never stored again. A
-  file is evicted only after a manifest that doesn't select it has been saved. Storing or evicting a
-  frame touches only that frame's file, and no two frames have the same file name.
-- `record`, `resize` and `init` take the survey's lock before they read its manifest. That they hold
-  it to the end is only tested.
-- `saved N` is printed only after a manifest that counts N frames has been saved.
-- A picture whose file can't be written isn't counted. Once a picture or the manifest couldn't be
-  written, that run takes in no other picture, and the recording fails.
-- A picture is counted, evicts another or passes as a repeat only if the bytes that were read for it
-  have its header's size, and its checksum if it has one. Once one hasn't, that run takes in no other
-  picture, and the recording fails. That a kept file has just those bytes, and that a refused
-  picture leaves none, is only tested.
-- `record` takes in and removes nothing until it has found that each survivor is, or leads to, a
-  file of at least its recorded size. It looks only once, at the start.
+- Without `--fill`, each band keeps an equal share, or all that it has seen if that's fewer.
+- With `--fill`, the sample holds as many pictures as the capacity, or all that weren't set aside if
+  those are fewer. No band has more places than one that has dropped a picture, except that a
+  shallower band may have one more.
+- A picture is set aside exactly when it has no depth or is outside the limits. It's then counted
+  once under its reason, is never written or kept, and changes no band.
+- If two limits reach into no more bands than the capacity has places, intake never stops for lack
+  of a place for a new band. That `init` refuses other pairs of limits is only tested.
 - A weight is the band's count divided by its survivors, to the nearest millionth, and a band's
   borders, cut to the limits, enclose exactly the depths that go to it. Putting those numbers, and
   the counts set aside, in `report` and `list` is only tested.
 
-**Where the proofs stop.** They begin at a header that has been parsed, and end at the library's
-calls to read, save and remove a file, whose saves they trust to be whole and durable. Each is about
-one step, such as opening a survey, taking in a picture, resizing or saving. None spans a crash, so
-it's only tested that the next run finds on the disk what the last one left there. They also assume
-that no signal cancels the work, and that a path always leads to the same folder.
+Resizing:
+- It gives the selection that the new capacity would have given from the start. It changes no count
+  and nothing else in the plan, and only takes a band's worst pictures away.
+- A capacity is ruled out in just two cases. One is that it's too low for the bands or the limits.
+  The other is that a band has dropped a picture, and the capacity would increase the bands' share
+  or, with `--fill`, is any higher. The highest capacity that a refusal names is only tested.
+- `resize` writes no picture. It saves the manifest at most once, and only with that selection. It
+  changes nothing until it has found every survivor and checked their links. It's only tested that
+  this check finds the links that matter, and that a refused capacity leaves pictures/ untouched.
+
+Files and failures:
+- The selection that's saved is the one described above. A run starts from the manifest that it
+  read, only taking in a picture or resizing changes the selection, and a manifest reads back as it
+  was written.
+- A picture is selected only once its file has been stored, and a survivor is never stored again. A
+  file is evicted only after a manifest that doesn't select it has been saved. Storing or evicting a
+  frame touches only that frame's file, and no two frames have the same file name.
+- `record`, `resize` and `init` take a lock before they read the manifest. That it keeps other runs
+  out of the survey until they end is only tested.
+- `record` takes in and removes nothing until it has found that each survivor is, or leads to, a
+  file of at least its recorded size. It looks only once, at the start.
+- `saved N` is printed only after a manifest that counts N frames has been saved.
+- A picture whose file can't be written isn't counted. Once a picture or the manifest couldn't be
+  written, that run takes in no other picture, and the recording fails.
+- A picture is counted, evicts another or passes as a repeat only if the bytes that were read for it
+  have its header's size, and its checksum if it has one. After one that doesn't, that run takes in
+  no other picture, and the recording fails. That a kept file has just those bytes, and that a
+  refused picture leaves no file, is only tested.
+
+**Where the proofs stop.** They begin once the command line and a header have been parsed, and end at
+the library's calls to read, save and remove a file, whose saves they trust to be whole and durable.
+Each is about one step, such as opening a survey, taking in a picture, resizing or saving. None spans
+a crash, so it's only tested that the next run finds on the disk what the last one left there. They
+assume that no signal cancels the work, and that a path always leads to the same folder. They go by
+files' names, so they don't protect a survivor that's a link to another frame's file. And they say
+when a file may be removed, but not that it is, so the room that pictures/ takes is only tested.
 
 **Checked at run time:** that a manifest matches its checksum, and its counts and places add up, that
 each frame of a stream follows the one before it, and, just before each write, that the survey's
