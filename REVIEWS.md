@@ -72,3 +72,50 @@ These follow README.md or NOTES.md, but could hurt a user. Each was seen.
    `1 1 8\nAA1 1 8\nAAAAAAAA`, `verify` calls frame 1 intact, and the true replay is refused.
 8. **One stray depth, or another tow that starts at the next frame, shrinks the sample for good.** At
    capacity 8 with two bands, one frame at 40 m cut it from 8 pictures to 5. No `resize` undoes that.
+
+## 2027-01-08: a second look, where the review above didn't go (fc419e2)
+
+No new bug was found. The code hasn't changed, and bugs 1 and 2 above are still there.
+
+**Tried on the built program, with nothing wrong:**
+- 600 random surveys begun by builds of five earlier commits, then upgraded, resized and replayed.
+  Each had the same files, `list` and `report` as one that this version recorded from the start.
+- A folder swapped, a link to it repointed, and the unfinished file deleted, each in mid-picture.
+- 22,000 runs of `report`, `list` and `verify` beside busy recordings and resizes.
+- Signals inside a header, a picture and a 50 GB picture. Input from a socket, a terminal, a
+  nonblocking pipe and the middle of a file. Closed and full outputs.
+- An old kernel, and a disk without modes, attributes or locks, imitated by failing those calls.
+- Odd numbers in headers and options, `link/../s`, a survey inside another's pictures/, a copy made
+  of hard links, editors' and labelers' side files, and other programs' locks on the files.
+- 100 million frames, past the eight digits of a name, in 52 s and 14 MB. 4,000 bands with `--fill`.
+
+Still not tried: a real power cut, a real FAT disk.
+
+### More for the owner to decide
+README.md and NOTES.md allow these, but they could hurt a user. Each was seen, at seed 7.
+
+9. **With `--acknowledge`, a new tow in an old folder loses its start, and nothing says so.** After a
+   tow of 20 frames, a boot script's `init` keeps the survey, and `record` prints `saved 20`. A feeder
+   with 30 new pictures forgets 1 to 20, as README.md says it may, so none is compared as a replay.
+   All exit with 0, and `report` shows 30 seen of the 50 taken, in one sample that mixes both tows.
+   So gap 8 needs no coincidence. Likewise, other pictures sent as frames 13 and 14, which the
+   manifest doesn't remember at capacity 4, were dropped as repeats with exit 0.
+10. **Putting back an older manifest removes the newer pictures.** At capacity 8, copy the manifest
+    after frame 1, record to frame 4, and put the copy back, as one might for a damaged manifest.
+    `verify` passes, and even `resize` to the same capacity silently removes frames 2 to 4.
+11. **The lock doesn't notice a folder's contents being swapped.** During a recording, another
+    survey's manifest and pictures/ were moved into the folder. The next frame overwrote that survey's
+    manifest and first picture, with exit 0. And with pictures/ moved out in mid-picture and an empty
+    one made, as when offloading, the frame was acknowledged though it wasn't in the survey.
+12. **Labeling a picture in place makes it look damaged, and doesn't protect it.** `verify` says the
+    same of it as of a corrupt one, and `record` evicts it like any other, labels and all.
+13. **A replay can't put back a lost survivor.** With frame 1's file gone, `record` refuses even a
+    stream that holds that very picture. It has to be cut out of the stream by hand.
+14. **"Start high" wears the card.** For 30,000 one-byte frames, reef wrote 83 MB at capacity 1,000,
+    3.4 GB at 10,000, and 9.4 GB at 1,000,000, which took 53 s even in memory-backed storage.
+15. **A feeder that waits for each acknowledgment gets about a frame a second,** since counts are
+    saved a second late. At capacity 4, 100 frames took 87 s, against 0.03 s without waiting.
+16. **On a slow card, SIGTERM can leave losers in pictures/.** `record` has 5 s to stop, which isn't
+    documented. With each removal slowed to 20 ms as a new band evicted 500, it left 715 files for
+    501 survivors. `verify` doesn't mention extra files, so whoever labels the folder, and not `list`,
+    gets the wrong sample until the next `record` or `resize`.
