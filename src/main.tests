@@ -1633,3 +1633,25 @@ test "other links don't stop a resize, which removes only the link" with scenari
     expect io.list_names("s/pictures") == ["00000003.jpg", "00000004.jpg"]
   })
 }
+
+test "putting back an older manifest doesn't cost the newer pictures" with scenarios {
+  command = each("resize s --capacity 8", "record s")
+  with_setup(Setup { capacity: 8 }, () => {
+    expect record(dive[..1]) == CommandResult {}
+    older = read_file_bytes("s/manifest") else panic("the manifest is missing")
+    expect record(dive[..4]) == CommandResult {}
+    write_file("s/manifest", older)
+    expect run_command(command) == CommandResult {}
+    expect stored_files() == fair_sample(dive[..4], Setup { capacity: 8 })
+  })
+}
+
+test "a picture that's named for a date isn't taken for one that lost" with scenarios {
+  command = each("resize s --capacity 4", "record s")
+  with_survey(() => {
+    expect record(dive) == CommandResult {}
+    write_file("s/pictures/20270108.jpg", "mine")
+    expect run_command(command) == CommandResult {}
+    expect stored_files().get("20270108.jpg") == "mine"
+  })
+}
