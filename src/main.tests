@@ -1655,3 +1655,85 @@ test "a picture that's named for a date isn't taken for one that lost" with scen
     expect stored_files().get("20270108.jpg") == "mine"
   })
 }
+
+// Something that happens to a survey, which has counted some of a tow.
+type Turn =
+  | plant(ahead: FewFrames, is_link: Bool)  // a file gets the name of a frame that's still to come
+  | send(FewFrames)
+  | send_garbled(Mishap)
+  | send_cut_short
+  | resize
+  | power_loss
+
+type FewFrames = Int where 1 <= it <= 3
+type Turns = List<Turn> where it.size <= 12
+
+test "a file with a frame's name stays until that frame has arrived whole, and no longer" (
+  seed: u64,
+  fills: Bool,
+  turns: Turns,
+) with scenarios {
+  setup = Setup { seed, fills, max_mm: 12_000 }
+  shots = without_depths(tow(List.filled_by(40, index => index * 4 % 15)), [2, 9])
+  with_setup(setup, () => {
+    var counted = 0, planted = Set<Int>()
+    expect record([]) == CommandResult {}
+    write_file("elsewhere", "mine")
+    for turn in turns {
+      match turn {
+        :plant(ahead, is_link) => {
+          path: Path = "s/pictures/{(counted + ahead).zero_pad(8)}.jpg"
+          io.remove(path)
+          if is_link { link(counted + ahead, "/here/elsewhere") } else { io.save(path, "mine") }
+          io.sync("s/pictures")
+          planted.add(counted + ahead)
+        }
+        :send(count) => {
+          counted += count
+          expect record(shots[..counted]) == CommandResult {}
+        }
+        :send_garbled(mishap) => {
+          expect run_command("record s", input: garbled(shots[counted], mishap)).exit_code == 1
+        }
+        :send_cut_short => {
+          expect run_command("record s", input: shots[counted].header() + "<").exit_code == 1
+        }
+        :resize => { expect resize(setup.capacity) == CommandResult {} }
+        :power_loss => power_loss()
+      }
+
+      var expected = fair_sample(shots[..counted], setup)
+      for frame in planted {
+        if frame > counted { expected["{frame.zero_pad(8)}.jpg"] = "mine" }
+      }
+
+      expect io.list_names("s/pictures") == expected.keys().sorted()
+      for name, contents in expected {
+        path: Path = "s/pictures/{name}"
+        expect io.read_text(path.any_links()) == contents
+      }
+
+      expect io.read_text("elsewhere") == "mine"
+    }
+  })
+}
+
+test "after any kill, a replay needs room for only one picture more than the capacity"
+    with scenarios {
+  size = 100_000
+  shots = slope.map(shot => Shot { ..shot, contents: shot.contents.pad_end(size) })
+  syncs = each(0..10)  // the start, and frame 15
+  with_setup(narrow, () => {
+    expect record(shots[..14]) == CommandResult {}
+    main_host().edit_disk(disk => { disk.free_bytes = size + size / 2 })
+    set_disk_fault(:slow(100ms))
+    running = start_command("record s")
+    running.type_text(stream(shots[14..15]))
+    wait(100ms * syncs + 50ms)
+    running.signal(:kill)
+    expect running.wait_for_exit(1s) == 137
+
+    set_disk_fault(:ok)
+    expect record(shots[14..]) == CommandResult {} and stored_files() == fair_sample(shots, narrow)
+  })
+}

@@ -331,6 +331,9 @@ fn Survey.evict(edit self, frame: Frame) {
     if @sample.keeps(picture) { picture.frame != frame }
   }
 
+  // A file that's named for a frame which is still to come may be somebody's only copy.
+  proved require frame <= @sample.seen()
+
   claim never uses files except [io.remove]
   claim before io.remove(path, _) { path == picture_path(old @top, (old @sample).plan, frame) }
 
