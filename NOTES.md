@@ -1,10 +1,10 @@
 # Notes
 
 ## Open questions
-- Should `resize` be able to add places to a band that has already dropped a picture? The ticket
-  allows any higher capacity, but that band's runners-up are gone, so later and worse pictures would
-  get the places. That breaks rule 1, and leaving them empty breaks rule 11. For now the rules win,
-  and such a raise is refused (rule 14). To keep the choice, start with a high capacity and lower it.
+- Has a frame "arrived" if it's garbled or cut short? It's taken that it hasn't, so such a try leaves
+  a file with that frame's name alone (rule 15). Since the disk needn't have room for both, a picture
+  that replaces such a file is held in memory until it's whole. If pictures can outgrow the memory,
+  the file would have to go as soon as the header comes.
 
 ## Rules that must always hold
 1. Each band keeps exactly the best-ranked of the pictures that it has seen, however its places have
@@ -29,6 +29,8 @@
     the job.
 14. A resized survey has the sample that it would have had with that capacity from the start. So a
     capacity that would add a place to a band that has dropped a picture is refused.
+15. No file that's named for an uncounted frame is removed or written over before that frame arrives.
+16. Once the stream has been replayed, pictures/ holds the same files with or without kills.
 
 ## Other rules
 - Pictures come on standard input, so any camera needs only a small feeder.
@@ -77,8 +79,12 @@
 - `verify` follows a survivor's link wherever it leads. One that dangles, loops or leads to
   anything but a file is damage.
 - Evicting a survivor that's a link removes only the link.
-- In pictures/, `record` removes unfinished files, and any file that's named like a frame's picture
-  but isn't in the sample. It stops if it can't remove a picture, whole or unfinished. It leaves
-  other files alone.
+- In pictures/, `record` removes unfinished files, and any file that's named for a counted frame but
+  isn't in the sample. It stops if it can't remove a picture, whole or unfinished. It leaves files
+  with other kinds of names alone.
+- A file that's named for an uncounted frame goes when that frame arrives, even if the picture is set
+  aside, but not if it's refused as a band too many. If it's a link, only the link goes.
+- `record` lists pictures/ only as it starts. So a file that's put there during a recording, for a
+  frame that then loses, stays until the next `record` or `resize`.
 - A weight is rounded to the nearest millionth, and a tie to the even one. `list` also gives the two
   exact counts behind it.

@@ -112,6 +112,13 @@ After a crash or a failed write, run `record` again, and replay the stream from 
 wasn't saved, or from any earlier one. Frames that were counted are skipped. A stream that starts
 any later is refused, since dropping the picture that didn't fit would favor small ones.
 
+`record` and `resize` clear up unfinished files, and the pictures of counted frames that aren't in the
+sample. They leave alone a file that's named for a later frame, whether a kill left it, an older
+manifest was put back, or it's your own 20270108.jpg. **But it's only safe until that frame arrives.**
+It's then replaced if the picture is kept, and otherwise removed, without a word, so move away any
+that you want. A try that's garbled or cut short leaves it alone, since a picture that replaces such
+a file waits in memory until it's whole.
+
 `record` refuses to start, with exit code 1, while a survivor's file is missing, is shorter than was
 recorded or isn't a file. It names the file and removes nothing, and putting it back lets it go on. A
 file of the same size or longer will do, as labels may have been written into it. A link is judged by
@@ -170,8 +177,12 @@ Files and failures:
   read, only taking in a picture or resizing changes the selection, and a manifest reads back as it
   was written.
 - A picture is selected only once its file has been stored, and a survivor is never stored again. A
-  file is evicted only after a manifest that doesn't select it has been saved. Storing or evicting a
-  frame touches only that frame's file, and no two frames have the same file name.
+  file is evicted only after a manifest that counts its frame, and doesn't select it, has been saved.
+  Storing or evicting a frame touches only that frame's file, and no two frames have the same file
+  name.
+- Unfinished files apart, the only other file that's ever removed is one that already had a frame's
+  name, once that frame has arrived and matched its header. That a garbled try doesn't write over
+  such a file is only tested.
 - `record`, `resize` and `init` take a lock before they read the manifest. That it keeps other runs
   out of the survey until they end is only tested.
 - `record` takes in and removes nothing until it has found that each survivor is, or leads to, a

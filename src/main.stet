@@ -65,9 +65,11 @@ claim never uses files except [
   surveys.remove_unfinished,
   surveys.Survey.store,
   surveys.Survey.evict,
+  surveys.Survey.displace,
 ]
 
 claim never uses surveys.Survey.evict except [surveys.Survey.commit]
+claim never uses surveys.Survey.displace except [surveys.Survey.take_in]
 
 // These two have claims about which sample they save.
 claim never uses manifest.save except [surveys.create, surveys.Survey.commit]

@@ -582,7 +582,7 @@ test "record starts only if each survivor is, or leads to, a file of at least it
     if is_linked { file_details.make_symlink(target, path) }
 
     if not stand_in.is_accepted {
-      write_file("s/pictures/00000099.jpg", "a spare, which a run that starts would remove")
+      write_file("s/pictures/00000001.jpg", "a spare, which a run that starts would remove")
       untouched = files_below("s")
       attempt = run_command("record s --acknowledge", input: stream(dive[4..]))
       expect attempt.exit_code == 1 and attempt.stdout == ""
@@ -679,6 +679,16 @@ fn expect_fair_beside_spares(shots: [Shot], setup: Setup) {
   for name, contents in expected { expect files.get(name) == contents }
 }
 
+// What clearing up should leave of the files that are there now. That's the sample, and the next
+// frame's picture if a run stored it but didn't count it.
+fn cleared_up(shots: [Shot], setup: Setup = Setup {}) -> Map<Text, Text> {
+  counted = saved_sample().seen()
+  var files = fair_sample(shots[..counted], setup)
+  next = "{(counted + 1).zero_pad(8)}.{setup.extension}"
+  if stored_files().has(next) { files[next] = shots[counted].contents }
+  files
+}
+
 test "whatever fails, the sample stays fair, and a replay gives the same one" with scenarios {
   with_survey(() => {
     first_try = simulate(() => record(dive))
@@ -701,10 +711,11 @@ test "whatever fails, a replacement or a new band loses no picture" with scenari
     expect record(dive[..frame - 1]) == CommandResult {}
     _ = simulate(() => record(dive[frame - 1..frame]))
     expect_fair_so_far(dive)
+    staying = cleared_up(dive)
     expect record([]) == CommandResult {}
     power_loss()
     expect_fair_so_far(dive)
-    expect stored_files() == fair_sample(dive[..saved_sample().seen()])
+    expect stored_files() == staying
   })
 }
 
@@ -719,10 +730,11 @@ const slope: List<Shot> =
 fn expect_slope_recovers() {
   expect_fair_so_far(slope, narrow)
   counted = saved_sample().seen()
+  staying = cleared_up(slope, narrow)
   expect record([]) == CommandResult {}
   power_loss()
   expect saved_sample().seen() == counted
-  expect stored_files() == fair_sample(slope[..counted], narrow)
+  expect stored_files() == staying
 
   expect record(slope[counted..]) == CommandResult {}
   expect stored_files() == fair_sample(slope, narrow)
@@ -809,6 +821,7 @@ test "whatever fails while record clears up after a kill, no picture is lost" wi
   wreck = each(Wreck.all)
   with_setup(narrow, () => {
     leave(wreck)
+    staying = cleared_up(slope, narrow)
     attempt = simulate(() => run_command("record s --acknowledge"))
     expect_fair_so_far(slope, narrow)
     if each(true, false) { power_loss() }
@@ -818,7 +831,7 @@ test "whatever fails while record clears up after a kill, no picture is lost" wi
     if attempt.stdout.contains("saved 15") { expect saved_sample().seen() == 15 }
     if attempt.exit_code == 0 {
       expect attempt.stdout == "saved {wreck.counted}\n"
-      expect stored_files() == fair_sample(slope[..wreck.counted], narrow)
+      expect stored_files() == staying
     }
 
     expect_slope_recovers()
@@ -1432,7 +1445,7 @@ test "a resize that's refused says why, and doesn't even clear up" with scenario
   )
   with_setup(Setup { min_mm: 0, max_mm: 15_001 }, () => {
     expect record(dive) == CommandResult {}
-    write_file("s/pictures/00000099.jpg", "a spare")
+    write_file("s/pictures/00000001.jpg", "a spare")
     untouched = files_below("s")
     expect resize(capacity) == refusal(cause) and files_below("s") == untouched
   })
@@ -1553,9 +1566,10 @@ test "a resize clears up after a recording that was killed, which can then go on
   resized = Setup { ..narrow, capacity: each(8, 4) }
   with_setup(narrow, () => {
     leave(wreck)
+    staying = cleared_up(slope, resized)
     expect resize(resized.capacity) == CommandResult {}
     power_loss()
-    expect stored_files() == fair_sample(slope[..wreck.counted], resized)
+    expect stored_files() == staying
     expect record(slope) == CommandResult {} and stored_files() == fair_sample(slope, resized)
   })
 }
@@ -1587,7 +1601,8 @@ test "a resize and another command at once do what they would in turn" with scen
   })
 }
 
-// At capacity 2, frames 3 and 4 stay, and frame 2 goes. Frames 1 and 99 are spares.
+// At capacity 2, frames 3 and 4 stay, and frame 2 goes. Frame 1 is a spare, and frame 99 is still
+// to come.
 fn with_duplicates(scene: fn()) {
   with_survey(() => {
     expect record(dive[..4].map(shot => Shot { ..shot, contents: "reef" })) == CommandResult {}
@@ -1625,12 +1640,14 @@ test "resize doesn't remove a picture that a survivor's link leads to, or throug
 test "other links don't stop a resize, which removes only the link" with scenarios {
   with_duplicates(() => {
     link(4, "/here/elsewhere")
-    link(1, "00000003.jpg")
-    link(99, each("00000099.jpg", "nowhere"))
+    for frame in [1, 99] {
+      link(frame, each("00000003.jpg", "{frame.zero_pad(8)}.jpg", "nowhere"))
+    }
+
     io.remove("s/pictures/00000002.jpg")
     file_details.make_hard_link("s/pictures/00000003.jpg", "s/pictures/00000002.jpg")
     expect resize(2) == CommandResult {} and run_command("verify s").exit_code == 0
-    expect io.list_names("s/pictures") == ["00000003.jpg", "00000004.jpg"]
+    expect io.list_names("s/pictures") == ["00000003.jpg", "00000004.jpg", "00000099.jpg"]
   })
 }
 
@@ -1735,5 +1752,36 @@ test "after any kill, a replay needs room for only one picture more than the cap
 
     set_disk_fault(:ok)
     expect record(shots[14..]) == CommandResult {} and stored_files() == fair_sample(shots, narrow)
+  })
+}
+
+test "whatever fails while frames take their names from other files, a replay ends the same"
+    with scenarios {
+  set_time_limit(120s)
+  frame = each(4, 5)  // One is kept, and one loses.
+  with_survey(() => {
+    expect record(dive[..frame - 1]) == CommandResult {}
+    for planted in [frame, 99] { io.save("s/pictures/{planted.zero_pad(8)}.jpg", "mine") }
+    attempt = simulate(() => record(dive[frame - 1..frame]))
+    if each(true, false) { power_loss() }
+    expect_fair_beside_spares(dive, Setup {})
+
+    var expected = fair_sample(dive[..frame])
+    expected["00000099.jpg"] = "mine"
+    if attempt.exit_code == 0 { expect stored_files() == expected }
+    expect record(dive[..frame]) == CommandResult {}
+    power_loss()
+    expect stored_files() == expected
+  })
+}
+
+test "a frame that loses frees its name at once, and isn't acknowledged any sooner" with scenarios {
+  with_survey(() => {
+    expect record(dive[..4]) == CommandResult {}
+    write_file("s/pictures/00000005.jpg", "mine")
+    running = start_command("record s --acknowledge")
+    running.type_text(stream(dive[4..6]))
+    wait(500ms)
+    expect running.stdout() == "saved 4\n" and stored_files() == fair_sample(dive[..6])
   })
 }

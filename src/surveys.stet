@@ -2,7 +2,8 @@
 //
 // A picture joins the sample in three steps, each of them durable before the next begins: its file
 // is stored, the manifest is replaced, and the files that the manifest no longer names are removed.
-// So a crash can leave spare files, but never a manifest that names a missing one.
+// So a crash can leave spare files, but never a manifest that names a missing one. A file that's
+// named for a frame which is still to come stays until that frame has arrived.
 import error
 import file_changes
 import file_details
@@ -27,6 +28,8 @@ pub type Survey {
   claim every picture: Picture {
     if @sample.keeps(picture) { @stored.has(picture.frame) }
   }
+
+  claim @saved <= @sample.seen()
 
   claim every method { @top == old @top }
   claim every method except [take_in] { identical(@sample, old @sample) }
@@ -134,7 +137,7 @@ fn Survey.load(top: Path) -> Survey {
   Survey { top, lock, locked, saved: sample.seen(), sample, stored }
 }
 
-// Leaves the folder with this sample, and no other picture.
+// Leaves the folder with this sample, and no other picture of a frame that has been counted.
 fn Survey.settle(edit self) {
   io.make_folders(pictures_in(@top))
   check_in_place(@top, @locked)
@@ -232,6 +235,14 @@ pub fn Survey.take_in(edit self, header: Header, edit feed: Feed) {
   // A picture is counted, or costs another its place, only once it has matched its header.
   claim before Sample.add(_, _) { Feed.read_body(_, header) returned _ }
   claim before Survey.commit(_) { Feed.read_body(_, header) returned _ }
+  claim if succeeds { Feed.read_body never failed }
+
+  // Only then does a file that already had its name go, and it does even if the picture loses.
+  claim before Survey.displace(_, displaced) {
+    displaced == header.frame and Feed.read_body(_, header) returned _
+  }
+
+  claim if succeeds and (old @stored).has(header.frame) { Survey.displace returned _ }
 
   // One that's set aside is never written.
   claim if (old @sample).plan.destination_of(header.depth) is :aside(_) {
@@ -254,7 +265,7 @@ pub fn Survey.take_in(edit self, header: Header, edit feed: Feed) {
   // This is why the selection may now name the picture.
   prove if is_kept { @stored.has(frame) }
   @sample.add(Picture { frame, depth, rank, size, checksum })
-  if is_kept { @commit() }
+  if is_kept { @commit() } else if @stored.has(frame) { @displace(frame) }
 }
 
 // Whether `now` is the sample of the stream that `was` is the sample of, and then of this picture.
@@ -290,6 +301,7 @@ pub fn Survey.commit(edit self) {
   // A signal doesn't cancel this, since there may be no later run to finish it.
   as_cleanup(() => {
     for frame in @stored.difference(@sample.kept_frames()) {
+      if frame > @sample.seen() { continue }
       check_in_place(@top, @locked)
       @evict(frame)
     }
@@ -301,7 +313,7 @@ pub fn Survey.commit(edit self) {
 // Returns the picture's checksum, once its file is durable.
 fn Survey.store(edit self, header: Header, edit feed: Feed) -> u32 {
   // No survivor's file is ever written over.
-  proved require every picture: Picture {
+  proved require header.frame > @saved and every picture: Picture {
     if @sample.keeps(picture) { picture.frame != header.frame }
   }
 
@@ -310,20 +322,47 @@ fn Survey.store(edit self, header: Header, edit feed: Feed) -> u32 {
     io.save_with(durable: true) returned _ and @stored.has(header.frame)
   }
 
-  claim if fails { @stored == old @stored }
-  claim never uses files except [files.read, io.save_with]
+  claim every frame: Frame {
+    if frame != header.frame { @stored.has(frame) == (old @stored).has(frame) }
+  }
+
+  claim if fails and @stored.has(header.frame) { (old @stored).has(header.frame) }
+  claim never uses files except [files.read, io.save_with, Survey.displace]
   claim before io.save_with(path) {
     path == picture_path(old @top, (old @sample).plan, header.frame)
   }
 
-  check_in_place(@top, @locked)
+  path = picture_path(@top, @sample.plan, header.frame)
   var checksum: u32 = 0
-  io.save_with(picture_path(@top, @sample.plan, header.frame), add => {
-    checksum = feed.read_body(header, add)
-  })
+  if @stored.has(header.frame) {
+    // The file that has this name mustn't be lost to a garbled try, and the disk needn't have room
+    // for both. So the picture waits in memory until it's whole.
+    var whole = List<u8>()
+    checksum = feed.read_body(header, piece => whole.extend(piece))
+    @displace(header.frame)
+    io.save_with(path, add => add(whole))
+  } else {
+    check_in_place(@top, @locked)
+    io.save_with(path, add => { checksum = feed.read_body(header, add) })
+  }
 
   @stored.add(header.frame)
   checksum
+}
+
+// Removes the file that had a frame's name before that frame arrived.
+fn Survey.displace(edit self, frame: Frame) {
+  // Neither this selection nor the one on the disk can name it.
+  proved require frame > @saved and every picture: Picture {
+    if @sample.keeps(picture) { picture.frame != frame }
+  }
+
+  claim never uses files except [files.read, io.remove]
+  claim before io.remove(path, _) { path == picture_path(old @top, (old @sample).plan, frame) }
+
+  check_in_place(@top, @locked)
+  io.remove(picture_path(@top, @sample.plan, frame), durable: false)
+  _ = @stored.swap_remove(frame)
 }
 
 fn Survey.evict(edit self, frame: Frame) {
