@@ -1785,3 +1785,18 @@ test "a frame that loses frees its name at once, and isn't acknowledged any soon
     expect running.stdout() == "saved 4\n" and stored_files() == fair_sample(dive[..6])
   })
 }
+
+test "record doesn't evict a picture that a survivor links to" with scenarios {
+  with_setup(Setup { capacity: 2 }, () => {
+    expect run_command("record s", input: "1 1 4\nreef2 6 4\nreef") == CommandResult {}
+    link(2, "00000001.jpg")
+    attempt = run_command("record s --acknowledge", input: "3 1 4\nkelp")
+    expect run_command("verify s") == CommandResult { stdout: "every survivor is intact\n" }
+    expect attempt == link_refusal(2, "00000001.jpg")
+  })
+}
+
+fn link_refusal(survivor: Int, needed: Str) -> CommandResult {
+  path = "s/pictures/{survivor.zero_pad(8)}.jpg"
+  refusal("the survivor {path} is a link that may need s/pictures/{needed}, so make it a copy")
+}
