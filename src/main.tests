@@ -1800,3 +1800,102 @@ fn link_refusal(survivor: Int, needed: Str) -> CommandResult {
   path = "s/pictures/{survivor.zero_pad(8)}.jpg"
   refusal("the survivor {path} is a link that may need s/pictures/{needed}, so make it a copy")
 }
+
+// The names that with_duplicates gives equal files, and one for frame 7, which is still to come.
+table Name  | path: Str                       | frame: Int? {
+  spare     | "/here/s/pictures/00000001.jpg" | 1
+  second    | "/here/s/pictures/00000002.jpg" | 2
+  third     | "/here/s/pictures/00000003.jpg" | 3
+  fourth    | "/here/s/pictures/00000004.jpg" | 4
+  uncounted | "/here/s/pictures/00000007.jpg" | 7
+  mine      | "/here/s/pictures/mine.jpg"     | none
+  outside   | "/here/elsewhere"               | none
+}
+
+data Merge { at: Name, to: Name, is_hard: Bool }
+type Merges = List<Merge> where it.size <= 5
+
+// A file goes by the name that it had at first.
+type Entry = file(Name) | link(Name)
+
+fn file_behind(entries: [Entry], name: Name) -> Name? {
+  var at = name
+  for _ in entries {
+    match entries[Int(at)] {
+      :file(first) => return first
+      :link(next) => at = next
+    }
+  }
+
+  none
+}
+
+test "however duplicates were merged, no survivor is lost, and only the links that matter are refused" (
+  merges: Merges,
+) with scenarios {
+  command = each("record s --acknowledge", "resize s --capacity 2", "resize s --capacity 4")
+  with_duplicates(() => {
+    for name in [Name.uncounted, :mine] { io.save(system.any_path(name.path), "reef") }
+    var entries = List.filled_by(Name.all.size, index => Entry.file(Name.all[index]))
+    for Merge { at, to, is_hard } in merges {
+      if at == to or (is_hard and entries[Int(to)] is :link(_)) { continue }
+      (path, target) = (system.any_path(at.path), system.any_path(to.path))
+      io.remove(path)
+      if is_hard {
+        file_details.make_hard_link(target, path)
+      } else {
+        file_details.make_symlink(target, path)
+      }
+
+      entries[Int(at)] = if is_hard { entries[Int(to)] } else { :link(to) }
+    }
+
+    survivors = [Name.second, :third, :fourth]
+    is_whole = survivors.all(name => file_behind(entries, name) is not none)
+    pairs = survivors.filter(name => entries[Int(name)] is :link(_)).flat_map(name => {
+      Name.all
+        .filter(other => other != name and other.frame is not none)
+        .filter(other => file_behind(entries, other) == file_behind(entries, name))
+        .map(other => [name, other].map(named => named.path.trim_prefix("/here/")))
+    })
+
+    untouched = files_below("s")
+    attempt = run_command(command, input: stream(dive[4..]))
+    expect (run_command("verify s").exit_code == 0) == is_whole
+    if is_whole and pairs.is_empty() {
+      expect attempt.exit_code == 0
+    } else {
+      expect attempt.exit_code == 1 and attempt.stdout == "" and files_below("s") == untouched
+    }
+
+    if is_whole and not pairs.is_empty() {
+      expect attempt.stderr.contains("link")
+      expect pairs.any(pair => pair.all(path => attempt.stderr.contains(path)))
+    }
+  })
+}
+
+test "nor is a survivor lost with a link to a folder, or with an unfinished picture"
+    with scenarios {
+  command = each("record s --acknowledge", "resize s --capacity 8")
+  with_setup(narrow, () => {
+    leave(:picture)
+    target = if each(true, false) {
+      copy io.list_names("s/pictures")[0]
+    } else {
+      write_file("elsewhere", slope[9].contents)
+      file_details.make_symlink(system.any_path("/here"), "s/pictures/00000003.png")
+      "00000003.png/elsewhere"
+    }
+
+    (needed, _) = target.cut('/')
+    io.remove("s/pictures/00000010.png")
+    file_details.make_symlink(system.any_path(target), "s/pictures/00000010.png")
+
+    untouched = io.list_names("s/pictures")
+    attempt = run_command(command)
+    expect attempt.exit_code == 1 and attempt.stdout == "" and attempt.stderr.contains("link")
+    expect attempt.stderr.contains("00000010.png") and attempt.stderr.contains(needed)
+    expect io.list_names("s/pictures") == untouched
+  })
+}

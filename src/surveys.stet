@@ -87,6 +87,10 @@ pub fn Survey.open(top: Path) -> Survey {
   claim before Survey.commit(_) { has_found_survivors(top) }
   claim if succeeds { has_found_survivors(top) }
 
+  // Nor until the survivors' links have been checked.
+  claim before Survey.settle(_) { Survey.check_links returned _ }
+  claim if succeeds { Survey.check_links returned _ }
+
   var survey = Survey.load(top)
   survey.settle()
   survey
