@@ -31,6 +31,7 @@
     capacity that would add a place to a band that has dropped a picture is refused.
 15. No file that's named for an uncounted frame is removed or written over before that frame arrives.
 16. Once the stream has been replayed, pictures/ holds the same files with or without kills.
+17. No eviction loses a survivor through a link that was there when the command started.
 
 ## Other rules
 - Pictures come on standard input, so any camera needs only a small feeder.
@@ -58,8 +59,9 @@
   with the plan as it now is keeps the survey, and another is refused.
 - `resize` needs every survivor in place, even one that it would give up. It clears up pictures/ as
   `record` does, even if the capacity stays the same, but not if it refuses.
-- `resize` refuses while a survivor that stays is a symbolic link to the same file as a picture that
-  it would remove, since the link may lead through that picture. Hard links don't matter.
+- For rule 17, `record` and `resize` also refuse while a survivor is a symbolic link to an unfinished
+  file in pictures/. And they take no survivor that's a symbolic link while a frame's name, or an
+  unfinished one, leads to a folder, since the link might lead through it.
 - `init` refuses an extension of over 32 characters even if the survey already has that one.
 - To `init`, a folder with lost+found isn't empty, so a survey on a new disk needs a subfolder.
 - A `record`, `resize` or `init` on a survey that's being recorded or resized is refused, and doesn't

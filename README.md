@@ -84,9 +84,8 @@ share, which may still make room for more bands. The refusal names the highest c
 
 `resize` also refuses, with exit code 1 and no change:
 - a capacity with fewer places than the survey has bands, or than its two limits reach into
-- whenever `record` wouldn't start, as during a recording or while a survivor is lost
-- while a survivor that would stay is a symbolic link to the same file as a picture that would go.
-  Replace the link with a copy first.
+- whenever `record` wouldn't start, as during a recording, or while a survivor is lost or links to
+  another frame's file
 
 After a kill, a power cut or a failed write, the survey has its old capacity and sample or its new
 ones. Run the same `resize` again to finish. It needs room for a second manifest before it frees any.
@@ -122,9 +121,12 @@ a file waits in memory until it's whole.
 `record` refuses to start, with exit code 1, while a survivor's file is missing, is shorter than was
 recorded or isn't a file. It names the file and removes nothing, and putting it back lets it go on. A
 file of the same size or longer will do, as labels may have been written into it. A link is judged by
-what it leads to, even on another disk, and `verify` follows it too. That includes a link to another
-frame's file, as a tool that merges duplicates may leave. But if `record` evicts that frame, the
-survivor is lost with it, and only the next `record`, `resize` or `verify` says so.
+what it leads to, even on another disk, and `verify` follows it too.
+
+`record` and `resize` also refuse while a survivor is a symbolic link to the same file as any other
+frame's picture in pictures/, as a tool that merges duplicates may leave, whether or not either would
+go. The message names both. Replace the link with a copy or a hard link. **They check only as they
+start,** so a link that's made during a recording can still lose a survivor.
 
 A feeder that can't hold the whole tow passes `--acknowledge` and reads the recorder's output. It
 prints `saved N` at the start and after each save, and the feeder can then forget frames 1 to N. A
@@ -170,7 +172,7 @@ Resizing:
   or, with `--fill`, is any higher. The highest capacity that a refusal names is only tested.
 - `resize` writes no picture. It saves the manifest at most once, and only with that selection. It
   changes nothing until it has found every survivor and checked their links. It's only tested that
-  this check finds the links that matter, and that a refused capacity leaves pictures/ untouched.
+  a refused capacity leaves pictures/ untouched.
 
 Files and failures:
 - The selection that's saved is the one described above. A run starts from the manifest that it
@@ -186,7 +188,7 @@ Files and failures:
 - `record`, `resize` and `init` take a lock before they read the manifest. That it keeps other runs
   out of the survey until they end is only tested.
 - `record` takes in and removes nothing until it has found that each survivor is, or leads to, a
-  file of at least its recorded size. It looks only once, at the start.
+  file of at least its recorded size, and has checked their links. It looks only once, at the start.
 - `saved N` is printed only after a manifest that counts N frames has been saved.
 - A picture whose file can't be written isn't counted. Once a picture or the manifest couldn't be
   written, that run takes in no other picture, and the recording fails.
@@ -200,8 +202,9 @@ the library's calls to read, save and remove a file, whose saves they trust to b
 Each is about one step, such as opening a survey, taking in a picture, resizing or saving. None spans
 a crash, so it's only tested that the next run finds on the disk what the last one left there. They
 assume that no signal cancels the work, and that a path always leads to the same folder. They go by
-files' names, so they don't protect a survivor that's a link to another frame's file. And they say
-when a file may be removed, but not that it is, so the room that pictures/ takes is only tested.
+files' names, so it's only tested that the check of links finds those that could lose a survivor. And
+they say when a file may be removed, but not that it is, so the room that pictures/ takes is only
+tested.
 
 **Checked at run time:** that a manifest matches its checksum, and its counts and places add up, that
 each frame of a stream follows the one before it, and, just before each write, that the survey's

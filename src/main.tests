@@ -1359,12 +1359,13 @@ test "verify judges a link by what it leads to, wherever that is" with scenarios
   })
 }
 
-test "a survivor that links to another frame's file is accepted" with scenarios {
+test "a survivor that links to another frame's file is intact, but record refuses it"
+    with scenarios {
   with_survey(() => {
     expect run_command("record s", input: "1 2 4\nreef2 2 4\nreef") == CommandResult {}
     io.remove("s/pictures/00000002.jpg")
     file_details.make_symlink("00000001.jpg", "s/pictures/00000002.jpg")
-    expect record([]) == CommandResult {} and run_command("verify s").exit_code == 0
+    expect record([]) == link_refusal(2, "00000001.jpg") and run_command("verify s").exit_code == 0
   })
 }
 
@@ -1626,10 +1627,7 @@ test "resize doesn't remove a picture that a survivor's link leads to, or throug
     if each(false, true) { link(needed, "/here/elsewhere") }
     link(4, each(name, "/here/s/pictures/{name}"))
     untouched = files_below("s")
-    expect resize(2) == refusal(
-      "the survivor s/pictures/00000004.jpg is a link that may need s/pictures/{name}, so make it a copy"
-    )
-
+    expect resize(2) == link_refusal(4, name)
     expect files_below("s") == untouched and run_command("verify s").exit_code == 0
     io.remove("s/pictures/00000004.jpg")
     write_file("s/pictures/00000004.jpg", "reef")

@@ -118,7 +118,6 @@ pub fn resize(top: Path, capacity: Capacity) {
 
   var survey = Survey.load(top)
   survey.sample.resize(capacity)
-  survey.check_links()
   survey.settle()
 }
 
@@ -138,7 +137,9 @@ fn Survey.load(top: Path) -> Survey {
     fail lost(picture_path(top, sample.plan, unlisted.frame))
   }
 
-  Survey { top, lock, locked, saved: sample.seen(), sample, stored }
+  survey = Survey { top, lock, locked, saved: sample.seen(), sample, stored }
+  survey.check_links()
+  survey
 }
 
 // Leaves the folder with this sample, and no other picture of a frame that has been counted.
@@ -192,22 +193,32 @@ fn check_survivors(top: Path, sample: Sample) {
 }
 
 // A tool that merges duplicates may have made a survivor a link to another frame's file, and
-// evicting that frame would lose them both.
+// removing that file would lose them both. Any frame's may go some day, as may an unfinished one.
 fn Survey.check_links(self) {
   var linked = Map<(Int, Int), Frame>()  // by the device and inode that they lead to
-  for picture in @sample.survivors() {
+  for picture in @sample.survivors().sorted_by(picture => picture.frame) {
     path = picture_path(@top, @sample.plan, picture.frame)
     if file_details.metadata(path, follow: false)?.kind != :link { continue }
     target = stat_through_links(path) else fail lost(path)
     linked[(target.device, target.inode)] = picture.frame
   }
 
-  if linked.is_empty() { return }
-  for frame in @stored.difference(@sample.kept_frames()) {
-    path = picture_path(@top, @sample.plan, frame)
+  some_link = linked.values().first() else return
+  for name in io.list_names(pictures_in(@top)) {
+    frame = @sample.plan.frame_named(name)
+    if frame is none and not file_trees.is_unfinished(name) { continue }
+    path = file_in(pictures_in(@top), name)
     target = stat_through_links(path) else continue
-    survivor =
-      picture_path(@top, @sample.plan, linked.get((target.device, target.inode)) else continue)
+
+    // Any link might lead through a folder.
+    needy = if target.kind is :folder {
+      some_link
+    } else {
+      linked.get((target.device, target.inode)) else continue
+    }
+
+    if frame == needy { continue }
+    survivor = picture_path(@top, @sample.plan, needy)
     fail error.other(
       "the survivor {survivor.display()} is a link that may need {path.display()}, so make it a copy"
     )

@@ -81,14 +81,16 @@ cp original moved
 diff -r calm linked
 cmp original moved
 
-# A resize keeps survivors that are links to another disk, but won't remove a file that one needs.
+# A survivor may be a link to another disk, or a hard link, but not a link to another frame's file.
 "$PROGRAM" init merged --seed 7 --capacity 4
 printf '1 1 4\nreef2 2 4\nreef3 7 4\nreef4 3 4\nreef' | "$PROGRAM" record merged
 mv merged/pictures/00000003.jpg third
 ln -s "$PWD/third" merged/pictures/00000003.jpg
 ln -sf 00000002.jpg merged/pictures/00000004.jpg
-expect_exit 1 "$PROGRAM" resize merged --capacity 2
-grep -q 'may need merged/pictures/00000002.jpg' err || fail "unexpected message: $(cat err)"
+for command in 'resize merged --capacity 2' 'record merged'; do
+  expect_exit 1 "$PROGRAM" $command < /dev/null
+  grep -q 'may need merged/pictures/00000002.jpg' err || fail "unexpected message: $(cat err)"
+done
 ln -f merged/pictures/00000002.jpg merged/pictures/00000004.jpg.new
 mv merged/pictures/00000004.jpg.new merged/pictures/00000004.jpg
 "$PROGRAM" resize merged --capacity 2
