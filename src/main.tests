@@ -1897,3 +1897,20 @@ test "nor is a survivor lost with a link to a folder, or with an unfinished pict
     expect io.list_names("s/pictures") == untouched
   })
 }
+
+test "resize doesn't cut the sample when the pictures are on another disk" with scenarios {
+  with_setup(Setup { capacity: 2 }, () => {
+    expect run_command("record s", input: "1 1 1\nA2 1 1\nB") == CommandResult {}
+    io.rename("s/pictures", "elsewhere")
+    file_details.make_symlink(system.any_path("/here/elsewhere"), "s/pictures")
+    attempt = resize(1)
+    expect saved_sample().plan.capacity == 2 and files_below("elsewhere").size == 2
+    expect attempt == pictures_refusal()
+  })
+}
+
+fn pictures_refusal() -> CommandResult {
+  refusal(
+    "s/pictures is a link that dangles or leads out of s, so put the pictures back and move the whole folder instead"
+  )
+}
