@@ -1914,3 +1914,49 @@ fn pictures_refusal() -> CommandResult {
     "s/pictures is a link that dangles or leads out of s, so put the pictures back and move the whole folder instead"
   )
 }
+
+// Where the pictures were moved, what pictures/ links to, and what can be done with the survey
+// then.
+table Move     | folder: Str  | target: Str      | can_read: Bool | can_write: Bool {
+  inside       | "s/moved"    | "moved"          | true           | true
+  by_full_path | "s/moved"    | "/here/s/moved"  | true           | true
+  out_and_back | "s/moved"    | "../s/moved"     | true           | true
+  beside       | "moved"      | "../moved"       | true           | false
+  similar_name | "s2"         | "/here/s2"       | true           | false
+  another_disk | "/tmp/moved" | "/tmp/moved"     | true           | false
+  by_two_links | "/tmp/moved" | "hop"            | true           | false
+  unplugged    | "/tmp/moved" | "/tmp/unplugged" | false          | false
+  mistyped     | "s/moved"    | "mowed"          | false          | false
+  circular     | "s/moved"    | "pictures"       | false          | false
+}
+
+fn move_pictures(move: Move) {
+  io.rename("s/pictures", system.any_path(move.folder))
+  file_details.make_symlink(system.any_path(move.folder), "s/hop")
+  file_details.make_symlink(system.any_path(move.target), "s/pictures")
+}
+
+test "wherever pictures/ leads, a command does its whole job, or refuses and changes nothing"
+    with scenarios {
+  move = each(Move.all)
+  counted = each(4, 0)
+  (command, shots, setup) = each(
+    ("record s --acknowledge", copy dive, Setup {}),
+    ("resize s --capacity 2", copy dive[..counted], Setup { capacity: 2 }),
+  )
+  with_survey(() => {
+    expect record(dive[..counted]) == CommandResult {}
+    move_pictures(move)
+    expect run_command("list s") == CommandResult { stdout: fair_list(dive[..counted]) }
+    expect run_command("verify s").exit_code == if move.can_read or counted == 0 { 0 } else { 1 }
+
+    untouched = main_host().edit_disk(disk => copy disk.files)
+    attempt = run_command(command, input: stream(dive))
+    if move.can_write {
+      expect attempt.exit_code == 0 and files_below(move.folder) == fair_sample(shots, setup)
+    } else {
+      expect attempt == pictures_refusal()
+      expect main_host().edit_disk(disk => copy disk.files) == untouched
+    }
+  })
+}
