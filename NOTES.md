@@ -78,6 +78,8 @@
   If the input ends inside a picture, that's what is reported, with or without a checksum.
 - `record` looks at the survivors only as it starts, and names the first bad one. A link that dangles
   or loops counts as missing. A survivor that can't be looked up stops it with exit code 3.
+- A pictures/ link that loops counts as one that dangles. One that ends inside the survey's folder
+  works, whatever way it takes.
 - `verify` follows a survivor's link wherever it leads. One that dangles, loops or leads to
   anything but a file is damage.
 - Evicting a survivor that's a link removes only the link.

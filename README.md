@@ -138,6 +138,10 @@ which holds the counts and the selection. It's rewritten for each kept picture, 
 capacity of up to some tens of thousands. This version reads earlier versions' manifests, but they
 call any that it has saved damaged, so don't go back to one during a survey.
 
+To use another disk, move the whole folder, which may then be a link. `record` and `resize` refuse,
+with exit code 1 and no change, if just pictures/ is a link that dangles or leads out of the folder.
+The commands that only read still follow it.
+
 Stop a recording before you move its folder. `record` checks for a move just before each write, but
 if another survey takes the folder's name in the few system calls between, that write goes to it.
 

@@ -1911,7 +1911,7 @@ test "resize doesn't cut the sample when the pictures are on another disk" with 
 
 fn pictures_refusal() -> CommandResult {
   refusal(
-    "s/pictures is a link that dangles or leads out of s, so put the pictures back and move the whole folder instead"
+    "the link s/pictures dangles or leads out of s, so undo it and move the whole folder instead"
   )
 }
 
@@ -1931,8 +1931,11 @@ table Move     | folder: Str  | target: Str      | can_read: Bool | can_write: B
 }
 
 fn move_pictures(move: Move) {
-  io.rename("s/pictures", system.any_path(move.folder))
-  file_details.make_symlink(system.any_path(move.folder), "s/hop")
+  folder = system.any_path(move.folder)
+  io.make_folders(folder)
+  for name, contents in stored_files() { io.save("{folder}/{name}", contents) }
+  io.remove_tree("s/pictures")
+  file_details.make_symlink(folder, "s/hop")
   file_details.make_symlink(system.any_path(move.target), "s/pictures")
 }
 

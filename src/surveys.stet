@@ -129,6 +129,7 @@ fn Survey.load(top: Path) -> Survey {
   lock = lock_folder(top)
   locked = io.stat(top) else fail moved(top)
   sample = manifest.load(top)
+  check_pictures_inside(top)
   check_survivors(top, sample)
   stored = stored_frames(top, sample.plan)
 
@@ -170,6 +171,18 @@ spec fn has_found(top: Path, plan: Plan, picture: Picture) -> Bool {
   }
 }
 
+// The limits in package.stet deny every change outside the survey's folder, so a run would get
+// stuck partway.
+fn check_pictures_inside(top: Path) {
+  folder = pictures_in(top)
+  if not is_link(folder) { return }
+  if stat_through_links(folder) is none or not io.is_within(folder, top) {
+    fail error.other(
+      "the link {folder.display()} dangles or leads out of {top.display()}, so undo it and move the whole folder instead"
+    )
+  }
+}
+
 // Whoever makes room on a full disk may well delete or empty the largest pictures, which is a bias
 // too. A longer file may only have had labels written into it, and a link may lead to another disk.
 fn check_survivors(top: Path, sample: Sample) {
@@ -198,7 +211,7 @@ fn Survey.check_links(self) {
   var linked = Map<(Int, Int), Frame>()  // by the device and inode that they lead to
   for picture in @sample.survivors().sorted_by(picture => picture.frame) {
     path = picture_path(@top, @sample.plan, picture.frame)
-    if file_details.metadata(path, follow: false)?.kind != :link { continue }
+    if not is_link(path) { continue }
     target = stat_through_links(path) else fail lost(path)
     linked[(target.device, target.inode)] = picture.frame
   }
@@ -224,6 +237,8 @@ fn Survey.check_links(self) {
     )
   }
 }
+
+fn is_link(path: Path) -> Bool { file_details.metadata(path, follow: false)?.kind == :link }
 
 // Links that form a loop are `invalid`, and lead to nothing.
 fn stat_through_links(path: Path) -> io.Stat? {

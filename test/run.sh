@@ -96,6 +96,21 @@ mv merged/pictures/00000004.jpg.new merged/pictures/00000004.jpg
 "$PROGRAM" resize merged --capacity 2
 "$PROGRAM" verify merged
 
+# The whole folder may be moved and linked to, but pictures/ alone may not leave it.
+mv merged/pictures moved-pictures
+ln -s "$PWD/moved-pictures" merged/pictures
+for command in 'resize merged --capacity 3' 'record merged'; do
+  expect_exit 1 "$PROGRAM" $command < /dev/null
+  grep -q 'link.*move the whole folder' err || fail "unexpected message: $(cat err)"
+done
+"$PROGRAM" verify merged
+rm merged/pictures
+mv moved-pictures merged/pictures
+mv merged moved-survey
+ln -s "$PWD/moved-survey" merged
+printf '5 1 4\nreef6 1 4\nreef7 1 4\nreef' | "$PROGRAM" record merged
+"$PROGRAM" verify merged
+
 # A link to a device isn't a picture, even an empty one.
 start_survey empty
 echo 1 5 0 | "$PROGRAM" record empty
