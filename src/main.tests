@@ -1963,3 +1963,18 @@ test "wherever pictures/ leads, a command does its whole job, or refuses and cha
     }
   })
 }
+
+fn not_in_sample(names: [Text]) -> Text {
+  names.map(name => "s/pictures/{name}: not in the sample\n").join("")
+}
+
+test "verify names the losers that a run had no time to evict" with scenarios {
+  with_setup(narrow, () => {
+    leave(:manifest_name)
+    staying = fair_sample(slope[..15], narrow)
+    losers = stored_files().keys().filter(name => not staying.has(name)).sorted()
+    expect losers.size == 4
+    expect run_command("verify s")
+      == CommandResult { stdout: not_in_sample(losers) + "every survivor is intact\n" }
+  })
+}
