@@ -1978,3 +1978,38 @@ test "verify names the losers that a run had no time to evict" with scenarios {
       == CommandResult { stdout: not_in_sample(losers) + "every survivor is intact\n" }
   })
 }
+
+// Dive's frames, a few more, and some on either side of where names get a ninth digit.
+type OddFrame = Int where 1 <= it <= 14 or 99_999_998 <= it <= 100_000_001
+
+test "verify accounts for everything that's named like a frame's picture, in order" (
+  added: List<(OddFrame, StandIn)>,
+  is_damaged: Bool,
+  is_moved: Bool,
+) with scenarios {
+  with_survey(() => {
+    expect record(dive) == CommandResult {}
+    for other in ["5.jpg", "00000005.png", "00000005.jpg.xmp", "00000000.jpg", ".00000005.jpg"] {
+      write_file("s/pictures/{other}", "staghorn")
+    }
+
+    if is_damaged { write_file("s/pictures/00000008.jpg", "") }
+    if is_moved { move_pictures(:another_disk) }
+    var frames = List<Int>()
+    for (frame, stand_in) in added {
+      name = "{frame.zero_pad(8)}.jpg"
+      if fair_sample(dive).has(name) or frames.has(frame) or stand_in is :absent { continue }
+      put(stand_in, system.any_path("/here/s/pictures/{name}"), "kelp")
+      frames.push(frame)
+    }
+
+    lines = not_in_sample(frames.sorted().map(frame => "{frame.zero_pad(8)}.jpg"))
+    expect run_command("verify s")
+      == if is_damaged {
+        stdout = "s/pictures/00000008.jpg: it differs from what was recorded\n" + lines
+        CommandResult { ..refusal("the check failed for 1 of the survivors"), stdout }
+      } else {
+        CommandResult { stdout: lines + "every survivor is intact\n" }
+      }
+  })
+}
