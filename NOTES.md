@@ -82,6 +82,8 @@
   works, whatever way it takes.
 - `verify` follows a survivor's link wherever it leads. One that dangles, loops or leads to
   anything but a file is damage.
+- `verify` goes by a name alone to call something "not in the sample", even a folder or a link that
+  dangles. If it can't list pictures/, it says so, and exits with 3 unless it found damage.
 - Evicting a survivor that's a link removes only the link.
 - In pictures/, `record` removes unfinished files, and any file that's named for a counted frame but
   isn't in the sample. It stops if it can't remove a picture, whole or unfinished. It leaves files

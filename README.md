@@ -36,12 +36,17 @@ depth (m)  seen  kept  each represents
 | `resize FOLDER --capacity N` | Changes the capacity, between recordings. |
 | `report FOLDER` | Shows what each band has seen and kept, and how many pictures were set aside. |
 | `list FOLDER` | Prints a CSV row for each survivor, with its file, depth and weight. |
-| `verify FOLDER` | Checks that each survivor's file is as it was recorded. |
+| `verify FOLDER` | Checks that each survivor's file is as it was recorded, and names the pictures that aren't in the sample. |
 
 The last three can run during a recording. The exit code is 1 for refused input, a refused change
 or a damaged survey, 2 for a wrong command line, and 3 if a file, the input or the output couldn't be
 read or written.
 `verify` gives 1 if it found any damage, even beside a file that it couldn't read.
+
+Before you hand pictures/ to labelers, run `verify`. After any lines about survivors, it prints one
+such as `s/pictures/00000005.jpg: not in the sample` for each other file that's named like a frame's
+picture, in frame order. These don't change the exit code. During a recording, they may name a
+picture on its way in or out.
 
 ## Spending the capacity
 
@@ -132,6 +137,10 @@ A feeder that can't hold the whole tow passes `--acknowledge` and reads the reco
 prints `saved N` at the start and after each save, and the feeder can then forget frames 1 to N. A
 kept picture is saved at once. Counts are saved between pictures, a second after they change, and on
 SIGINT, SIGTERM or SIGHUP.
+
+After one of those signals, `record` has 5 seconds to stop, and is then killed, as it is at a second
+Ctrl-C. On a slow card, that can leave pictures that it was evicting. `verify` names them, and the
+next `record` or `resize` removes them.
 
 The disk needs room for one picture more than the capacity, and for two copies of FOLDER/manifest,
 which holds the counts and the selection. It's rewritten for each kept picture, which suits a
@@ -224,7 +233,8 @@ folder hasn't been moved.
   which was dropped.
 - The sample is the same with or without checksums, and after any number of garbled tries.
 - Each length of extension that `init` takes can be stored, and a survey with a longer one opens.
-- A signal at any sync leaves just the survivors in pictures/, and doesn't hide a write that failed.
+- A signal at any sync leaves no picture that has lost in pictures/, if there's time to stop, and
+  doesn't hide a write that failed.
 - Ranks follow the formula above, and give every frame the same chance.
 - The files, `list` and `report` match a plain model, for generated plans, limits, depths and
   resizes. With `--fill`, the model deals from the start, a card at a time.

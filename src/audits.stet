@@ -1,4 +1,4 @@
-// Checks the survivors' files against the manifest. It takes no lock, so it can run during a tow.
+// Checks pictures/ against the manifest. It takes no lock, so it can run during a tow.
 import crc
 import io
 import ./bands { Picture }
@@ -9,16 +9,36 @@ import ./surveys
 // A file that only couldn't be read isn't damage, since it may well be intact.
 pub data Finding { frame: Frame, problem: Text, is_damage: Bool }
 
-// Returns a finding for each survivor whose file isn't what the camera sent, or can't be read.
-pub fn audit(top: Path) -> List<Finding> {
+// Both lists are in the order of their frames.
+pub data Audit {
+  findings: List<Finding>,   // for each survivor that isn't what the camera sent, or can't be read
+  extras: List<Path>,        // what's named like a frame's picture, but isn't in the sample
+  listing_error: io.Error?,  // why the extras couldn't be looked for
+}
+
+pub fn audit(top: Path) -> Audit {
   sample = manifest.load(top)
   findings = sample.survivors().filter_map(picture => {
     inspect(surveys.picture_path(top, sample.plan, picture.frame), picture)
   })
 
-  // A recorder may have evicted some of them meanwhile.
+  var listing_error: io.Error? = none
+  stored = surveys.stored_frames(top, sample.plan) catch e {
+    // What isn't a folder, or is a link that loops, holds no files.
+    if e.reason is not :not_folder | :invalid { listing_error = e }
+    Set<Frame>()
+  }
+
+  // A recorder may have evicted some pictures meanwhile, and kept others.
   still_kept = manifest.load(top).kept_frames()
-  findings.filter(finding => still_kept.has(finding.frame)).sorted_by(finding => finding.frame)
+  extras = stored.difference(sample.kept_frames()).difference(still_kept).keys().sorted()
+  Audit {
+    findings: findings
+      .filter(finding => still_kept.has(finding.frame))
+      .sorted_by(finding => finding.frame),
+    extras: extras.map(frame => surveys.picture_path(top, sample.plan, frame)),
+    listing_error,
+  }
 }
 
 fn inspect(path: Path, picture: Picture) -> Finding? {

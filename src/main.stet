@@ -114,9 +114,15 @@ Unreadable is Shown {
 }
 
 fn verify(top: Path) {
-  findings = audits.audit(top)
-  if findings.is_empty() { return print("every survivor is intact\n") }
+  audits.Audit { findings, extras, listing_error } = audits.audit(top)
   for finding in findings { print("{finding.problem}\n") }
+  for extra in extras { print("{extra.display()}: not in the sample\n") }
+  if listing_error is some(cause) {
+    if findings.is_empty() { fail cause }
+    Log.line("reef: {cause}")
+  }
+
+  if findings.is_empty() { return print("every survivor is intact\n") }
   if not findings.any(finding => finding.is_damage) { fail Unreadable { count: findings.size } }
   fail error.other("the check failed for {findings.size} of the survivors")
 }

@@ -679,6 +679,14 @@ fn expect_fair_beside_spares(shots: [Shot], setup: Setup) {
   for name, contents in expected { expect files.get(name) == contents }
 }
 
+// Checks that `verify` finds the sample so far intact, and names just the other pictures.
+fn expect_verify_passes(shots: [Shot], setup: Setup) {
+  sample = fair_sample(shots[..saved_sample().seen()], setup)
+  extras = stored_files().keys().filter(name => not name.starts_with(".") and not sample.has(name))
+  expect run_command("verify s")
+    == CommandResult { stdout: not_in_sample(extras.sorted()) + "every survivor is intact\n" }
+}
+
 // What clearing up should leave of the files that are there now. That's the sample, and the next
 // frame's picture if a run stored it but didn't count it.
 fn cleared_up(shots: [Shot], setup: Setup = Setup {}) -> Map<Text, Text> {
@@ -783,7 +791,12 @@ test "whatever fails, a band that grows costs another only its worst picture" wi
 test "a reader sees a full sample while a place changes bands" with scenarios {
   with_setup(filling, () => {
     expect record(ascent[..7]) == CommandResult {}
-    check_concurrent("record s", each("list s", "verify s"), first_input: stream(ascent[7..8]))
+    if each(true, false) {
+      check_concurrent("record s", "list s", first_input: stream(ascent[7..8]))
+    } else {
+      _ = simulate(() => record(ascent[7..8]))
+      expect_verify_passes(ascent, filling)
+    }
   })
 }
 
@@ -1543,6 +1556,7 @@ test "whatever fails, a resize leaves the old sample or the new, and the same on
     now = if saved_sample().plan.capacity == capacity { resized } else { setup }
     expect saved_sample().seen() == shots.size
     expect_fair_beside_spares(shots, now)
+    expect_verify_passes(shots, now)
     if attempt.exit_code == 0 {
       expect now == resized and stored_files() == fair_sample(shots, now)
     }
@@ -1558,7 +1572,7 @@ test "that also holds if the second resize is cut short" with scenarios {
   set_time_limit(120s)
   with_survey(() => {
     expect record(dive[..4]) == CommandResult {}
-    check_all_or_nothing("resize s --capacity 2", reads: ["report s", "list s", "verify s"])
+    check_all_or_nothing("resize s --capacity 2", reads: ["report s", "list s"])
   })
 }
 
@@ -1589,6 +1603,9 @@ test "a resize that can't save the manifest says so, and gives up no picture" wi
 test "a resize and another command at once do what they would in turn" with scenarios {
   other = each("resize s --capacity 3", "record s", init, "list s", "verify s")
   (first, second) = each(("resize s --capacity 2", other), (other, "resize s --capacity 2"))
+
+  // In the middle of a resize, verify names the pictures on their way out. The next test has that.
+  if second == "verify s" { return }
   input = stream(dive[4..7])
   with_survey(() => {
     expect record(dive[..4]) == CommandResult {}
@@ -1599,6 +1616,19 @@ test "a resize and another command at once do what they would in turn" with scen
       first_input: input,
       second_input: input,
     )
+  })
+}
+
+test "during a recording or a resize, verify names just the pictures on their way in or out"
+    with scenarios {
+  command = each("record s", "resize s --capacity 3")
+  syncs = each(0..10)
+  with_setup(filling, () => {
+    expect record(ascent[..7]) == CommandResult {}
+    set_disk_fault(:slow(1s))  // so that the other command stands still while verify runs
+    start_command(command).type_text(stream(ascent[7..8]))
+    wait(1s * syncs + 500ms)
+    expect_verify_passes(ascent, Setup { ..filling, capacity: saved_sample().plan.capacity })
   })
 }
 
@@ -2010,6 +2040,27 @@ test "verify accounts for everything that's named like a frame's picture, in ord
         CommandResult { ..refusal("the check failed for 1 of the survivors"), stdout }
       } else {
         CommandResult { stdout: lines + "every survivor is intact\n" }
+      }
+  })
+}
+
+test "verify doesn't pass a folder that it can't list, but damage still comes first"
+    with scenarios {
+  with_survey(() => {
+    expect record(dive) == CommandResult {}
+    stderr = "reef: \"s/pictures\": the system reported an error\n"
+    is_damaged = each(false, true)
+    if is_damaged { write_file("s/pictures/00000008.jpg", "") }
+    check = simulate(replay: "error(Fs.list, 1, failed(other))", () => run_command("verify s"))
+    expect check
+      == if is_damaged {
+        CommandResult {
+          exit_code: 1,
+          stdout: "s/pictures/00000008.jpg: it differs from what was recorded\n",
+          stderr: stderr + "reef: the check failed for 1 of the survivors\n",
+        }
+      } else {
+        CommandResult { exit_code: 3, stderr }
       }
   })
 }

@@ -441,7 +441,7 @@ fn is_unfinished_picture(name: Str, plan: Plan) -> Bool {
 }
 
 // A file with any other kind of name, such as a picture's labels, is left alone.
-fn stored_frames(top: Path, plan: Plan) -> Set<Frame> {
+pub fn stored_frames(top: Path, plan: Plan) -> Set<Frame> {
   // A survey that has only been started has no such folder.
   names = io.list_names(pictures_in(top)) catch io.Error { reason: :missing, .. } { [] }
   Set.of(names.filter_map(name => plan.frame_named(name)))
