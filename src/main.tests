@@ -2064,3 +2064,13 @@ test "verify doesn't pass a folder that it can't list, but damage still comes fi
       }
   })
 }
+
+test "init, record and resize take a folder that's written with a final dot" with scenarios {
+  folder = each("s/.", "s/./.")
+  with_machine(() => {
+    expect run_command("init {folder} --seed 7 --capacity 4") == CommandResult {}
+    expect run_command("record {folder}", input: stream(dive)) == CommandResult {}
+    expect run_command("resize {folder} --capacity 3") == CommandResult {}
+    expect stored_files() == fair_sample(dive, Setup { capacity: 3 })
+  })
+}
