@@ -2074,3 +2074,38 @@ test "init, record and resize take a folder that's written with a final dot" wit
     expect stored_files() == fair_sample(dive, Setup { capacity: 3 })
   })
 }
+
+test "however its folder is spelled, each command does the same to a survey" with scenarios {
+  ending = each("", "/", "/.", "/./", "/./.", "//.", "/.//.", "/././.")
+  folder = each("s", "./s", "/here/s", "/here/./s", "/tmp/../here/s", "alias") + ending
+  with_machine(() => {
+    if folder.starts_with("alias") {
+      io.make_folders("s")
+      file_details.make_symlink("s", "alias")
+    }
+
+    for _ in 0..2 {
+      expect run_command("init {folder} --seed 7 --capacity 4") == CommandResult {}
+    }
+
+    expect run_command("record {folder}", input: stream(dive[..4])) == CommandResult {}
+    move_pictures(:by_full_path)
+    expect run_command("record {folder}", input: stream(dive)) == CommandResult {}
+    expect run_command("resize {folder} --capacity 3") == CommandResult {}
+    expect files_below("s/moved") == fair_sample(dive, Setup { capacity: 3 })
+    for command in ["report", "list", "verify"] {
+      expect run_command("{command} {folder}") == run_command("{command} s")
+    }
+  })
+}
+
+test "final dots don't change what any command says" with scenarios {
+  command = each(init, "record s", "resize s --capacity 3", "report s", "list s", "verify s")
+  dotted = command.replace(" s", " s{each("/.", "/./.")}")
+  with_survey(() => {
+    expect record(dive) == CommandResult {}
+    write_file("s/pictures/00000099.jpg", "mine")
+    if each(true, false) { move_pictures(:another_disk) } else { write_file("s/manifest", "") }
+    expect run_command(dotted) == run_command(command)
+  })
+}
