@@ -84,14 +84,24 @@ fn InitOptions.plan(self) -> Plan {
   Plan { seed, capacity, band_width, extension, min_depth, max_depth, fills: fill }
 }
 
+// Drops any final `/.`, which a Path would take for a marker once a name or a slash is added to it.
+fn top_of(folder: cli.File) -> Path {
+  var names = folder.setting().split_settings("/")
+  while names.size > 1 and names[names.size - 1] == "." { _ = names.pop() }
+
+  var top = names[0]
+  for name in names[1..] { top = "{top}/{name}" }
+  if top.is_empty() { "/" } else { "{top}" }
+}
+
 fn run(command: Command) {
   match command {
-    :init(folder, options) => surveys.create(folder.path(), options.plan())
-    :record(folder, options) => record_until_signal(folder.path(), options)
-    :resize(folder, options) => surveys.resize(folder.path(), options.capacity)
-    :report(folder) => print(reports.summary(manifest.load(folder.path())))
-    :list(folder) => print(reports.survivors_csv(manifest.load(folder.path())))
-    :verify(folder) => verify(folder.path())
+    :init(folder, options) => surveys.create(top_of(folder), options.plan())
+    :record(folder, options) => record_until_signal(top_of(folder), options)
+    :resize(folder, options) => surveys.resize(top_of(folder), options.capacity)
+    :report(folder) => print(reports.summary(manifest.load(top_of(folder))))
+    :list(folder) => print(reports.survivors_csv(manifest.load(top_of(folder))))
+    :verify(folder) => verify(top_of(folder))
   }
 }
 

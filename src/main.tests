@@ -2109,3 +2109,38 @@ test "final dots don't change what any command says" with scenarios {
     expect run_command(dotted) == run_command(command)
   })
 }
+
+test "files for later frames wait through a recording and a resize, and verify names them"
+    with scenarios {
+  later: List<Text> = ["00000006.jpg", "20270108.jpg", "100000000.jpg"]
+  intact = "every survivor is intact\n"
+  with_machine(() => {
+    expect run_command("init s/. --seed 7 --capacity 2") == CommandResult {}
+    write_file("s/pictures/20270108.jpg", "mine")
+    expect run_command("record s/. --acknowledge", input: "1 1 3\nAAA2 1 3\nBBB")
+      == CommandResult { stdout: "saved 0\nsaved 1\nsaved 2\n" }
+
+    for frame in [3, 5, 6] { write_file("s/pictures/{frame.zero_pad(8)}.jpg", "stale") }
+    write_file("s/pictures/100000000.jpg", "mine")
+    write_file("s/pictures/00000001.txt", "labels")
+    expect run_command("resize s/./. --capacity 2") == CommandResult {}
+    expect run_command("verify s") == CommandResult {
+      stdout: not_in_sample(["00000003.jpg", "00000005.jpg"]) + not_in_sample(later) + intact,
+    }
+
+    expect run_command("record s --acknowledge", input: "3 1 3\nCCC4 1 3\nDDD5 1 3\nEEE")
+      == CommandResult { stdout: "saved 2\nsaved 3\nsaved 4\nsaved 5\n" }
+
+    write_file("s/pictures/00000001.jpg", "AAA")
+    write_file("s/pictures/00000004.jpg", "DDX")
+    stdout = "s/pictures/00000004.jpg: it differs from what was recorded\n"
+      + not_in_sample(["00000001.jpg"])
+      + not_in_sample(later)
+    expect run_command("verify s")
+      == CommandResult { ..refusal("the check failed for 1 of the survivors"), stdout }
+
+    write_file("s/pictures/00000004.jpg", "DDD")
+    expect resize(1) == CommandResult {}
+    expect run_command("verify s") == CommandResult { stdout: not_in_sample(later) + intact }
+  })
+}
