@@ -91,7 +91,7 @@ fn top_of(folder: cli.File) -> Path {
 
   var top = names[0]
   for name in names[1..] { top = "{top}/{name}" }
-  if top.is_empty() { "/" } else { "{top}" }
+  if top.is_empty() { "{top}/" } else { "{top}" }  // Nothing is left of `/.` but its slash.
 }
 
 fn run(command: Command) {
