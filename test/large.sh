@@ -35,3 +35,13 @@ grep -q '^set aside: 1000 with no depth$' report
 checksum=$(sha256sum < huge/pictures/00000001.jpg | cut -c 1-64)
 { echo 1 5 100000000 "$checksum"; head -c 100000000 /dev/zero; } | "$PROGRAM" record checked
 diff -r huge checked
+
+# It can also replace a file that has its name, which a try that's cut short leaves alone.
+"$PROGRAM" init replaced --seed 1 --capacity 1
+mkdir replaced/pictures
+echo mine > replaced/pictures/00000001.jpg
+code=0
+{ echo 1 5 100000000; head -c 99999999 /dev/zero; } | "$PROGRAM" record replaced 2> /dev/null || code=$?
+[ "$code $(cat replaced/pictures/00000001.jpg)" = '1 mine' ]
+{ echo 1 5 100000000; head -c 100000000 /dev/zero; } | "$PROGRAM" record replaced
+diff -r huge replaced
