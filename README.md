@@ -138,14 +138,18 @@ prints `saved N` at the start and after each save, and the feeder can then forge
 kept picture is saved at once. Counts are saved between pictures, a second after they change, and on
 SIGINT, SIGTERM or SIGHUP.
 
-After one of those signals, `record` has 5 seconds to stop, and is then killed, as it is at a second
-Ctrl-C. On a slow card, that can leave pictures that it was evicting. `verify` names them, and the
-next `record` or `resize` removes them.
+**A tow that's numbered from 1 needs a new folder.** In an old one, its feeder is told that its first
+pictures are already saved, so it forgets them, and the rest are mixed into the old tow's sample.
 
-The disk needs room for one picture more than the capacity, and for two copies of FOLDER/manifest,
-which holds the counts and the selection. It's rewritten for each kept picture, which suits a
-capacity of up to some tens of thousands. This version reads earlier versions' manifests, but they
-call any that it has saved damaged, so don't go back to one during a survey.
+After SIGINT, SIGTERM or SIGHUP, `record` has 5 seconds to stop, and is then killed, as it is at a
+second Ctrl-C. On a slow card, that can leave pictures that it was evicting. `verify` names them, and
+the next `record` or `resize` removes them.
+
+Besides any files that you've put there, the disk needs room for one picture more than the capacity,
+and for two copies of FOLDER/manifest, which holds the counts and the selection. It's rewritten for
+each kept picture, which suits a capacity of up to some tens of thousands. This version reads earlier
+versions' manifests, but they call any that it has saved damaged, so don't go back to one during a
+survey.
 
 To use another disk, move the whole folder, which may then be a link. `record` and `resize` refuse,
 with exit code 1 and no change, if just pictures/ is a link that dangles or leads out of the folder.
@@ -231,6 +235,10 @@ folder hasn't been moved.
 - A `resize` that's cut short leaves the old sample or the new, and the same one finishes it. The
   files that it gives up are gone when it ends, and it refuses a raise only if that needs a picture
   which was dropped.
+- After a replay, pictures/ holds the same files with or without kills, and the replay needs no more
+  room on the disk than the first try did.
+- `record` and `resize` refuse the links described above, change nothing when they do, and take other
+  links. A folder is the same however it's spelled.
 - The sample is the same with or without checksums, and after any number of garbled tries.
 - Each length of extension that `init` takes can be stored, and a survey with a longer one opens.
 - A signal at any sync leaves no picture that has lost in pictures/, if there's time to stop, and
