@@ -10,8 +10,8 @@ import unix
 import ./manifest
 import ./samples { Sample }
 import ./tows {
-  Setup, Shot, fair_list, fair_report, fair_sample, stream, tow, tow_in_mm, tow_of_readings,
-  without_depths,
+  Setup, Shot, fair_list, fair_report, fair_sample, file_name, stream, tow, tow_in_mm,
+  tow_of_readings, without_depths,
 }
 
 const init = "init s --seed 7 --capacity 4"
@@ -509,7 +509,7 @@ test "record needs a survey, with all of its pictures" with scenarios {
   with_survey(() => {
     expect run_command("record elsewhere") == refusal("there's no survey in elsewhere")
     expect record(dive[..2]) == CommandResult {}
-    _ = main_host().edit_disk(disk => disk.files.swap_remove("s/pictures/00000002.jpg"))
+    io.remove("s/pictures/00000002.jpg")
     expect record(dive) == refusal("the sample has lost s/pictures/00000002.jpg")
 
     write_file("s/pictures/00000002.jpg", dive[1].contents)
@@ -626,8 +626,13 @@ test "a survivor that can't be looked up stops record, but isn't called lost" wi
 test "nothing that a kill left is removed while a survivor is lost" with scenarios {
   with_setup(narrow, () => {
     leave(each(Wreck.all))
-    lost = "s/pictures/{fair_sample(slope[..15], narrow).keys().sorted()[0]}"
-    if each(true, false) { write_file(lost, "") } else { scenarios.remove_file(lost) }
+    lost = fair_sample(slope[..15], narrow).keys().sorted()[0]
+    if each(true, false) {
+      write_file("s/pictures/{lost}", "")
+    } else {
+      io.remove("s/pictures/{lost}")
+    }
+
     untouched = files_below("s")
     expect record(slope).exit_code == 1 and files_below("s") == untouched
   })
@@ -692,7 +697,7 @@ fn expect_verify_passes(shots: [Shot], setup: Setup) {
 fn cleared_up(shots: [Shot], setup: Setup = Setup {}) -> Map<Text, Text> {
   counted = saved_sample().seen()
   var files = fair_sample(shots[..counted], setup)
-  next = "{(counted + 1).zero_pad(8)}.{setup.extension}"
+  next = file_name(counted + 1, setup)
   if stored_files().has(next) { files[next] = shots[counted].contents }
   files
 }
@@ -809,23 +814,37 @@ table Wreck     | files: Int | counted: Int {
   evictions     | 5          | 15
 }
 
+// Slows the disk, sends these pictures, and returns in the middle of that sync, counting from 0.
+fn send_until_sync(
+  running: scenarios.HostProcess,
+  shots: [Shot],
+  sync: Int,
+  time_per_sync: Duration = 100ms,
+) {
+  set_disk_fault(:slow(time_per_sync))
+  running.type_text(stream(shots))
+  wait(time_per_sync * sync + time_per_sync / 2)
+}
+
+// Kills a run that was slowed, and gives the disk its speed back.
+fn kill_slowed(running: scenarios.HostProcess) {
+  running.signal(:kill)
+  expect running.wait_for_exit(1s) == 137
+  set_disk_fault(:ok)
+}
+
 // Starts a run, and returns while it's in the middle of that sync.
 fn run_into(wreck: Wreck) -> scenarios.HostProcess {
   expect record(slope[..14]) == CommandResult {}
   running = start_command("record s")
   wait(1s)
-  set_disk_fault(:slow(100ms))
-  running.type_text(stream(slope[14..15]))
-  wait(100ms * Int(wreck) + 50ms)
+  send_until_sync(running, slope[14..15], Int(wreck))
   running
 }
 
 // Kills a real run, so that what it leaves is no more durable than it would be.
 fn leave(wreck: Wreck) {
-  running = run_into(wreck)
-  running.signal(:kill)
-  expect running.wait_for_exit(1s) == 137
-  set_disk_fault(:ok)
+  kill_slowed(run_into(wreck))
   expect (stored_files().size, saved_sample().seen()) == (wreck.files, wreck.counted)
 }
 
@@ -992,10 +1011,8 @@ test "Ctrl-C just before an eviction doesn't leave the losers among the survivor
 test "whenever a signal comes, the folder is left with just the sample, for good" with scenarios {
   syncs = each(0..100)  // The whole tow takes fewer.
   with_setup(narrow, () => {
-    set_disk_fault(:slow(100ms))
     running = start_command("record s")
-    running.type_text(stream(slope))
-    wait(100ms * syncs + 50ms)
+    send_until_sync(running, slope, syncs)
     running.signal(:term)
     expect running.wait_for_exit(1s) == 143
 
@@ -1021,10 +1038,8 @@ test "after a signal, the disk is blamed if it failed, and only then" with scena
   syncs = each(0..15)  // the start, and two pictures
   failures = each(1, 0)
   with_survey(() => {
-    set_disk_fault(:slow(100ms))
     running = start_command("record s")
-    running.type_text(stream(dive))
-    wait(100ms * syncs + 50ms)
+    send_until_sync(running, dive, syncs)
     running.signal(:term)
     main_host().edit_disk(disk => { disk.failing_syncs = failures })
     expect running.wait_for_exit(1s) == 143
@@ -1040,9 +1055,7 @@ test "a signal stops intake even if the next pictures have been read already" wi
     expect record(dive[..3]) == CommandResult {}
     running = start_command("record s")
     wait(1s)
-    set_disk_fault(:slow(100ms))
-    running.type_text(stream(dive[3..6]))
-    wait(100ms * Int(Wreck.manifest_name) + 50ms)
+    send_until_sync(running, dive[3..6], Int(Wreck.manifest_name))
     running.signal(:term)
     expect running.wait_for_exit(1s) == 143
     expect running.stderr() == stop_message(5, "interrupted by a signal")
@@ -1104,10 +1117,8 @@ test "whenever a folder is swapped for another during a recording, neither surve
   with_survey(() => {
     prepare_next_survey()
     untouched = files_below("next")
-    set_disk_fault(:slow(100ms))
     running = start_command("record s")
-    running.type_text(stream(dive))
-    wait(100ms * syncs + 50ms)
+    send_until_sync(running, dive, syncs)
     swap_in_next_survey()
     running.close_input()
     exit_code = running.wait_for_exit(1s)
@@ -1308,7 +1319,7 @@ test "verify names each survivor that's missing or changed" with scenarios {
     expect run_command("verify s") == CommandResult { stdout: "every survivor is intact\n" }
 
     write_file("s/pictures/00000004.jpg", "<5>")
-    _ = main_host().edit_disk(disk => disk.files.swap_remove("s/pictures/00000008.jpg"))
+    io.remove("s/pictures/00000008.jpg")
     stdout = """
       s/pictures/00000004.jpg: it differs from what was recorded
       s/pictures/00000008.jpg: no such file or folder
@@ -1346,7 +1357,7 @@ test "verify reports damage even beside a survivor that it can't read" with scen
   damaged = "s/pictures/00000008.jpg"
   with_survey(() => {
     expect record(dive) == CommandResult {}
-    scenarios.remove_file(damaged)
+    io.remove("s/pictures/00000008.jpg")
     if each(true, false) { write_file(each(damaged, "{damaged}/now a folder"), "") }
     main_host().edit_disk(disk => { disk.denied = ["s/pictures/00000004.jpg"] })
     check = run_command("verify s")
@@ -1625,9 +1636,9 @@ test "during a recording or a resize, verify names just the pictures on their wa
   syncs = each(0..10)
   with_setup(filling, () => {
     expect record(ascent[..7]) == CommandResult {}
-    set_disk_fault(:slow(1s))  // so that the other command stands still while verify runs
-    start_command(command).type_text(stream(ascent[7..8]))
-    wait(1s * syncs + 500ms)
+
+    // These syncs are long enough for the other command to stand still while verify runs.
+    send_until_sync(start_command(command), ascent[7..8], syncs, time_per_sync: 1s)
     expect_verify_passes(ascent, Setup { ..filling, capacity: saved_sample().plan.capacity })
   })
 }
@@ -1645,14 +1656,14 @@ fn with_duplicates(scene: fn()) {
 }
 
 fn link(frame: Int, target: Str) {
-  path: Path = system.any_path("/here/s/pictures/{frame.zero_pad(8)}.jpg")
+  path: Path = system.any_path("/here/s/pictures/{file_name(frame)}")
   io.remove(path)
   file_details.make_symlink(system.any_path(target), path)
 }
 
 test "resize doesn't remove a picture that a survivor's link leads to, or through" with scenarios {
   needed = each(2, 99)
-  name = "{needed.zero_pad(8)}.jpg"
+  name = file_name(needed)
   with_duplicates(() => {
     if each(false, true) { link(needed, "/here/elsewhere") }
     link(4, each(name, "/here/s/pictures/{name}"))
@@ -1669,7 +1680,7 @@ test "other links don't stop a resize, which removes only the link" with scenari
   with_duplicates(() => {
     link(4, "/here/elsewhere")
     for frame in [1, 99] {
-      link(frame, each("00000003.jpg", "{frame.zero_pad(8)}.jpg", "nowhere"))
+      link(frame, each("00000003.jpg", file_name(frame), "nowhere"))
     }
 
     io.remove("s/pictures/00000002.jpg")
@@ -1727,7 +1738,7 @@ test "a file with a frame's name stays until that frame has arrived whole, and n
     for turn in turns {
       match turn {
         :plant(ahead, is_link) => {
-          path: Path = "s/pictures/{(counted + ahead).zero_pad(8)}.jpg"
+          path: Path = "s/pictures/{file_name(counted + ahead)}"
           io.remove(path)
           if is_link { link(counted + ahead, "/here/elsewhere") } else { io.save(path, "mine") }
           io.sync("s/pictures")
@@ -1749,7 +1760,7 @@ test "a file with a frame's name stays until that frame has arrived whole, and n
 
       var expected = fair_sample(shots[..counted], setup)
       for frame in planted {
-        if frame > counted { expected["{frame.zero_pad(8)}.jpg"] = "mine" }
+        if frame > counted { expected[file_name(frame)] = "mine" }
       }
 
       expect io.list_names("s/pictures") == expected.keys().sorted()
@@ -1771,14 +1782,9 @@ test "after any kill, a replay needs room for only one picture more than the cap
   with_setup(narrow, () => {
     expect record(shots[..14]) == CommandResult {}
     main_host().edit_disk(disk => { disk.free_bytes = size + size / 2 })
-    set_disk_fault(:slow(100ms))
     running = start_command("record s")
-    running.type_text(stream(shots[14..15]))
-    wait(100ms * syncs + 50ms)
-    running.signal(:kill)
-    expect running.wait_for_exit(1s) == 137
-
-    set_disk_fault(:ok)
+    send_until_sync(running, shots[14..15], syncs)
+    kill_slowed(running)
     expect record(shots[14..]) == CommandResult {} and stored_files() == fair_sample(shots, narrow)
   })
 }
@@ -1789,7 +1795,7 @@ test "whatever fails while frames take their names from other files, a replay en
   frame = each(4, 5)  // One is kept, and one loses.
   with_survey(() => {
     expect record(dive[..frame - 1]) == CommandResult {}
-    for planted in [frame, 99] { io.save("s/pictures/{planted.zero_pad(8)}.jpg", "mine") }
+    for planted in [frame, 99] { io.save("s/pictures/{file_name(planted)}", "mine") }
     attempt = simulate(() => record(dive[frame - 1..frame]))
     if each(true, false) { power_loss() }
     expect_fair_beside_spares(dive, Setup {})
@@ -1825,7 +1831,7 @@ test "record doesn't evict a picture that a survivor links to" with scenarios {
 }
 
 fn link_refusal(survivor: Int, needed: Str) -> CommandResult {
-  path = "s/pictures/{survivor.zero_pad(8)}.jpg"
+  path = "s/pictures/{file_name(survivor)}"
   refusal("the survivor {path} is a link that may need s/pictures/{needed}, so make it a copy")
 }
 
@@ -2027,13 +2033,13 @@ test "verify accounts for everything that's named like a frame's picture, in ord
     if is_moved { move_pictures(:another_disk) }
     var frames = List<Int>()
     for (frame, stand_in) in added {
-      name = "{frame.zero_pad(8)}.jpg"
+      name = file_name(frame)
       if fair_sample(dive).has(name) or frames.has(frame) or stand_in is :absent { continue }
       put(stand_in, system.any_path("/here/s/pictures/{name}"), "kelp")
       frames.push(frame)
     }
 
-    lines = not_in_sample(frames.sorted().map(frame => "{frame.zero_pad(8)}.jpg"))
+    lines = not_in_sample(frames.sorted().map(frame => file_name(frame)))
     expect run_command("verify s")
       == if is_damaged {
         stdout = "s/pictures/00000008.jpg: it differs from what was recorded\n" + lines
@@ -2120,7 +2126,7 @@ test "files for later frames wait through a recording and a resize, and verify n
     expect run_command("record s/. --acknowledge", input: "1 1 3\nAAA2 1 3\nBBB")
       == CommandResult { stdout: "saved 0\nsaved 1\nsaved 2\n" }
 
-    for frame in [3, 5, 6] { write_file("s/pictures/{frame.zero_pad(8)}.jpg", "stale") }
+    for frame in [3, 5, 6] { write_file("s/pictures/{file_name(frame)}", "stale") }
     write_file("s/pictures/100000000.jpg", "mine")
     write_file("s/pictures/00000001.txt", "labels")
     expect run_command("resize s/./. --capacity 2") == CommandResult {}

@@ -74,7 +74,7 @@ fn Setup.is_too_deep(self, shot: Shot) -> Bool {
 pub fn fair_sample(shots: [Shot], setup: Setup = Setup {}) -> Map<Text, Text> {
   var files = Map<Text, Text>()
   for band in model_bands(shots, setup) {
-    for shot in band.kept { files[file_name(shot, setup)] = shot.contents }
+    for shot in band.kept { files[file_name(shot.frame, setup)] = shot.contents }
   }
 
   files
@@ -85,7 +85,7 @@ pub fn fair_list(shots: [Shot], setup: Setup = Setup {}) -> Text {
   var output = "file,frame,depth_m,band_from_m,band_to_m,band_seen,band_kept,represents\n"
   for band in model_bands(shots, setup) {
     for shot in band.kept {
-      output.add("{file_name(shot, setup)},{shot.frame},{shot.depth()},")
+      output.add("{file_name(shot.frame, setup)},{shot.frame},{shot.depth()},")
       output.add("{in_meters(band.top_mm)},{in_meters(band.bottom_mm)},")
       output.add("{band.seen},{band.kept.size},{weight(band)}\n")
     }
@@ -166,7 +166,9 @@ pub fn deal(seen: Map<Int, Int>, capacity: Int) -> Map<Int, Int> {
   places
 }
 
-fn file_name(shot: Shot, setup: Setup) -> Text { "{shot.frame.zero_pad(8)}.{setup.extension}" }
+pub fn file_name(frame: Int, setup: Setup = Setup {}) -> Text {
+  "{frame.zero_pad(8)}.{setup.extension}"
+}
 
 // A tie needs at least 128 survivors in a band, so that's left to reports.tests.
 fn weight(band: ModelBand) -> Text {
