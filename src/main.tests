@@ -58,6 +58,23 @@ fn refusal(message: Str) -> CommandResult {
   CommandResult { exit_code: 1, stderr: "reef: {message}\n" }
 }
 
+fn plan_refusal() -> CommandResult { refusal("the folder s has a survey with another plan") }
+
+fn not_a_replay(frame: Int) -> Text {
+  "this isn't a replay, since frame {frame} differs from the recorded one"
+}
+
+// What `verify` gives when it passes, and names these pictures as not in the sample.
+fn all_intact(extras: [Text] = []) -> CommandResult {
+  CommandResult { stdout: not_in_sample(extras) + "every survivor is intact\n" }
+}
+
+// What it gives when just this survivor has changed.
+fn one_changed(survivor: Str, extras: [Text] = []) -> CommandResult {
+  stdout = "s/pictures/{survivor}: it differs from what was recorded\n" + not_in_sample(extras)
+  CommandResult { ..refusal("the check failed for 1 of the survivors"), stdout }
+}
+
 fn stop_message(resume_at: Int, cause: Str) -> Text {
   "reef: intake has stopped, and has to resume at frame {resume_at} or earlier\nreef: {cause}\n"
 }
@@ -66,8 +83,7 @@ test "init can be repeated, but not with another plan" with scenarios {
   with_machine(() => {
     expect run_command(init) == CommandResult {}
     expect run_command(init) == CommandResult {}
-    expect run_command("{init} --band-width 2.5")
-      == refusal("the folder s has a survey with another plan")
+    expect run_command("{init} --band-width 2.5") == plan_refusal()
   })
 }
 
@@ -84,8 +100,7 @@ test "init keeps a survey that's under way, and so does one that's refused" with
   with_survey(() => {
     expect record(dive) == CommandResult {}
     expect run_command(init) == CommandResult {}
-    expect run_command("init s {other.options()}")
-      == refusal("the folder s has a survey with another plan")
+    expect run_command("init s {other.options()}") == plan_refusal()
     expect run_command("list s").stdout == fair_list(dive) and stored_files() == fair_sample(dive)
   })
 }
@@ -99,8 +114,7 @@ test "init refuses to change or drop a limit" with scenarios {
     Setup { ..setup, max_mm: none },
   )
   with_setup(setup, () => {
-    expect run_command("init s {other.options()}")
-      == refusal("the folder s has a survey with another plan")
+    expect run_command("init s {other.options()}") == plan_refusal()
     expect run_command("{init} --min-depth 3.000 --max-depth 12.0") == CommandResult {}
   })
 }
@@ -259,8 +273,8 @@ test "a replay that differs in the first frame, a survivor or the last is refuse
 
   with_survey(() => {
     expect record(dive[..6]) == CommandResult {}
-    cause = "this isn't a replay, since frame {frame} differs from the recorded one"
-    expect record(other) == CommandResult { exit_code: 1, stderr: stop_message(7, cause) }
+    expect record(other)
+      == CommandResult { exit_code: 1, stderr: stop_message(7, not_a_replay(frame)) }
     expect stored_files() == fair_sample(dive[..6])
   })
 }
@@ -268,9 +282,8 @@ test "a replay that differs in the first frame, a survivor or the last is refuse
 test "a short second tow isn't thrown away as a replay" with scenarios {
   with_survey(() => {
     expect record(dive) == CommandResult {}
-    cause = "this isn't a replay, since frame 1 differs from the recorded one"
     expect run_command("record s", input: "1 30 4\nkelp2 31 4\nsand")
-      == CommandResult { exit_code: 1, stderr: stop_message(11, cause) }
+      == CommandResult { exit_code: 1, stderr: stop_message(11, not_a_replay(1)) }
   })
 }
 
@@ -483,8 +496,8 @@ test "in a replay, no depth differs from every number" with scenarios {
   (original, other) = each((read, unread), (unread, read))
   with_survey(() => {
     expect record(original) == CommandResult {}
-    cause = "this isn't a replay, since frame {frame} differs from the recorded one"
-    expect record(other) == CommandResult { exit_code: 1, stderr: stop_message(4, cause) }
+    expect record(other)
+      == CommandResult { exit_code: 1, stderr: stop_message(4, not_a_replay(frame)) }
     expect record(original) == CommandResult {}
   })
 }
@@ -642,7 +655,7 @@ test "a damaged manifest is refused, and costs no picture" with scenarios {
   command = each("record s", "resize s --capacity 3", "report s", "list s", "verify s")
   with_survey(() => {
     expect record(dive) == CommandResult {}
-    var damaged = read_file_bytes("s/manifest") else panic("the manifest is missing")
+    var damaged = saved_manifest()
     damaged[damaged.size / 2] ^= 1
     write_file("s/manifest", damaged)
     expect run_command(command) == refusal("the manifest in s is damaged")
@@ -659,9 +672,12 @@ test "other people's files are left alone" with scenarios {
   })
 }
 
+fn saved_manifest() -> List<u8> {
+  read_file_bytes("s/manifest") else panic("the manifest is missing")
+}
+
 fn saved_sample() -> Sample {
-  manifest.decode(read_file_bytes("s/manifest") else panic("the manifest is missing"))
-    else panic("the manifest is damaged")
+  manifest.decode(saved_manifest()) else panic("the manifest is damaged")
 }
 
 // Checks, without any recovery, that the disk has a fair sample of the frames that were counted.
@@ -688,8 +704,7 @@ fn expect_fair_beside_spares(shots: [Shot], setup: Setup) {
 fn expect_verify_passes(shots: [Shot], setup: Setup) {
   sample = fair_sample(shots[..saved_sample().seen()], setup)
   extras = stored_files().keys().filter(name => not name.starts_with(".") and not sample.has(name))
-  expect run_command("verify s")
-    == CommandResult { stdout: not_in_sample(extras.sorted()) + "every survivor is intact\n" }
+  expect run_command("verify s") == all_intact(extras.sorted())
 }
 
 // What clearing up should leave of the files that are there now. That's the sample, and the next
@@ -1201,10 +1216,9 @@ test "a survey with limits and filling spends its capacity between them" with sc
 
       """
 
-    cause = "this isn't a replay, since frame 1 differs from the recorded one"
     expect run_command("record s", input: "1 0 3\nAAA")
-      == CommandResult { exit_code: 1, stderr: stop_message(13, cause) }
-    expect run_command(limited) == refusal("the folder s has a survey with another plan")
+      == CommandResult { exit_code: 1, stderr: stop_message(13, not_a_replay(1)) }
+    expect run_command(limited) == plan_refusal()
   })
 }
 
@@ -1316,7 +1330,7 @@ test "a reader sees the sample from before a replacement, or after it" with scen
 test "verify names each survivor that's missing or changed" with scenarios {
   with_survey(() => {
     expect record(dive) == CommandResult {}
-    expect run_command("verify s") == CommandResult { stdout: "every survivor is intact\n" }
+    expect run_command("verify s") == all_intact()
 
     write_file("s/pictures/00000004.jpg", "<5>")
     io.remove("s/pictures/00000008.jpg")
@@ -1337,9 +1351,7 @@ test "verify notices a change at either end of a large picture" with scenarios {
     expect record([Shot { frame: 1, depth_mm: 0, contents: "<{middle}>" }]) == CommandResult {}
     expect run_command("verify s").exit_code == 0
     write_file("s/pictures/00000001.jpg", damaged[each(0..4)])
-    stdout = "s/pictures/00000001.jpg: it differs from what was recorded\n"
-    expect run_command("verify s")
-      == CommandResult { ..refusal("the check failed for 1 of the survivors"), stdout }
+    expect run_command("verify s") == one_changed("00000001.jpg")
   })
 }
 
@@ -1369,14 +1381,13 @@ test "verify judges a link by what it leads to, wherever that is" with scenarios
   stand_in = each(StandIn.all)
   with_survey(() => {
     expect record(dive) == CommandResult {}
-    target = system.any_path(each("/here/s/pictures/moved", "/here/s/moved", "/tmp/moved"))
-    put(stand_in, target, dive[3].contents)
-    io.remove("s/pictures/00000004.jpg")
-    file_details.make_symlink(target, system.any_path("/here/s/pictures/00000004.jpg"))
+    target = each("/here/s/pictures/moved", "/here/s/moved", "/tmp/moved")
+    put(stand_in, system.any_path(target), dive[3].contents)
+    link(4, target)
 
     check = run_command("verify s")
     if stand_in is :original {
-      expect check == CommandResult { stdout: "every survivor is intact\n" }
+      expect check == all_intact()
     } else {
       expect check.exit_code == 1 and check.stdout.starts_with("s/pictures/00000004.jpg: ")
     }
@@ -1387,8 +1398,7 @@ test "a survivor that links to another frame's file is intact, but record refuse
     with scenarios {
   with_survey(() => {
     expect run_command("record s", input: "1 2 4\nreef2 2 4\nreef") == CommandResult {}
-    io.remove("s/pictures/00000002.jpg")
-    file_details.make_symlink("00000001.jpg", "s/pictures/00000002.jpg")
+    link(2, "00000001.jpg")
     expect record([]) == link_refusal(2, "00000001.jpg") and run_command("verify s").exit_code == 0
   })
 }
@@ -1441,7 +1451,7 @@ test "init takes the new capacity, and refuses the old one" with scenarios {
   with_survey(() => {
     if each(true, false) { expect record(dive) == CommandResult {} }
     expect resize(capacity) == CommandResult {}
-    expect run_command(init) == refusal("the folder s has a survey with another plan")
+    expect run_command(init) == plan_refusal()
     expect run_command("init s --seed 7 --capacity {capacity}") == CommandResult {}
   })
 }
@@ -1655,6 +1665,7 @@ fn with_duplicates(scene: fn()) {
   })
 }
 
+// Replaces whatever has that frame's name with a symbolic link.
 fn link(frame: Int, target: Str) {
   path: Path = system.any_path("/here/s/pictures/{file_name(frame)}")
   io.remove(path)
@@ -1694,7 +1705,7 @@ test "putting back an older manifest doesn't cost the newer pictures" with scena
   command = each("resize s --capacity 8", "record s")
   with_setup(Setup { capacity: 8 }, () => {
     expect record(dive[..1]) == CommandResult {}
-    older = read_file_bytes("s/manifest") else panic("the manifest is missing")
+    older = saved_manifest()
     expect record(dive[..4]) == CommandResult {}
     write_file("s/manifest", older)
     expect run_command(command) == CommandResult {}
@@ -1825,7 +1836,7 @@ test "record doesn't evict a picture that a survivor links to" with scenarios {
     expect run_command("record s", input: "1 1 4\nreef2 6 4\nreef") == CommandResult {}
     link(2, "00000001.jpg")
     attempt = run_command("record s --acknowledge", input: "3 1 4\nkelp")
-    expect run_command("verify s") == CommandResult { stdout: "every survivor is intact\n" }
+    expect run_command("verify s") == all_intact()
     expect attempt == link_refusal(2, "00000001.jpg")
   })
 }
@@ -2010,8 +2021,7 @@ test "verify names the losers that a run had no time to evict" with scenarios {
     staying = fair_sample(slope[..15], narrow)
     losers = stored_files().keys().filter(name => not staying.has(name)).sorted()
     expect losers.size == 4
-    expect run_command("verify s")
-      == CommandResult { stdout: not_in_sample(losers) + "every survivor is intact\n" }
+    expect run_command("verify s") == all_intact(losers)
   })
 }
 
@@ -2039,14 +2049,9 @@ test "verify accounts for everything that's named like a frame's picture, in ord
       frames.push(frame)
     }
 
-    lines = not_in_sample(frames.sorted().map(frame => file_name(frame)))
+    extras = frames.sorted().map(frame => file_name(frame))
     expect run_command("verify s")
-      == if is_damaged {
-        stdout = "s/pictures/00000008.jpg: it differs from what was recorded\n" + lines
-        CommandResult { ..refusal("the check failed for 1 of the survivors"), stdout }
-      } else {
-        CommandResult { stdout: lines + "every survivor is intact\n" }
-      }
+      == if is_damaged { one_changed("00000008.jpg", extras) } else { all_intact(extras) }
   })
 }
 
@@ -2119,7 +2124,6 @@ test "final dots don't change what any command says" with scenarios {
 test "files for later frames wait through a recording and a resize, and verify names them"
     with scenarios {
   later: List<Text> = ["00000006.jpg", "20270108.jpg", "100000000.jpg"]
-  intact = "every survivor is intact\n"
   with_machine(() => {
     expect run_command("init s/. --seed 7 --capacity 2") == CommandResult {}
     write_file("s/pictures/20270108.jpg", "mine")
@@ -2130,23 +2134,17 @@ test "files for later frames wait through a recording and a resize, and verify n
     write_file("s/pictures/100000000.jpg", "mine")
     write_file("s/pictures/00000001.txt", "labels")
     expect run_command("resize s/./. --capacity 2") == CommandResult {}
-    expect run_command("verify s") == CommandResult {
-      stdout: not_in_sample(["00000003.jpg", "00000005.jpg"]) + not_in_sample(later) + intact,
-    }
+    expect run_command("verify s") == all_intact([file_name(3), file_name(5)] + later)
 
     expect run_command("record s --acknowledge", input: "3 1 3\nCCC4 1 3\nDDD5 1 3\nEEE")
       == CommandResult { stdout: "saved 2\nsaved 3\nsaved 4\nsaved 5\n" }
 
     write_file("s/pictures/00000001.jpg", "AAA")
     write_file("s/pictures/00000004.jpg", "DDX")
-    stdout = "s/pictures/00000004.jpg: it differs from what was recorded\n"
-      + not_in_sample(["00000001.jpg"])
-      + not_in_sample(later)
-    expect run_command("verify s")
-      == CommandResult { ..refusal("the check failed for 1 of the survivors"), stdout }
+    expect run_command("verify s") == one_changed(file_name(4), [file_name(1)] + later)
 
     write_file("s/pictures/00000004.jpg", "DDD")
     expect resize(1) == CommandResult {}
-    expect run_command("verify s") == CommandResult { stdout: not_in_sample(later) + intact }
+    expect run_command("verify s") == all_intact(later)
   })
 }
