@@ -66,7 +66,7 @@ test "a header may end with a checksum, in either case" {
     == ["1 2.000 abc", "2 2.000 x", "3 2.000 "]
 }
 
-test "any other fourth field, or a fifth, makes a bad header" {
+test "a fourth field that isn't a checksum, or a fifth, makes a bad header" {
   endings: List<Text> = [
     "-",
     sum_abc[1..],

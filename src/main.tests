@@ -87,7 +87,8 @@ test "init can be repeated, but not with another plan" with scenarios {
   })
 }
 
-test "init keeps a survey that's under way, and so does one that's refused" with scenarios {
+test "init keeps a survey that's under way, whether it takes the plan or refuses it"
+    with scenarios {
   other = each(
     Setup { seed: 8 },
     Setup { capacity: 5 },
@@ -212,7 +213,8 @@ const long_extension_manifest =
   "84d355d970c090f8bb6084164591a545b8e9ec19881304582861616161616161616161616161616161616161"
     + "61616161616161616161616161616161616161616107e0e07f9f6fa9"
 
-test "a survey that already has a longer extension still works" with scenarios {
+test "a survey that already has an extension of more than 32 characters still works"
+    with scenarios {
   setup = Setup { extension: "a".repeat(40) }
   with_machine(() => {
     write_file("s/manifest", codec.from_hex(long_extension_manifest) else panic("that isn't hex"))
@@ -1290,7 +1292,7 @@ test "for any plan, the files, the list and the report match the model after a r
   with_setup(setup, () => expect_model_after_restart(shots, setup))
 }
 
-test "they also match it with any limits, with or without filling, and some depths missing" (
+test "the files, the list and the report match the model with any limits, fill or missing depths" (
   seed: u64,
   capacity: RoomForAll,
   band_mm: BandHeight,
@@ -1589,7 +1591,8 @@ test "whatever fails, a resize leaves the old sample or the new, and the same on
   })
 }
 
-test "that also holds if the second resize is cut short" with scenarios {
+test "a resize happens completely or not at all, even if the one that finishes it is cut short"
+    with scenarios {
   set_time_limit(120s)
   with_survey(() => {
     expect record(dive[..4]) == CommandResult {}
@@ -1625,7 +1628,7 @@ test "a resize and another command at once do what they would in turn" with scen
   other = each("resize s --capacity 3", "record s", init, "list s", "verify s")
   (first, second) = each(("resize s --capacity 2", other), (other, "resize s --capacity 2"))
 
-  // In the middle of a resize, verify names the pictures on their way out. The next test has that.
+  // In the middle of a resize, verify names the pictures on their way out, as its own tests check.
   if second == "verify s" { return }
   input = stream(dive[4..7])
   with_survey(() => {
@@ -1687,7 +1690,8 @@ test "resize doesn't remove a picture that a survivor's link leads to, or throug
   })
 }
 
-test "other links don't stop a resize, which removes only the link" with scenarios {
+test "links that can't cost a survivor don't stop a resize, which removes only the link"
+    with scenarios {
   with_duplicates(() => {
     link(4, "/here/elsewhere")
     for frame in [1, 99] {
@@ -1920,7 +1924,7 @@ test "however duplicates were merged, no survivor is lost, and only the links th
   })
 }
 
-test "nor is a survivor lost with a link to a folder, or with an unfinished picture"
+test "a survivor that links through a folder, or to an unfinished picture, is refused"
     with scenarios {
   command = each("record s --acknowledge", "resize s --capacity 8")
   with_setup(narrow, () => {

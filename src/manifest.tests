@@ -76,7 +76,7 @@ const before_setting_aside =
     + "e9ec19c4090343706e670785bc329f60aca387abfcfa1fe3b01eb6e7cea0d700011b3043d0c10185bc329f60"
     + "aca387abfcfa1fb7d2cfc09f301c1119c30903000081eed7c7"
 
-test "so is one from before pictures could be set aside" {
+test "a manifest from before pictures could be set aside is still read as it was meant" {
   plan = Plan { seed: 7, capacity: 3, band_width: 2.5, extension: "png" }
   sample = recorded(plan, [(0, "a"), (-0.1, "bb"), (2.499, "")])
   contents = codec.from_hex(before_setting_aside) else panic("that isn't hex")

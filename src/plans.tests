@@ -9,7 +9,7 @@ test "a rank is the start of what sha256sum gives for SEED:FRAME" {
   expect Plan { ..example, seed: u64.max_value() }.rank_of(1 << 56) == 0x7fe395c53a5482a4
 }
 
-test "that formula holds for any seed and frame, whatever else is in the plan" (
+test "a rank is the start of the SHA-256 of SEED:FRAME, for any plan and frame" (
   plan: Plan,
   frame: Frame,
 ) {
@@ -49,7 +49,7 @@ test "a file's name gives back its frame" (frame: Frame) {
   expect example.frame_named(example.file_name(frame)) == frame
 }
 
-test "other names aren't pictures" {
+test "a name that isn't exactly a frame's gives no frame" {
   expect example.frame_named(each("42.jpg", "00000042.json", "00000042.jpg.xmp", "notes")) is none
 }
 

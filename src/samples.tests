@@ -104,7 +104,7 @@ test "once a picture has been dropped, a higher capacity can't give its band a p
   expect equal.frames() == [1, 2, 5]
 }
 
-test "until then, any higher capacity will do" {
+test "until a picture has been dropped, any higher capacity will do" {
   var sample = sample_of(2, each([], [(0, 1), (1, 2)]), each(false, true))
   frames = sample.frames()
   sample.resize(Int.max_value())
