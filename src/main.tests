@@ -2,81 +2,22 @@
 import codec
 import file_details
 import system
+import unix
 import server/scenarios {
   CommandResult, check_all_or_nothing, check_concurrent, main_host, power_loss, read_file_bytes,
   run_command, set_disk_fault, start_command, wait, write_file,
 }
-import unix
-import ./manifest
-import ./samples { Sample }
 import ./tows {
   Setup, Shot, fair_list, fair_report, fair_sample, file_name, stream, tow, tow_in_mm,
   tow_of_readings, without_depths,
 }
-
-const init = "init s --seed 7 --capacity 4"
-
-// With that plan, frames 4 and 7 replace a picture, frame 8 opens a band that evicts one, and
-// frames 5, 6, 9 and 10 are only counted.
-const dive: List<Shot> = tow([1, 2, 7, 3, 4, 2, 1, 12, 8, 3])
-
-fn with_machine(scene: fn()) { scenarios.run(main, autostart: false, scene) }
-
-fn with_survey(scene: fn()) {
-  with_machine(() => {
-    expect run_command(init) == CommandResult {}
-    scene()
-  })
-}
-
-fn with_setup(setup: Setup, scene: fn()) {
-  with_machine(() => {
-    expect run_command("init s {setup.options()}") == CommandResult {}
-    scene()
-  })
-}
-
-fn record(shots: [Shot]) -> CommandResult { run_command("record s", input: stream(shots)) }
-
-// Every file in the survey's pictures folder, including hidden ones, with its contents.
-fn stored_files() -> Map<Text, Text> { files_below("s/pictures") }
-
-fn files_below(folder: Str) -> Map<Text, Text> {
-  var files = Map<Text, Text>()
-  for path, contents in main_host().edit_disk(disk => copy disk.files) {
-    if path.strip_prefix("{folder}/") is some(name) { files[name] = contents.utf8_lossy() }
-  }
-
-  files
-}
-
-fn single_spaced(report: Str) -> List<Text> {
-  report.lines().map(line => line.words().list().join(" "))
-}
-
-fn refusal(message: Str) -> CommandResult {
-  CommandResult { exit_code: 1, stderr: "reef: {message}\n" }
-}
-
-fn plan_refusal() -> CommandResult { refusal("the folder s has a survey with another plan") }
-
-fn not_a_replay(frame: Int) -> Text {
-  "this isn't a replay, since frame {frame} differs from the recorded one"
-}
-
-// What `verify` gives when it passes, and names these pictures as not in the sample.
-fn all_intact(extras: [Text] = []) -> CommandResult {
-  CommandResult { stdout: not_in_sample(extras) + "every survivor is intact\n" }
-}
-
-// What it gives when just this survivor has changed.
-fn one_changed(survivor: Str, extras: [Text] = []) -> CommandResult {
-  stdout = "s/pictures/{survivor}: it differs from what was recorded\n" + not_in_sample(extras)
-  CommandResult { ..refusal("the check failed for 1 of the survivors"), stdout }
-}
-
-fn stop_message(resume_at: Int, cause: Str) -> Text {
-  "reef: intake has stopped, and has to resume at frame {resume_at} or earlier\nreef: {cause}\n"
+import ./scenes/helpers {
+  Mishap, Move, RoomForAll, ShotDepth, StandIn, Wreck, all_intact, ascent, cleared_up, dive,
+  expect_fair_beside_spares, expect_fair_so_far, expect_slope_recovers, expect_verify_passes,
+  files_below, filling, garbled, init, kill_slowed, leave, link, mismatch, move_pictures, narrow,
+  not_a_replay, one_changed, plan_refusal, put, record, refusal, resize, run_into, saved_manifest,
+  saved_sample, send_until_sync, single_spaced, slope, stop_message, stored_files, sum_a, sum_b,
+  sum_c, with_machine, with_setup, with_survey,
 }
 
 test "init can be repeated, but not with another plan" with scenarios {
@@ -235,8 +176,6 @@ test "of two plans at once, only one is taken" with scenarios {
   ]))
 }
 
-type ShotDepth = Int where -5 <= it < 15
-
 test "a tow that's recorded in two overlapping parts matches the model" (
   depths: List<ShotDepth>,
   cut: u8,
@@ -336,13 +275,6 @@ test "a stream that breaks off keeps what came before, and nothing after" with s
   })
 }
 
-// What sha256sum gives for AAAAA, BBBBB and CCCCC.
-const sum_a = "11770b3ea657fe68cba19675143e4715c8de9d763d3c21a85af6b7513d43997d"
-const sum_b = "0fad32b1e81a318bb7ec37b8b6cd180d1b86cb279240142348a3ecd435cd0742"
-const sum_c = "17b80bc751e1f35c75d6ada07267a5fd9981b7b3655cffcaf94a636e93eb27ba"
-
-fn mismatch(frame: Int) -> Text { "frame {frame} doesn't match the checksum in its header" }
-
 test "a frame that the feeder began twice is refused, and taken when it comes whole"
     with scenarios {
   columns = "file,frame,depth_m,band_from_m,band_to_m,band_seen,band_kept,represents\n"
@@ -371,20 +303,6 @@ test "a frame that the feeder began twice is refused, and taken when it comes wh
       == CommandResult { stdout: "{columns}00000002.jpg,2,3,0,5,3,1,3\n" }
     expect stored_files().values() == ["BBBBB"]
   })
-}
-
-type Mishap = begun_twice | other_bytes | size_too_small | size_too_large | other_checksum
-
-// What arrives of a picture that was sent with its checksum.
-fn garbled(shot: Shot, mishap: Mishap) -> Text {
-  sent = shot.with_checksum()
-  match mishap {
-    :begun_twice => sent.header() + shot.contents[..1] + stream([sent])
-    :other_bytes => sent.header() + shot.contents.replace(">", ")")
-    :size_too_small => Shot { ..sent, contents: shot.contents[1..] }.header() + shot.contents
-    :size_too_large => Shot { ..sent, contents: shot.contents + " " }.header() + shot.contents
-    :other_checksum => stream([Shot { ..shot, checksum: sum_a }])
-  }
 }
 
 // Sends `shots[from..]` with one frame garbled, and checks that intake stops just there.
@@ -550,33 +468,6 @@ test "recording doesn't go on over an emptied survivor, but does over a labeled 
   })
 }
 
-// What may be found in a survivor's place, and whether recording can go on.
-table StandIn | is_accepted: Bool {
-  original    | true
-  same_size   | true
-  labeled     | true
-  a_byte_less | false
-  emptied     | false
-  absent      | false
-  folder      | false
-  pipe        | false
-  link_loop   | false
-}
-
-fn put(stand_in: StandIn, at: Path, original: Str) {
-  match stand_in {
-    :original => io.save(at, original)
-    :same_size => io.save(at, "x".repeat(original.size))
-    :labeled => io.save(at, "{original} coral")
-    :a_byte_less => io.save(at, original[1..])
-    :emptied => io.save(at, "")
-    :absent => {}
-    :folder => io.make_folders(at)
-    :pipe => file_details.make_pipe(at, 0o600)
-    :link_loop => file_details.make_symlink(at, at)
-  }
-}
-
 test "record starts only if each survivor is, or leads to, a file of at least its size"
     with scenarios {
   stand_in = each(StandIn.all)
@@ -674,51 +565,6 @@ test "other people's files are left alone" with scenarios {
   })
 }
 
-fn saved_manifest() -> List<u8> {
-  read_file_bytes("s/manifest") else panic("the manifest is missing")
-}
-
-fn saved_sample() -> Sample {
-  manifest.decode(saved_manifest()) else panic("the manifest is damaged")
-}
-
-// Checks, without any recovery, that the disk has a fair sample of the frames that were counted.
-fn expect_fair_so_far(shots: [Shot], setup: Setup = Setup {}) {
-  expect_fair_beside_spares(shots, setup)
-  expect stored_files().size <= setup.capacity + 1
-}
-
-// The same, but with any number of files that have yet to be evicted.
-fn expect_fair_beside_spares(shots: [Shot], setup: Setup) {
-  sample = saved_sample()
-  expected = fair_sample(shots[..sample.seen()], setup)
-  selected = sample.survivors().map(picture => sample.plan.file_name(picture.frame))
-  expect selected.sorted() == expected.keys().sorted()
-  expect sample.bands.values().sum(band => Int(band.seen)) + sample.aside.total() == sample.seen()
-  expect single_spaced(reports.summary(sample)) == fair_report(shots[..sample.seen()], setup)
-  expect reports.survivors_csv(sample) == fair_list(shots[..sample.seen()], setup)
-
-  files = stored_files()
-  for name, contents in expected { expect files.get(name) == contents }
-}
-
-// Checks that `verify` finds the sample so far intact, and names just the other pictures.
-fn expect_verify_passes(shots: [Shot], setup: Setup) {
-  sample = fair_sample(shots[..saved_sample().seen()], setup)
-  extras = stored_files().keys().filter(name => not name.starts_with(".") and not sample.has(name))
-  expect run_command("verify s") == all_intact(extras.sorted())
-}
-
-// What clearing up should leave of the files that are there now. That's the sample, and the next
-// frame's picture if a run stored it but didn't count it.
-fn cleared_up(shots: [Shot], setup: Setup = Setup {}) -> Map<Text, Text> {
-  counted = saved_sample().seen()
-  var files = fair_sample(shots[..counted], setup)
-  next = file_name(counted + 1, setup)
-  if stored_files().has(next) { files[next] = shots[counted].contents }
-  files
-}
-
 test "whatever fails, the sample stays fair, and a replay gives the same one" with scenarios {
   with_survey(() => {
     first_try = simulate(() => record(dive))
@@ -749,28 +595,6 @@ test "whatever fails, a replacement or a new band loses no picture" with scenari
   })
 }
 
-const narrow = Setup { seed: 11, capacity: 8, band_mm: 750, extension: "png" }
-
-// With that plan, frames 1 to 9 fill the sample. Frame 10 opens a band, and evicts four pictures
-// from the first. Frame 15 opens a third, and evicts two from each of the others.
-const slope: List<Shot> =
-  tow_in_mm([0, 80, 749, 310, 5, 620, 444, 199, 700, 750, 1499, 903, 1200, 811, -1, 20, -750])
-
-// Checks that a run with no input clears up for good, and that the rest of the tow then goes in.
-fn expect_slope_recovers() {
-  expect_fair_so_far(slope, narrow)
-  counted = saved_sample().seen()
-  staying = cleared_up(slope, narrow)
-  expect record([]) == CommandResult {}
-  power_loss()
-  expect saved_sample().seen() == counted
-  expect stored_files() == staying
-
-  expect record(slope[counted..]) == CommandResult {}
-  expect stored_files() == fair_sample(slope, narrow)
-  expect run_command("list s").stdout == fair_list(slope, narrow)
-}
-
 test "whatever fails, a new band that evicts several pictures loses no other" with scenarios {
   frame = each(10, 15)
   with_setup(narrow, () => {
@@ -786,12 +610,6 @@ test "whatever fails, a new band that evicts several pictures loses no other" wi
     expect_slope_recovers()
   })
 }
-
-const filling = Setup { min_mm: 3000, max_mm: 15_000, fills: true }
-
-// With that plan, frames 1, 7 and 10 are set aside, and frames 2 to 5 take every place. Frame 6
-// opens a shallower band, which takes one of them. Frame 8 takes another, and frame 9 earns none.
-const ascent: List<Shot> = without_depths(tow([0, 7, 7, 7, 7, 4, 15, 3, 4, 2, 12]), [1])
 
 test "whatever fails, a band that grows costs another only its worst picture" with scenarios {
   set_time_limit(120s)
@@ -820,49 +638,6 @@ test "a reader sees a full sample while a place changes bands" with scenarios {
       expect_verify_passes(ascent, filling)
     }
   })
-}
-
-// The syncs that a kept picture takes, in order, and what a kill in each leaves of frame 15.
-table Wreck     | files: Int | counted: Int {
-  picture       | 9          | 14
-  picture_name  | 9          | 14
-  manifest      | 9          | 14
-  manifest_name | 9          | 15
-  evictions     | 5          | 15
-}
-
-// Slows the disk, sends these pictures, and returns in the middle of that sync, counting from 0.
-fn send_until_sync(
-  running: scenarios.HostProcess,
-  shots: [Shot],
-  sync: Int,
-  time_per_sync: Duration = 100ms,
-) {
-  set_disk_fault(:slow(time_per_sync))
-  running.type_text(stream(shots))
-  wait(time_per_sync * sync + time_per_sync / 2)
-}
-
-// Kills a run that was slowed, and gives the disk its speed back.
-fn kill_slowed(running: scenarios.HostProcess) {
-  running.signal(:kill)
-  expect running.wait_for_exit(1s) == 137
-  set_disk_fault(:ok)
-}
-
-// Starts a run, and returns while it's in the middle of that sync.
-fn run_into(wreck: Wreck) -> scenarios.HostProcess {
-  expect record(slope[..14]) == CommandResult {}
-  running = start_command("record s")
-  wait(1s)
-  send_until_sync(running, slope[14..15], Int(wreck))
-  running
-}
-
-// Kills a real run, so that what it leaves is no more durable than it would be.
-fn leave(wreck: Wreck) {
-  kill_slowed(run_into(wreck))
-  expect (stored_files().size, saved_sample().seen()) == (wreck.files, wreck.counted)
 }
 
 test "whatever fails while record clears up after a kill, no picture is lost" with scenarios {
@@ -1258,7 +1033,6 @@ data Spot { band: NearBand, place: Place }
 type NearBand = Int where -1 <= it <= 2
 type Place = top | bottom | inside(u32)
 type BandHeight = Int where 1 <= it <= 11_000_000 / 3
-type RoomForAll = Int where 4 <= it <= 15
 
 fn Spot.depth_mm(self, band_mm: Int) -> Int {
   below_top = match @place {
@@ -1411,8 +1185,6 @@ test "verify doesn't take an eviction for a loss" with scenarios {
     check_concurrent("verify s", "record s", second_input: stream(dive[3..]))
   })
 }
-
-fn resize(capacity: Int) -> CommandResult { run_command("resize s --capacity {capacity}") }
 
 test "a survey can be given more places, and then fewer" with scenarios {
   first = "1 2 3\nAAA2 3 3\nBBB3 7 3\nCCC"
@@ -1666,13 +1438,6 @@ fn with_duplicates(scene: fn()) {
     write_file("elsewhere", "reef")
     scene()
   })
-}
-
-// Replaces whatever has that frame's name with a symbolic link.
-fn link(frame: Int, target: Str) {
-  path: Path = system.any_path("/here/s/pictures/{file_name(frame)}")
-  io.remove(path)
-  file_details.make_symlink(system.any_path(target), path)
 }
 
 test "resize doesn't remove a picture that a survivor's link leads to, or through" with scenarios {
@@ -1966,30 +1731,6 @@ fn pictures_refusal() -> CommandResult {
   )
 }
 
-// Where the pictures were moved, what pictures/ links to, and what can be done with the survey
-// then.
-table Move     | folder: Str  | target: Str      | can_read: Bool | can_write: Bool {
-  inside       | "s/moved"    | "moved"          | true           | true
-  by_full_path | "s/moved"    | "/here/s/moved"  | true           | true
-  out_and_back | "s/moved"    | "../s/moved"     | true           | true
-  beside       | "moved"      | "../moved"       | true           | false
-  similar_name | "s2"         | "/here/s2"       | true           | false
-  another_disk | "/tmp/moved" | "/tmp/moved"     | true           | false
-  by_two_links | "/tmp/moved" | "hop"            | true           | false
-  unplugged    | "/tmp/moved" | "/tmp/unplugged" | false          | false
-  mistyped     | "s/moved"    | "mowed"          | false          | false
-  circular     | "s/moved"    | "pictures"       | false          | false
-}
-
-fn move_pictures(move: Move) {
-  folder = system.any_path(move.folder)
-  io.make_folders(folder)
-  for name, contents in stored_files() { io.save("{folder}/{name}", contents) }
-  io.remove_tree("s/pictures")
-  file_details.make_symlink(folder, "s/hop")
-  file_details.make_symlink(system.any_path(move.target), "s/pictures")
-}
-
 test "wherever pictures/ leads, a command does its whole job, or refuses and changes nothing"
     with scenarios {
   move = each(Move.all)
@@ -2013,10 +1754,6 @@ test "wherever pictures/ leads, a command does its whole job, or refuses and cha
       expect main_host().edit_disk(disk => copy disk.files) == untouched
     }
   })
-}
-
-fn not_in_sample(names: [Text]) -> Text {
-  names.map(name => "s/pictures/{name}: not in the sample\n").join("")
 }
 
 test "verify names the losers that a run had no time to evict" with scenarios {
