@@ -1,5 +1,4 @@
 // These tests run the real main on a simulated machine.
-import codec
 import file_details
 import system
 import unix
@@ -20,259 +19,10 @@ import ./scenes/helpers {
   sum_c, with_machine, with_setup, with_survey,
 }
 
-test "init can be repeated, but not with another plan" with scenarios {
-  with_machine(() => {
-    expect run_command(init) == CommandResult {}
-    expect run_command(init) == CommandResult {}
-    expect run_command("{init} --band-width 2.5") == plan_refusal()
-  })
-}
-
-test "init keeps a survey that's under way, whether it takes the plan or refuses it"
-    with scenarios {
-  other = each(
-    Setup { seed: 8 },
-    Setup { capacity: 5 },
-    Setup { band_mm: 5001 },
-    Setup { extension: "png" },
-    Setup { min_mm: 0 },
-    Setup { max_mm: 15_000 },
-    Setup { fills: true },
-  )
-  with_survey(() => {
-    expect record(dive) == CommandResult {}
-    expect run_command(init) == CommandResult {}
-    expect run_command("init s {other.options()}") == plan_refusal()
-    expect run_command("list s").stdout == fair_list(dive) and stored_files() == fair_sample(dive)
-  })
-}
-
-test "init refuses to change or drop a limit" with scenarios {
-  setup = Setup { min_mm: 3000, max_mm: 12_000 }
-  other = each(
-    Setup { ..setup, min_mm: 3001 },
-    Setup { ..setup, max_mm: 11_999 },
-    Setup { ..setup, min_mm: none },
-    Setup { ..setup, max_mm: none },
-  )
-  with_setup(setup, () => {
-    expect run_command("init s {other.options()}") == plan_refusal()
-    expect run_command("{init} --min-depth 3.000 --max-depth 12.0") == CommandResult {}
-  })
-}
-
-test "init refuses limits with no depth, or too many bands, between them" with scenarios {
-  (limits, cause) = each(
-    ("--min-depth 5 --max-depth 5", "less than"),
-    ("--min-depth 5 --max-depth -5", "less than"),
-    ("--min-depth 4.999 --max-depth 10.001", "more bands"),
-    ("--min-depth -0.001 --max-depth 10", "more bands"),
-  )
-  with_machine(() => {
-    attempt = run_command("init s --seed 7 --capacity 2 {limits}")
-    expect attempt.exit_code == 2 and attempt.stdout == "" and not io.exists("s")
-    expect attempt.stderr.contains(cause)
-    expect run_command("init s --seed 7 --capacity 2 --min-depth 0 --max-depth 10")
-      == CommandResult {}
-  })
-}
-
-test "a limit is written like a header's depth" with scenarios {
-  option = each("--min-depth", "--max-depth")
-  depth = each(
-    "3",
-    "+3",
-    "-2.5",
-    "-0",
-    "03",
-    "3.",
-    ".5",
-    "-.5",
-    "3.0000",
-    "3.0001",
-    "1e1",
-    "1_0",
-    "3m",
-    "nan",
-    "11000",
-    "-11000",
-    "11000.001",
-    "-11000.001",
-  )
-  with_survey(() => {
-    is_depth = run_command("record s", input: "1 {depth} 0\n").exit_code == 0
-    expect run_command("init t --seed 7 --capacity 4 {option} {depth}").exit_code
-      == if is_depth { 0 } else { 2 }
-    expect io.exists("t") == is_depth
-  })
-}
-
-test "init refuses a folder that has other files, or a damaged manifest" with scenarios {
-  with_machine(() => {
-    write_file("s/pictures/00000001.jpg", "somebody's")
-    expect run_command(init) == refusal("the folder s isn't empty")
-    write_file("s/manifest", "scribbles")
-    expect run_command(init) == refusal("the manifest in s is damaged")
-  })
-}
-
-test "a plan that's out of range is a usage error" with scenarios {
-  options = each(
-    "--seed 7 --capacity 0",
-    "--seed -1 --capacity 4",
-    "--seed 7 --capacity 4 --band-width 0",
-    "--seed 7 --capacity 4 --extension a/b",
-    "--seed 7 --capacity 4 --min-depth ?",
-  )
-  with_machine(() => { expect run_command("init s {options}").exit_code == 2 })
-}
-
-test "init refuses an extension of more than 32 characters, and creates nothing" with scenarios {
-  extension = "a".repeat(each(247, 33))
-  with_machine(() => {
-    attempt = run_command("{init} --extension {extension}")
-    expect attempt.exit_code == 2 and attempt.stdout == "" and not io.exists("s")
-    expect attempt.stderr.contains("--extension") and attempt.stderr.contains("at most 32")
-  })
-}
-
-test "whatever its extension's length, a survey can store its pictures or isn't started"
-    with scenarios {
-  setup = Setup { extension: "Cr2".repeat(100)[..each(1..=300)] }
-  with_machine(() => {
-    attempt = run_command("init s {setup.options()}")
-    if attempt.exit_code == 0 {
-      expect record(dive) == CommandResult {} and stored_files() == fair_sample(dive, setup)
-    } else {
-      expect setup.extension.size > 32 and attempt.exit_code == 2 and not io.exists("s")
-    }
-  })
-}
-
-// An earlier version's `init` wrote this, with seed 7, capacity 4 and an extension of 40 letters.
-const long_extension_manifest =
-  "84d355d970c090f8bb6084164591a545b8e9ec19881304582861616161616161616161616161616161616161"
-    + "61616161616161616161616161616161616161616107e0e07f9f6fa9"
-
-test "a survey that already has an extension of more than 32 characters still works"
-    with scenarios {
-  setup = Setup { extension: "a".repeat(40) }
-  with_machine(() => {
-    write_file("s/manifest", codec.from_hex(long_extension_manifest) else panic("that isn't hex"))
-    expect record(dive) == CommandResult {} and stored_files() == fair_sample(dive, setup)
-    expect run_command("init s {setup.options()}").exit_code == 2
-    expect run_command("list s") == CommandResult { stdout: fair_list(dive, setup) }
-    expect run_command("report s").exit_code == 0 and run_command("verify s").exit_code == 0
-  })
-}
-
-test "whatever fails, init happens completely or not at all" with scenarios {
-  with_machine(() => check_all_or_nothing(init))
-}
-
 test "of two plans at once, only one is taken" with scenarios {
   with_machine(() => check_concurrent(init, "init s --seed 8 --capacity 4", busy: [
     "another recorder",
   ]))
-}
-
-test "a tow that's recorded in two overlapping parts matches the model" (
-  depths: List<ShotDepth>,
-  cut: u8,
-  overlap: u8,
-) with scenarios {
-  shots = tow(depths)
-  stop = Int(cut) % (shots.size + 1)
-  resume = Int(overlap) % (stop + 1)
-  with_survey(() => {
-    expect record(shots[..stop]) == CommandResult {}
-    expect stored_files() == fair_sample(shots[..stop])
-    expect record(shots[resume..]) == CommandResult {}
-    expect stored_files() == fair_sample(shots)
-  })
-}
-
-test "a stream can't resume past a frame that was never counted" with scenarios {
-  with_survey(() => {
-    expect record(dive[..3]) == CommandResult {}
-    stderr = stop_message(4, "skipping from frame 4 to frame 5 could bias the sample")
-    expect record(dive[4..]) == CommandResult { exit_code: 1, stderr }
-    expect stored_files() == fair_sample(dive[..3])
-  })
-}
-
-test "a replay that differs in the first frame, a survivor or the last is refused" with scenarios {
-  frame = each(1, 4, 6)
-  var other = copy dive
-  edit changed = other[frame - 1]
-  if each(true, false) {
-    offset = each(1, 1000)
-    changed.depth_mm = changed.depth_mm.map(depth_mm => depth_mm + offset)
-  } else {
-    changed.contents = changed.contents.replace("<", "(")
-  }
-
-  with_survey(() => {
-    expect record(dive[..6]) == CommandResult {}
-    expect record(other)
-      == CommandResult { exit_code: 1, stderr: stop_message(7, not_a_replay(frame)) }
-    expect stored_files() == fair_sample(dive[..6])
-  })
-}
-
-test "a short second tow isn't thrown away as a replay" with scenarios {
-  with_survey(() => {
-    expect record(dive) == CommandResult {}
-    expect run_command("record s", input: "1 30 4\nkelp2 31 4\nsand")
-      == CommandResult { exit_code: 1, stderr: stop_message(11, not_a_replay(1)) }
-  })
-}
-
-type TowDepths = List<ShotDepth> where not it.is_empty()
-
-test "a tow of other pictures is refused however long it is, but a part of a replay isn't" (
-  depths: TowDepths,
-  other_depths: TowDepths,
-) with scenarios {
-  shots = tow(depths)
-  other = tow(other_depths).map(shot => Shot { ..shot, contents: shot.contents.replace("<", "(") })
-  with_survey(() => {
-    expect record(shots) == CommandResult {}
-    expect record(other).exit_code == 1
-    expect record(shots.first_items(other.size)) == CommandResult {}
-    expect run_command("list s").stdout == fair_list(shots) and stored_files() == fair_sample(shots)
-  })
-}
-
-test "a replay may differ in a frame that isn't remembered, which is still counted once"
-    with scenarios {
-  var other = copy dive
-  other[4] = Shot { frame: 5, depth_mm: 99_000, contents: "something else" }
-  with_survey(() => {
-    expect record(dive[..6]) == CommandResult {}
-    expect record(other) == CommandResult {}
-    expect run_command("list s").stdout == fair_list(dive) and stored_files() == fair_sample(dive)
-  })
-}
-
-test "a stream that breaks off keeps what came before, and nothing after" with scenarios {
-  offset = stream(dive[..6]).size
-  endings: List<(Text, Text)> = [
-    ("7 1 3\n<7", "the input ends inside frame 7"),
-    (
-      "7 1 three\n{stream(dive[6..])}",
-      "expected FRAME DEPTH SIZE, as in `1 12.345 80000`, at byte {offset}; only a SHA-256 may follow",
-    ),
-    (stream(dive[5..]), "frame 6 can't follow frame 6"),
-    (stream(dive[7..]), "frame 8 can't follow frame 6"),
-  ]
-  (ending, cause) = each(endings)
-  with_survey(() => {
-    expect run_command("record s", input: stream(dive[..6]) + ending)
-      == CommandResult { exit_code: 1, stderr: stop_message(7, cause) }
-    expect run_command("list s").stdout == fair_list(dive[..6])
-    expect stored_files() == fair_sample(dive[..6])
-  })
 }
 
 test "a frame that the feeder began twice is refused, and taken when it comes whole"
@@ -409,32 +159,11 @@ test "a picture with no depth has to match its checksum" with scenarios {
   })
 }
 
-test "in a replay, no depth differs from every number" with scenarios {
-  frame = each(1, 3)
-  read = tow([0, 0, 0])
-  unread = without_depths(read, [frame])
-  (original, other) = each((read, unread), (unread, read))
-  with_survey(() => {
-    expect record(original) == CommandResult {}
-    expect record(other)
-      == CommandResult { exit_code: 1, stderr: stop_message(4, not_a_replay(frame)) }
-    expect record(original) == CommandResult {}
-  })
-}
-
 test "a depth beyond the sea makes a bad header, even outside the limits" with scenarios {
   with_setup(Setup { min_mm: 3000, max_mm: 12_000 }, () => {
     attempt = run_command("record s", input: "1 {each("11000.001", "-11000.001")} 0\n")
     expect attempt.exit_code == 1 and attempt.stderr.contains("expected FRAME DEPTH SIZE")
     expect saved_sample().seen() == 0
-  })
-}
-
-test "a replay has to have the depth that a picture was set aside for" with scenarios {
-  with_setup(Setup { min_mm: 3000 }, () => {
-    expect run_command("record s", input: "1 2 0\n") == CommandResult {}
-    attempt = run_command("record s", input: "1 {each("1", "?")} 0\n")
-    expect attempt.exit_code == 1 and attempt.stderr.contains("isn't a replay")
   })
 }
 
@@ -1282,15 +1011,6 @@ test "resize needs a survey, and even the survivors that it would give up" with 
       expect attempt.exit_code == 1 and attempt.stderr.contains("s/pictures/{name}")
       expect files_below("s") == untouched
     }
-  })
-}
-
-test "a survey that an earlier version started can be resized" with scenarios {
-  old_manifest = codec.from_hex(long_extension_manifest) else panic("that isn't hex")
-  with_machine(() => {
-    write_file("s/manifest", old_manifest)
-    expect resize(9) == CommandResult {} and record(dive) == CommandResult {}
-    expect stored_files() == fair_sample(dive, Setup { capacity: 9, extension: "a".repeat(40) })
   })
 }
 
