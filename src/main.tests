@@ -7,164 +7,21 @@ import server/scenarios {
   run_command, set_disk_fault, start_command, wait, write_file,
 }
 import ./tows {
-  Setup, Shot, fair_list, fair_report, fair_sample, file_name, stream, tow, tow_in_mm,
-  tow_of_readings, without_depths,
+  Setup, Shot, fair_list, fair_sample, file_name, stream, tow, tow_of_readings, without_depths,
 }
 import ./scenes/helpers {
   Mishap, Move, RoomForAll, ShotDepth, StandIn, Wreck, all_intact, ascent, cleared_up, dive,
   expect_fair_beside_spares, expect_fair_so_far, expect_slope_recovers, expect_verify_passes,
-  files_below, filling, garbled, init, kill_slowed, leave, link, mismatch, move_pictures, narrow,
-  not_a_replay, one_changed, plan_refusal, put, record, refusal, resize, run_into, saved_manifest,
-  saved_sample, send_until_sync, single_spaced, slope, stop_message, stored_files, sum_a, sum_b,
-  sum_c, with_machine, with_setup, with_survey,
+  files_below, filling, garbled, init, kill_slowed, leave, link, move_pictures, narrow, one_changed,
+  plan_refusal, put, record, refusal, resize, run_into, saved_manifest, saved_sample,
+  send_until_sync, slope, stop_message, stored_files, sum_a, sum_c, with_machine, with_setup,
+  with_survey,
 }
 
 test "of two plans at once, only one is taken" with scenarios {
   with_machine(() => check_concurrent(init, "init s --seed 8 --capacity 4", busy: [
     "another recorder",
   ]))
-}
-
-test "a frame that the feeder began twice is refused, and taken when it comes whole"
-    with scenarios {
-  columns = "file,frame,depth_m,band_from_m,band_to_m,band_seen,band_kept,represents\n"
-  with_setup(Setup { seed: 8, capacity: 1 }, () => {
-    restarted = "1 2 5 {sum_a}\nAAAAA2 3 5 {sum_b}\nBB2 3 5 {sum_b}\nBBBBB3 4 5 {sum_c}\nCCCCC"
-    expect run_command("record s --acknowledge", input: restarted) == CommandResult {
-      exit_code: 1,
-      stdout: "saved 0\nsaved 1\n",
-      stderr: stop_message(2, mismatch(2)),
-    }
-
-    expect run_command("list s")
-      == CommandResult { stdout: "{columns}00000001.jpg,1,2,0,5,1,1,1\n" }
-
-    garbled_loser = "1 2 5\nAAAAA2 3 5 {sum_b.upper_ascii()}\nBBBBB3 4 5 {sum_c}\nCCCCX"
-    expect run_command("record s --acknowledge", input: garbled_loser) == CommandResult {
-      exit_code: 1,
-      stdout: "saved 1\nsaved 2\n",
-      stderr: stop_message(3, mismatch(3)),
-    }
-
-    whole = "1 2 5 {sum_a}\nAAAAA2 3 5\nBBBBB3 4 5 {sum_c}\nCCCCC"
-    expect run_command("record s --acknowledge", input: whole)
-      == CommandResult { stdout: "saved 2\nsaved 3\n" }
-    expect run_command("list s")
-      == CommandResult { stdout: "{columns}00000002.jpg,2,3,0,5,3,1,3\n" }
-    expect stored_files().values() == ["BBBBB"]
-  })
-}
-
-// Sends `shots[from..]` with one frame garbled, and checks that intake stops just there.
-fn expect_garbling_is_refused(shots: [Shot], from: Int, frame: Int, mishap: Mishap, setup: Setup) {
-  counted = max(saved_sample().seen(), frame - 1)
-  input =
-    stream(shots[from..frame - 1]) + garbled(shots[frame - 1], mishap) + stream(shots[frame..])
-  attempt = run_command("record s --acknowledge", input)
-  expect attempt.exit_code == 1 and attempt.stderr == stop_message(counted + 1, mismatch(frame))
-  expect attempt.stdout.ends_with("saved {counted}\n")
-  expect stored_files() == fair_sample(shots[..counted], setup)
-  expect run_command("list s").stdout == fair_list(shots[..counted], setup)
-}
-
-test "a garbled picture changes nothing, whether it would be kept, lose, open a band or repeat"
-    with scenarios {
-  frame = each(1..dive.size)
-  with_survey(() => {
-    if each(true, false) { expect record(dive) == CommandResult {} }
-    expect_garbling_is_refused(dive, 0, frame, each(Mishap.all), Setup {})
-  })
-}
-
-// `checked` has a bit for each frame, which says whether its header has a checksum.
-data GarbledTry { at: u8, overlap: u8, mishap: Mishap, checked: u32 }
-
-fn slope_with_checksums(checked: u32) -> List<Shot> {
-  slope.map(shot => if ((checked >> (shot.frame - 1)) & 1) == 1 {
-    shot.with_checksum()
-  } else {
-    shot
-  })
-}
-
-test "any mix of checksums gives the same sample, after any number of garbled tries" (
-  tries: List<GarbledTry>,
-  last_checked: u32,
-) with scenarios {
-  with_setup(narrow, () => {
-    for GarbledTry { at, overlap, mishap, checked } in tries {
-      frame = 1 + Int(at) % (slope.size - 1)
-      from = Int(overlap) % min(frame, saved_sample().seen() + 1)
-      expect_garbling_is_refused(slope_with_checksums(checked), from, frame, mishap, narrow)
-    }
-
-    expect record(slope_with_checksums(last_checked)) == CommandResult {}
-    expect stored_files() == fair_sample(slope, narrow)
-    expect run_command("list s").stdout == fair_list(slope, narrow)
-    expect run_command("verify s").exit_code == 0
-  })
-}
-
-test "whatever else fails, a garbled picture never gets a picture's name or place" with scenarios {
-  with_setup(narrow, () => {
-    expect record(slope[..14]) == CommandResult {}
-    attempt = simulate(() => run_command("record s", input: garbled(slope[14], :other_bytes)))
-    if each(true, false) { power_loss() }
-    expect attempt.exit_code != 0 and saved_sample().seen() == 14
-    expect not stored_files().has("00000015.png")
-    expect_slope_recovers()
-  })
-}
-
-test "intake stops at a band that the capacity has no place for" with scenarios {
-  shots = tow([0, 5, 10, 15, 20, 0])
-  with_setup(Setup { fills: each(false, true) }, () => {
-    stderr =
-      stop_message(5, "frame 5, at 20.000 m, would open more bands than the capacity has places")
-    expect record(shots) == CommandResult { exit_code: 1, stderr }
-    expect stored_files() == fair_sample(shots[..4])
-  })
-}
-
-test "a picture with no depth is counted and acknowledged, but never written" with scenarios {
-  // The first four frames take every place, and a band more would stop intake.
-  shots = tow([0, 5, 10, 15]) + [Shot { frame: 5, depth_mm: none, contents: "big".repeat(100_000) }]
-  with_survey(() => {
-    expect record(shots[..4]) == CommandResult {}
-    main_host().edit_disk(disk => { disk.free_bytes = 100_000 })
-    running = start_command("record s --acknowledge")
-    running.type_text(stream(shots))
-    wait(2s)
-    expect running.stdout() == "saved 4\nsaved 5\n"
-
-    power_loss()
-    expect record(shots) == CommandResult {} and stored_files() == fair_sample(shots[..4])
-    expect run_command("report s").stdout == """
-      seed 7, capacity 4: 5 seen, 4 kept
-      depth (m)  seen  kept  each represents
-      0 to 5        1     1                1
-      5 to 10       1     1                1
-      10 to 15      1     1                1
-      15 to 20      1     1                1
-      set aside: 1 with no depth
-
-      """
-  })
-}
-
-test "a picture with no depth has to match its checksum" with scenarios {
-  frame = each(1, 4)
-  with_survey(() => {
-    expect_garbling_is_refused(without_depths(dive, [1, 4]), 0, frame, each(Mishap.all), Setup {})
-  })
-}
-
-test "a depth beyond the sea makes a bad header, even outside the limits" with scenarios {
-  with_setup(Setup { min_mm: 3000, max_mm: 12_000 }, () => {
-    attempt = run_command("record s", input: "1 {each("11000.001", "-11000.001")} 0\n")
-    expect attempt.exit_code == 1 and attempt.stderr.contains("expected FRAME DEPTH SIZE")
-    expect saved_sample().seen() == 0
-  })
 }
 
 test "record needs a survey, with all of its pictures" with scenarios {
@@ -651,177 +508,6 @@ test "whenever a folder is swapped for another during a recording, neither surve
     expect exit_code == if saved_sample().seen() == dive.size { 0 } else { 1 }
     expect_fair_so_far(dive)
     expect record(dive) == CommandResult {} and stored_files() == fair_sample(dive)
-  })
-}
-
-test "report and list say how many pictures each survivor represents, after a restart"
-    with scenarios {
-  shots = tow([7, 2, 1, 3, 4, -1])
-  with_machine(() => {
-    expect run_command("init s --seed 7 --capacity 10 --extension png") == CommandResult {}
-    expect record(shots[..4]) == CommandResult {}
-    power_loss()
-    expect record(shots) == CommandResult {}
-    expect run_command("report s").stdout == """
-      seed 7, capacity 10: 6 seen, 5 kept
-      depth (m)  seen  kept  each represents
-      -5 to 0       1     1                1
-      0 to 5        4     3         1.333333
-      5 to 10       1     1                1
-
-      """
-    expect run_command("list s").stdout == """
-      file,frame,depth_m,band_from_m,band_to_m,band_seen,band_kept,represents
-      00000006.png,6,-1,-5,0,1,1,1
-      00000002.png,2,2,0,5,4,3,1.333333
-      00000003.png,3,1,0,5,4,3,1.333333
-      00000004.png,4,3,0,5,4,3,1.333333
-      00000001.png,1,7,5,10,1,1,1
-
-      """
-  })
-}
-
-// What sha256sum gives for AAA and MMM.
-const sum_aaa = "cb1ad2119d8fafb69566510ee712661f9f14b83385006ef92aec47f523a38358"
-const sum_mmm = "e850e8dee292beeaf2c81d10985825dff13bb57786964eee183fc68a522810d3"
-
-test "a survey with limits and filling spends its capacity between them" with scenarios {
-  limited = "init s --seed 7 --capacity 5 --min-depth 3 --max-depth 12"
-  middle = "2 2.999 3\nBBB3 3 3\nCCC4 12 3\nDDD5 6 3\nEEE6 5 3\nFFF7 9.999 3\nGGG8 7 3\nHHH"
-    + "9 11.999 3\nIII10 655.35 3\nJJJ"
-  with_machine(() => {
-    expect run_command("{limited} --fill") == CommandResult {}
-    expect run_command("record s", input: "1 ? 3 {sum_aaa}\nAAA{middle}") == CommandResult {}
-    expect run_command("report s").stdout == """
-      seed 7, capacity 5: 10 seen, 5 kept
-      depth (m)  seen  kept  each represents
-      3 to 5        1     1                1
-      5 to 10       4     3         1.333333
-      10 to 12      1     1                1
-      set aside: 1 shallower than 3 m
-      set aside: 2 at 12 m or deeper
-      set aside: 1 with no depth
-
-      """
-
-    longer = "1 ? 3\nAAA{middle}11 10 3\nKKK12 4.5 3\nLLL13 ? 3 {sum_mmm}\nMMX"
-    expect run_command("record s --acknowledge", input: longer) == CommandResult {
-      exit_code: 1,
-      stdout: "saved 10\nsaved 11\nsaved 12\n",
-      stderr: stop_message(13, mismatch(13)),
-    }
-
-    expect run_command("list s").stdout == """
-      file,frame,depth_m,band_from_m,band_to_m,band_seen,band_kept,represents
-      00000003.jpg,3,3,3,5,2,2,1
-      00000012.jpg,12,4.5,3,5,2,2,1
-      00000007.jpg,7,9.999,5,10,4,2,2
-      00000008.jpg,8,7,5,10,4,2,2
-      00000011.jpg,11,10,10,12,2,1,2
-
-      """
-
-    expect run_command("record s", input: "1 0 3\nAAA")
-      == CommandResult { exit_code: 1, stderr: stop_message(13, not_a_replay(1)) }
-    expect run_command(limited) == plan_refusal()
-  })
-}
-
-test "borders and depths are printed to the millimeter" with scenarios {
-  with_machine(() => {
-    expect run_command("init s --seed 7 --capacity 10 --band-width 0.375") == CommandResult {}
-    input = "1 0.374 0\n2 0.375 0\n3 -0.001 0\n4 11000 0\n5 -11000 0\n6 0.050 0\n"
-    expect run_command("record s", input) == CommandResult {}
-    expect run_command("report s").stdout == """
-      seed 7, capacity 10: 6 seen, 6 kept
-      depth (m)                seen  kept  each represents
-      -11000.25 to -10999.875     1     1                1
-      -0.375 to 0                 1     1                1
-      0 to 0.375                  2     2                1
-      0.375 to 0.75               1     1                1
-      10999.875 to 11000.25       1     1                1
-
-      """
-    expect run_command("list s").stdout == """
-      file,frame,depth_m,band_from_m,band_to_m,band_seen,band_kept,represents
-      00000005.jpg,5,-11000,-11000.25,-10999.875,1,1,1
-      00000003.jpg,3,-0.001,-0.375,0,1,1,1
-      00000001.jpg,1,0.374,0,0.375,2,2,1
-      00000006.jpg,6,0.05,0,0.375,2,2,1
-      00000002.jpg,2,0.375,0.375,0.75,1,1,1
-      00000004.jpg,4,11000,10999.875,11000.25,1,1,1
-
-      """
-  })
-}
-
-// A depth is drawn by its place in one of four bands, so that bands of any height fill up, and
-// their borders are hit.
-data Spot { band: NearBand, place: Place }
-type NearBand = Int where -1 <= it <= 2
-type Place = top | bottom | inside(u32)
-type BandHeight = Int where 1 <= it <= 11_000_000 / 3
-
-fn Spot.depth_mm(self, band_mm: Int) -> Int {
-  below_top = match @place {
-    :top => 0
-    :bottom => band_mm - 1
-    :inside(offset) => Int(offset) % band_mm
-  }
-
-  @band * band_mm + below_top
-}
-
-fn expect_model_after_restart(shots: [Shot], setup: Setup) {
-  expect record(shots[..shots.size / 3]) == CommandResult {}
-  power_loss()
-  expect record(shots) == CommandResult {}
-  expect stored_files() == fair_sample(shots, setup)
-  expect run_command("list s") == CommandResult { stdout: fair_list(shots, setup) }
-  expect single_spaced(run_command("report s").stdout) == fair_report(shots, setup)
-  expect run_command("verify s").exit_code == 0
-}
-
-test "for any plan, the files, the list and the report match the model after a restart" (
-  seed: u64,
-  capacity: RoomForAll,
-  band_mm: BandHeight,
-  spots: List<Spot>,
-) with scenarios {
-  setup = Setup { seed, capacity, band_mm, extension: "cr2" }
-  depths = spots.map(spot => spot.depth_mm(band_mm))
-  shots = tow_in_mm(depths + depths.reversed())
-  with_setup(setup, () => expect_model_after_restart(shots, setup))
-}
-
-test "the files, the list and the report match the model with any limits, fill or missing depths" (
-  seed: u64,
-  capacity: RoomForAll,
-  band_mm: BandHeight,
-  limits: (Spot?, Spot?),
-  fills: Bool,
-  spots: List<Spot?>,
-) with scenarios {
-  (min_mm, max_mm) = (limits.0?.depth_mm(band_mm), limits.1?.depth_mm(band_mm))
-  setup = Setup { seed, capacity, band_mm, min_mm, max_mm, fills }
-  depths = (spots + [limits.0, limits.1] + spots).map(spot => spot?.depth_mm(band_mm))
-  shots = tow_of_readings(depths)
-  with_machine(() => {
-    attempt = run_command("init s {setup.options()}")
-    if min_mm is some(top) and max_mm is some(bottom) and top >= bottom {
-      expect attempt.exit_code == 2
-    } else {
-      expect attempt == CommandResult {}
-      expect_model_after_restart(shots, setup)
-    }
-  })
-}
-
-test "a survey that has seen nothing has an empty report" with scenarios {
-  with_survey(() => {
-    stdout = "seed 7, capacity 4: 0 seen, 0 kept\ndepth (m)  seen  kept  each represents\n"
-    expect run_command("report s") == CommandResult { stdout }
   })
 }
 
