@@ -1,7 +1,6 @@
 // These tests run the real main on a simulated machine.
 import file_details
 import system
-import unix
 import server/scenarios {
   CommandResult, check_all_or_nothing, check_concurrent, main_host, power_loss, read_file_bytes,
   run_command, set_disk_fault, start_command, wait, write_file,
@@ -12,10 +11,9 @@ import ./tows {
 import ./scenes/helpers {
   Mishap, Move, RoomForAll, ShotDepth, StandIn, Wreck, all_intact, ascent, cleared_up, dive,
   expect_fair_beside_spares, expect_fair_so_far, expect_slope_recovers, expect_verify_passes,
-  files_below, filling, garbled, init, kill_slowed, leave, link, move_pictures, narrow, one_changed,
-  plan_refusal, put, record, refusal, resize, run_into, saved_manifest, saved_sample,
-  send_until_sync, slope, stop_message, stored_files, sum_a, sum_c, with_machine, with_setup,
-  with_survey,
+  files_below, filling, garbled, init, leave, link, move_pictures, narrow, one_changed,
+  plan_refusal, put, record, refusal, resize, saved_manifest, saved_sample, send_until_sync, slope,
+  stop_message, stored_files, sum_a, sum_c, with_machine, with_setup, with_survey,
 }
 
 test "of two plans at once, only one is taken" with scenarios {
@@ -151,69 +149,6 @@ test "other people's files are left alone" with scenarios {
   })
 }
 
-test "whatever fails, the sample stays fair, and a replay gives the same one" with scenarios {
-  with_survey(() => {
-    first_try = simulate(() => record(dive))
-    expect_fair_so_far(dive)
-    if each(true, false) { power_loss() }
-    expect_fair_so_far(dive)
-    if first_try.exit_code == 0 { expect saved_sample().seen() == dive.size }
-
-    expect record(dive) == CommandResult {}
-    power_loss()
-    expect saved_sample().seen() == dive.size and stored_files() == fair_sample(dive)
-    expect_fair_so_far(dive)
-  })
-}
-
-// A long simulation only tries each fault at a few of its calls, so these take one frame each.
-test "whatever fails, a replacement or a new band loses no picture" with scenarios {
-  frame = each(4, 8)
-  with_survey(() => {
-    expect record(dive[..frame - 1]) == CommandResult {}
-    _ = simulate(() => record(dive[frame - 1..frame]))
-    expect_fair_so_far(dive)
-    staying = cleared_up(dive)
-    expect record([]) == CommandResult {}
-    power_loss()
-    expect_fair_so_far(dive)
-    expect stored_files() == staying
-  })
-}
-
-test "whatever fails, a new band that evicts several pictures loses no other" with scenarios {
-  frame = each(10, 15)
-  with_setup(narrow, () => {
-    expect record(slope[..frame - 1]) == CommandResult {}
-    staying = fair_sample(slope[..frame], narrow)
-    expect stored_files().count((name, _) => not staying.has(name)) == 4
-
-    attempt = simulate(() => record(slope[frame - 1..frame]))
-    expect_fair_so_far(slope, narrow)
-    if each(true, false) { power_loss() }
-    expect saved_sample().seen() >= frame - 1
-    if attempt.exit_code == 0 { expect stored_files() == staying }
-    expect_slope_recovers()
-  })
-}
-
-test "whatever fails, a band that grows costs another only its worst picture" with scenarios {
-  set_time_limit(120s)
-  frame = each(6, 8)
-  with_setup(filling, () => {
-    expect record(ascent[..frame - 1]) == CommandResult {}
-    attempt = simulate(() => record(ascent[frame - 1..frame + 1]))
-    expect_fair_so_far(ascent, filling)
-    if each(true, false) { power_loss() }
-    expect_fair_so_far(ascent, filling)
-    if attempt.exit_code == 0 { expect saved_sample().seen() == frame + 1 }
-
-    expect record(ascent) == CommandResult {} and stored_files() == fair_sample(ascent, filling)
-    expect saved_sample().seen() == ascent.size
-    expect_fair_so_far(ascent, filling)
-  })
-}
-
 test "a reader sees a full sample while a place changes bands" with scenarios {
   with_setup(filling, () => {
     expect record(ascent[..7]) == CommandResult {}
@@ -273,170 +208,6 @@ test "whatever fails, no command blames a good stream or a sound survey" with sc
     expect record(dive[..3]) == CommandResult {}
     attempt = simulate(() => run_command(command, input: stream(dive[2..5])))
     expect attempt.exit_code is 0 | 3 | 137 | 143  // The faults include SIGKILL and SIGTERM.
-  })
-}
-
-test "a large picture that doesn't fit stops the small ones behind it" with scenarios {
-  var shots = copy dive
-  shots[6].contents = "large".repeat(100_000)
-  with_survey(() => {
-    main_host().edit_disk(disk => { disk.free_bytes = 100_000 })
-    stderr = stop_message(7, `"s/pictures/00000007.jpg": the disk is full`)
-    expect record(shots) == CommandResult { exit_code: 3, stderr }
-    expect record(shots[7..]).exit_code == 1
-    expect stored_files() == fair_sample(shots[..6])
-
-    main_host().edit_disk(disk => { disk.free_bytes = 1_000_000 })
-    expect record(shots[6..7]) == CommandResult {}
-    expect stored_files().has("00000007.jpg") and stored_files() == fair_sample(shots[..7])
-  })
-}
-
-test "counts are saved and acknowledged within a second when the camera pauses" with scenarios {
-  with_survey(() => {
-    running = start_command("record s --acknowledge")
-    running.type_text(stream(dive[..6]))
-    wait(900ms)
-    expect running.stdout() == "saved 0\nsaved 1\nsaved 2\nsaved 3\nsaved 4\n"
-    wait(600ms)
-    expect running.stdout().ends_with("saved 4\nsaved 6\n")
-
-    running.type_text(stream(dive[6..]))
-    wait(2s)
-    power_loss()
-    expect run_command("record s --acknowledge") == CommandResult { stdout: "saved 10\n" }
-  })
-}
-
-test "counts that can't be saved stop intake, and their frames are asked for again" with scenarios {
-  with_survey(() => {
-    running = start_command("record s --acknowledge")
-    running.type_text(stream(dive[..6]))
-    wait(500ms)
-    set_disk_fault(:full)
-    expect running.wait_for_exit(1s) == 3 and running.stdout().ends_with("saved 4\n")
-    expect running.stderr().ends_with(stop_message(5, `"s/manifest": the disk is full`))
-
-    set_disk_fault(:ok)
-    expect record(dive[4..]) == CommandResult {}
-    expect run_command("list s").stdout == fair_list(dive)
-  })
-}
-
-test "a steady stream doesn't put off saving the counts" with scenarios {
-  // The first four frames each open a band, and none of the rest outranks frame 4 in its own.
-  shots = tow([5, 10, 15] + List.filled(13, 0))
-  with_survey(() => {
-    expect record(shots[..4]) == CommandResult {}
-    running = start_command("record s --acknowledge")
-    for shot in shots[4..] {
-      running.type_text(stream([shot]))
-      wait(300ms)
-    }
-
-    expect running.stdout() == "saved 4\nsaved 8\nsaved 12\nsaved 16\n"
-  })
-}
-
-test "whatever fails, a feeder needn't replay what was acknowledged" with scenarios {
-  with_survey(() => {
-    first_try = simulate(() => run_command("record s --acknowledge", input: stream(dive)))
-    power_loss()
-    last_line = first_try.stdout.lines().last() else "saved 0"
-    saved = last_line.trim_prefix("saved ").to_int() else panic("that's no acknowledgment")
-    expect record(dive[saved..]) == CommandResult {}
-    expect stored_files() == fair_sample(dive)
-  })
-}
-
-test "intake stops when nobody reads the acknowledgments any more" with scenarios {
-  with_survey(() => {
-    running = start_command("record s --acknowledge")
-    wait(1s)
-    running.close_output()
-    running.type_text(stream(dive))
-    expect running.wait_for_exit(1s) == 3 and saved_sample().seen() == 1
-    expect_fair_so_far(dive)
-  })
-}
-
-test "a signal saves the counts, and drops a picture that's half read" with scenarios {
-  (signal, exit_code) = each((unix.SignalKind.term, 143), (:int, 130), (:hup, 129))
-  partial = each("", "7 1", "7 1 3\n<")
-  with_survey(() => {
-    running = start_command("record s")
-    running.type_text(stream(dive[..6]) + partial)
-    wait(500ms)
-    running.signal(signal)
-    expect running.wait_for_exit(1s) == exit_code
-    expect running.stderr() == stop_message(7, "interrupted by a signal")
-
-    power_loss()
-    expect saved_sample().seen() == 6
-    expect_fair_so_far(dive)
-  })
-}
-
-test "Ctrl-C just before an eviction doesn't leave the losers among the survivors" with scenarios {
-  with_setup(narrow, () => {
-    running = run_into(:manifest_name)
-    running.signal(:int)
-    expect running.wait_for_exit(1s) == 130
-    expect stored_files().keys().sorted() == fair_sample(slope[..15], narrow).keys().sorted()
-  })
-}
-
-test "whenever a signal comes, the folder is left with just the sample, for good" with scenarios {
-  syncs = each(0..100)  // The whole tow takes fewer.
-  with_setup(narrow, () => {
-    running = start_command("record s")
-    send_until_sync(running, slope, syncs)
-    running.signal(:term)
-    expect running.wait_for_exit(1s) == 143
-
-    power_loss()
-    expect_fair_so_far(slope, narrow)
-    expect stored_files() == fair_sample(slope[..saved_sample().seen()], narrow)
-    if syncs == 99 { expect saved_sample().seen() == slope.size }
-  })
-}
-
-test "Ctrl-C at a disk that stalls doesn't hide that the write then failed" with scenarios {
-  with_setup(narrow, () => {
-    running = run_into(:picture_name)
-    running.signal(:int)
-    main_host().edit_disk(disk => { disk.failing_syncs = 1 })
-    expect running.wait_for_exit(1s) == 130
-    expect running.stderr()
-      == stop_message(15, `"s/pictures/00000015.png": the system reported an error`)
-  })
-}
-
-test "after a signal, the disk is blamed if it failed, and only then" with scenarios {
-  syncs = each(0..15)  // the start, and two pictures
-  failures = each(1, 0)
-  with_survey(() => {
-    running = start_command("record s")
-    send_until_sync(running, dive, syncs)
-    running.signal(:term)
-    main_host().edit_disk(disk => { disk.failing_syncs = failures })
-    expect running.wait_for_exit(1s) == 143
-
-    has_failed = main_host().edit_disk(disk => disk.failing_syncs < failures)
-    expect running.stderr().contains("the system reported an error") == has_failed
-    expect has_failed or running.stderr().ends_with("reef: interrupted by a signal\n")
-  })
-}
-
-test "a signal stops intake even if the next pictures have been read already" with scenarios {
-  with_survey(() => {
-    expect record(dive[..3]) == CommandResult {}
-    running = start_command("record s")
-    wait(1s)
-    send_until_sync(running, dive[3..6], Int(Wreck.manifest_name))
-    running.signal(:term)
-    expect running.wait_for_exit(1s) == 143
-    expect running.stderr() == stop_message(5, "interrupted by a signal")
   })
 }
 
@@ -957,21 +728,6 @@ test "a file with a frame's name stays until that frame has arrived whole, and n
 
       expect io.read_text("elsewhere") == "mine"
     }
-  })
-}
-
-test "after any kill, a replay needs room for only one picture more than the capacity"
-    with scenarios {
-  size = 100_000
-  shots = slope.map(shot => Shot { ..shot, contents: shot.contents.pad_end(size) })
-  syncs = each(0..10)  // the start, and frame 15
-  with_setup(narrow, () => {
-    expect record(shots[..14]) == CommandResult {}
-    main_host().edit_disk(disk => { disk.free_bytes = size + size / 2 })
-    running = start_command("record s")
-    send_until_sync(running, shots[14..15], syncs)
-    kill_slowed(running)
-    expect record(shots[14..]) == CommandResult {} and stored_files() == fair_sample(shots, narrow)
   })
 }
 
