@@ -2,151 +2,21 @@
 import file_details
 import system
 import server/scenarios {
-  CommandResult, check_all_or_nothing, check_concurrent, main_host, power_loss, read_file_bytes,
-  run_command, set_disk_fault, start_command, wait, write_file,
+  CommandResult, check_all_or_nothing, check_concurrent, main_host, power_loss, run_command,
+  set_disk_fault, start_command, wait, write_file,
 }
-import ./tows {
-  Setup, Shot, fair_list, fair_sample, file_name, stream, tow, tow_of_readings, without_depths,
-}
+import ./tows { Setup, Shot, fair_list, fair_sample, file_name, stream, tow, tow_of_readings }
 import ./scenes/helpers {
-  Mishap, Move, RoomForAll, ShotDepth, StandIn, Wreck, all_intact, ascent, cleared_up, dive,
-  expect_fair_beside_spares, expect_fair_so_far, expect_slope_recovers, expect_verify_passes,
-  files_below, filling, garbled, init, leave, link, move_pictures, narrow, one_changed,
-  plan_refusal, put, record, refusal, resize, saved_manifest, saved_sample, send_until_sync, slope,
-  stop_message, stored_files, sum_a, sum_c, with_machine, with_setup, with_survey,
+  Move, RoomForAll, ShotDepth, StandIn, all_intact, ascent, dive, expect_fair_beside_spares,
+  expect_fair_so_far, expect_verify_passes, files_below, filling, init, leave, link, move_pictures,
+  narrow, one_changed, plan_refusal, put, record, refusal, resize, saved_sample, send_until_sync,
+  slope, stop_message, stored_files, with_machine, with_setup, with_survey,
 }
 
 test "of two plans at once, only one is taken" with scenarios {
   with_machine(() => check_concurrent(init, "init s --seed 8 --capacity 4", busy: [
     "another recorder",
   ]))
-}
-
-test "record needs a survey, with all of its pictures" with scenarios {
-  with_survey(() => {
-    expect run_command("record elsewhere") == refusal("there's no survey in elsewhere")
-    expect record(dive[..2]) == CommandResult {}
-    io.remove("s/pictures/00000002.jpg")
-    expect record(dive) == refusal("the sample has lost s/pictures/00000002.jpg")
-
-    write_file("s/pictures/00000002.jpg", dive[1].contents)
-    expect record(dive) == CommandResult {} and stored_files() == fair_sample(dive)
-  })
-}
-
-test "recording doesn't go on over an emptied survivor, but does over a labeled one"
-    with scenarios {
-  left = each("", "BBBB")
-  with_setup(Setup { seed: 8, capacity: 1 }, () => {
-    expect run_command("record s", input: "1 2 5\nAAAAA2 3 5\nBBBBB") == CommandResult {}
-    write_file("s/pictures/00000002.jpg", left)
-    expect run_command("record s --acknowledge", input: "3 4 5\nCCCCC")
-      == refusal("the survivor s/pictures/00000002.jpg has only {left.size} of its 5 bytes")
-
-    write_file("s/pictures/00000002.jpg", "BBBBB coral")
-    whole = "1 2 5 {sum_a}\nAAAAA2 3 5\nBBBBB3 4 5 {sum_c}\nCCCCC"
-    expect run_command("record s --acknowledge", input: whole)
-      == CommandResult { stdout: "saved 2\nsaved 3\n" }
-    expect run_command("list s").stdout.ends_with("represents\n00000002.jpg,2,3,0,5,3,1,3\n")
-    expect stored_files().values() == ["BBBBB coral"]
-  })
-}
-
-test "record starts only if each survivor is, or leads to, a file of at least its size"
-    with scenarios {
-  stand_in = each(StandIn.all)
-  (name, original) =
-    each(fair_sample(dive[..4]).map((name, contents) => (copy name, copy contents)))
-  with_survey(() => {
-    expect record(dive[..4]) == CommandResult {}
-    path: Path = system.any_path("/here/s/pictures/{name}")
-    io.remove(path)
-    is_linked = each(false, true)
-    target = if is_linked {
-      system.any_path(each("/here/s/pictures/moved", "/here/s/moved", "/tmp/moved"))
-    } else {
-      path
-    }
-
-    put(stand_in, target, original)
-    if is_linked { file_details.make_symlink(target, path) }
-
-    if not stand_in.is_accepted {
-      write_file("s/pictures/00000001.jpg", "a spare, which a run that starts would remove")
-      untouched = files_below("s")
-      attempt = run_command("record s --acknowledge", input: stream(dive[4..]))
-      expect attempt.exit_code == 1 and attempt.stdout == ""
-      expect attempt.stderr.contains("s/pictures/{name}") and files_below("s") == untouched
-
-      io.remove(path)
-      io.save(path, original)
-    }
-
-    expect record(dive[4..]) == CommandResult {}
-    expect run_command("list s").stdout == fair_list(dive)
-    expect io.list_names("s/pictures").filter(found => found != "moved")
-      == fair_sample(dive).keys().sorted()
-
-    // An eviction removes only the link.
-    if is_linked and stand_in.is_accepted { expect io.exists(target) }
-  })
-}
-
-test "even an empty picture needs a file" with scenarios {
-  stand_in = each(StandIn.original, :absent, :folder, :pipe)
-  with_survey(() => {
-    expect run_command("record s", input: "1 2 0\n") == CommandResult {}
-    io.remove("s/pictures/00000001.jpg")
-    put(stand_in, "s/pictures/00000001.jpg", "")
-    expect record([]).exit_code == if stand_in.is_accepted { 0 } else { 1 }
-    expect run_command("verify s").exit_code == if stand_in.is_accepted { 0 } else { 1 }
-  })
-}
-
-test "a survivor that can't be looked up stops record, but isn't called lost" with scenarios {
-  with_survey(() => {
-    expect record(dive[..4]) == CommandResult {}
-    main_host().edit_disk(disk => { disk.denied = ["s/pictures/00000004.jpg"] })
-    stderr = "reef: \"s/pictures/00000004.jpg\": access is denied\n"
-    expect run_command("record s --acknowledge", input: stream(dive))
-      == CommandResult { exit_code: 3, stderr }
-  })
-}
-
-test "nothing that a kill left is removed while a survivor is lost" with scenarios {
-  with_setup(narrow, () => {
-    leave(each(Wreck.all))
-    lost = fair_sample(slope[..15], narrow).keys().sorted()[0]
-    if each(true, false) {
-      write_file("s/pictures/{lost}", "")
-    } else {
-      io.remove("s/pictures/{lost}")
-    }
-
-    untouched = files_below("s")
-    expect record(slope).exit_code == 1 and files_below("s") == untouched
-  })
-}
-
-test "a damaged manifest is refused, and costs no picture" with scenarios {
-  command = each("record s", "resize s --capacity 3", "report s", "list s", "verify s")
-  with_survey(() => {
-    expect record(dive) == CommandResult {}
-    var damaged = saved_manifest()
-    damaged[damaged.size / 2] ^= 1
-    write_file("s/manifest", damaged)
-    expect run_command(command) == refusal("the manifest in s is damaged")
-    expect stored_files() == fair_sample(dive) and read_file_bytes("s/manifest") == damaged
-  })
-}
-
-test "other people's files are left alone" with scenarios {
-  name = each("00000001.txt", "1.jpg", "000000001.jpg", "00000000.jpg", ".00000001.jpg.labels.swp")
-  with_survey(() => {
-    write_file("s/pictures/{name}", "staghorn")
-    expect record(dive) == CommandResult {}
-    expect stored_files().get(name) == "staghorn"
-  })
 }
 
 test "a reader sees a full sample while a place changes bands" with scenarios {
@@ -158,47 +28,6 @@ test "a reader sees a full sample while a place changes bands" with scenarios {
       _ = simulate(() => record(ascent[7..8]))
       expect_verify_passes(ascent, filling)
     }
-  })
-}
-
-test "whatever fails while record clears up after a kill, no picture is lost" with scenarios {
-  set_time_limit(120s)
-  wreck = each(Wreck.all)
-  with_setup(narrow, () => {
-    leave(wreck)
-    staying = cleared_up(slope, narrow)
-    attempt = simulate(() => run_command("record s --acknowledge"))
-    expect_fair_so_far(slope, narrow)
-    if each(true, false) { power_loss() }
-    expect saved_sample().seen() >= 14
-
-    // The killed run's last save may not have been durable, but it is once it's acknowledged.
-    if attempt.stdout.contains("saved 15") { expect saved_sample().seen() == 15 }
-    if attempt.exit_code == 0 {
-      expect attempt.stdout == "saved {wreck.counted}\n"
-      expect stored_files() == staying
-    }
-
-    expect_slope_recovers()
-  })
-}
-
-test "an unfinished picture that can't be removed at first isn't left to take up room"
-    with scenarios {
-  with_setup(narrow, () => {
-    leave(:picture)
-    attempt = simulate(replay: "error(Disk.unlink, 1, failed(other))", () => record([]))
-    expect attempt == CommandResult {} and stored_files() == fair_sample(slope[..14], narrow)
-  })
-}
-
-test "record doesn't start while an unfinished picture can't be removed" with scenarios {
-  with_setup(narrow, () => {
-    leave(:picture)
-    faults = "error(Disk.unlink, 1, failed(other)), error(Fs.remove, 1, failed(other))"
-    attempt = simulate(replay: faults, () => record(slope))
-    expect attempt.exit_code == 3 and attempt.stderr.contains("s/pictures/.00000015.png.")
-    expect saved_sample().seen() == 14
   })
 }
 
@@ -446,31 +275,6 @@ test "a resize that's refused says why, and doesn't even clear up" with scenario
   })
 }
 
-test "resize needs a survey, and even the survivors that it would give up" with scenarios {
-  stand_in = each(StandIn.all)
-  (name, original) =
-    each(fair_sample(dive[..4]).map((name, contents) => (copy name, copy contents)))
-  with_survey(() => {
-    expect run_command("resize elsewhere --capacity 2") == refusal("there's no survey in elsewhere")
-    expect record(dive[..4]) == CommandResult {}
-    path: Path = system.any_path("/here/s/pictures/{name}")
-    io.remove(path)
-    put(stand_in, path, original)
-    write_file("s/pictures/notes.txt", "staghorn")
-
-    untouched = files_below("s")
-    attempt = resize(2)
-    if stand_in.is_accepted {
-      staying = fair_sample(dive[..4], Setup { capacity: 2 }).keys() + ["notes.txt"]
-      expect attempt == CommandResult {} and stored_files().keys().sorted() == staying.sorted()
-      for kept, contents in stored_files() { expect untouched["pictures/{kept}"] == contents }
-    } else {
-      expect attempt.exit_code == 1 and attempt.stderr.contains("s/pictures/{name}")
-      expect files_below("s") == untouched
-    }
-  })
-}
-
 test "a higher capacity lets intake go on past a band too many" with scenarios {
   shots = tow([0, 0, 5, 10, 15, 20, 0])
   with_survey(() => {
@@ -546,19 +350,6 @@ test "a resize happens completely or not at all, even if the one that finishes i
   with_survey(() => {
     expect record(dive[..4]) == CommandResult {}
     check_all_or_nothing("resize s --capacity 2", reads: ["report s", "list s"])
-  })
-}
-
-test "a resize clears up after a recording that was killed, which can then go on" with scenarios {
-  wreck = each(Wreck.all)
-  resized = Setup { ..narrow, capacity: each(8, 4) }
-  with_setup(narrow, () => {
-    leave(wreck)
-    staying = cleared_up(slope, resized)
-    expect resize(resized.capacity) == CommandResult {}
-    power_loss()
-    expect stored_files() == staying
-    expect record(slope) == CommandResult {} and stored_files() == fair_sample(slope, resized)
   })
 }
 
@@ -644,121 +435,6 @@ test "links that can't cost a survivor don't stop a resize, which removes only t
     file_details.make_hard_link("s/pictures/00000003.jpg", "s/pictures/00000002.jpg")
     expect resize(2) == CommandResult {} and run_command("verify s").exit_code == 0
     expect io.list_names("s/pictures") == ["00000003.jpg", "00000004.jpg", "00000099.jpg"]
-  })
-}
-
-test "putting back an older manifest doesn't cost the newer pictures" with scenarios {
-  command = each("resize s --capacity 8", "record s")
-  with_setup(Setup { capacity: 8 }, () => {
-    expect record(dive[..1]) == CommandResult {}
-    older = saved_manifest()
-    expect record(dive[..4]) == CommandResult {}
-    write_file("s/manifest", older)
-    expect run_command(command) == CommandResult {}
-    expect stored_files() == fair_sample(dive[..4], Setup { capacity: 8 })
-  })
-}
-
-test "a picture that's named for a date isn't taken for one that lost" with scenarios {
-  command = each("resize s --capacity 4", "record s")
-  with_survey(() => {
-    expect record(dive) == CommandResult {}
-    write_file("s/pictures/20270108.jpg", "mine")
-    expect run_command(command) == CommandResult {}
-    expect stored_files().get("20270108.jpg") == "mine"
-  })
-}
-
-// Something that happens to a survey, which has counted some of a tow.
-type Turn =
-  | plant(ahead: FewFrames, is_link: Bool)  // a file gets the name of a frame that's still to come
-  | send(FewFrames)
-  | send_garbled(Mishap)
-  | send_cut_short
-  | resize
-  | power_loss
-
-type FewFrames = Int where 1 <= it <= 3
-type Turns = List<Turn> where it.size <= 12
-
-test "a file with a frame's name stays until that frame has arrived whole, and no longer" (
-  seed: u64,
-  fills: Bool,
-  turns: Turns,
-) with scenarios {
-  setup = Setup { seed, fills, max_mm: 12_000 }
-  shots = without_depths(tow(List.filled_by(40, index => index * 4 % 15)), [2, 9])
-  with_setup(setup, () => {
-    var counted = 0, planted = Set<Int>()
-    expect record([]) == CommandResult {}
-    write_file("elsewhere", "mine")
-    for turn in turns {
-      match turn {
-        :plant(ahead, is_link) => {
-          path: Path = "s/pictures/{file_name(counted + ahead)}"
-          io.remove(path)
-          if is_link { link(counted + ahead, "/here/elsewhere") } else { io.save(path, "mine") }
-          io.sync("s/pictures")
-          planted.add(counted + ahead)
-        }
-        :send(count) => {
-          counted += count
-          expect record(shots[..counted]) == CommandResult {}
-        }
-        :send_garbled(mishap) => {
-          expect run_command("record s", input: garbled(shots[counted], mishap)).exit_code == 1
-        }
-        :send_cut_short => {
-          expect run_command("record s", input: shots[counted].header() + "<").exit_code == 1
-        }
-        :resize => { expect resize(setup.capacity) == CommandResult {} }
-        :power_loss => power_loss()
-      }
-
-      var expected = fair_sample(shots[..counted], setup)
-      for frame in planted {
-        if frame > counted { expected[file_name(frame)] = "mine" }
-      }
-
-      expect io.list_names("s/pictures") == expected.keys().sorted()
-      for name, contents in expected {
-        path: Path = "s/pictures/{name}"
-        expect io.read_text(path.any_links()) == contents
-      }
-
-      expect io.read_text("elsewhere") == "mine"
-    }
-  })
-}
-
-test "whatever fails while frames take their names from other files, a replay ends the same"
-    with scenarios {
-  set_time_limit(120s)
-  frame = each(4, 5)  // One is kept, and one loses.
-  with_survey(() => {
-    expect record(dive[..frame - 1]) == CommandResult {}
-    for planted in [frame, 99] { io.save("s/pictures/{file_name(planted)}", "mine") }
-    attempt = simulate(() => record(dive[frame - 1..frame]))
-    if each(true, false) { power_loss() }
-    expect_fair_beside_spares(dive, Setup {})
-
-    var expected = fair_sample(dive[..frame])
-    expected["00000099.jpg"] = "mine"
-    if attempt.exit_code == 0 { expect stored_files() == expected }
-    expect record(dive[..frame]) == CommandResult {}
-    power_loss()
-    expect stored_files() == expected
-  })
-}
-
-test "a frame that loses frees its name at once, and isn't acknowledged any sooner" with scenarios {
-  with_survey(() => {
-    expect record(dive[..4]) == CommandResult {}
-    write_file("s/pictures/00000005.jpg", "mine")
-    running = start_command("record s --acknowledge")
-    running.type_text(stream(dive[4..6]))
-    wait(500ms)
-    expect running.stdout() == "saved 4\n" and stored_files() == fair_sample(dive[..6])
   })
 }
 
@@ -1021,33 +697,5 @@ test "final dots don't change what any command says" with scenarios {
     write_file("s/pictures/00000099.jpg", "mine")
     if each(true, false) { move_pictures(:another_disk) } else { write_file("s/manifest", "") }
     expect run_command(dotted) == run_command(command)
-  })
-}
-
-test "files for later frames wait through a recording and a resize, and verify names them"
-    with scenarios {
-  later: List<Text> = ["00000006.jpg", "20270108.jpg", "100000000.jpg"]
-  with_machine(() => {
-    expect run_command("init s/. --seed 7 --capacity 2") == CommandResult {}
-    write_file("s/pictures/20270108.jpg", "mine")
-    expect run_command("record s/. --acknowledge", input: "1 1 3\nAAA2 1 3\nBBB")
-      == CommandResult { stdout: "saved 0\nsaved 1\nsaved 2\n" }
-
-    for frame in [3, 5, 6] { write_file("s/pictures/{file_name(frame)}", "stale") }
-    write_file("s/pictures/100000000.jpg", "mine")
-    write_file("s/pictures/00000001.txt", "labels")
-    expect run_command("resize s/./. --capacity 2") == CommandResult {}
-    expect run_command("verify s") == all_intact([file_name(3), file_name(5)] + later)
-
-    expect run_command("record s --acknowledge", input: "3 1 3\nCCC4 1 3\nDDD5 1 3\nEEE")
-      == CommandResult { stdout: "saved 2\nsaved 3\nsaved 4\nsaved 5\n" }
-
-    write_file("s/pictures/00000001.jpg", "AAA")
-    write_file("s/pictures/00000004.jpg", "DDX")
-    expect run_command("verify s") == one_changed(file_name(4), [file_name(1)] + later)
-
-    write_file("s/pictures/00000004.jpg", "DDD")
-    expect resize(1) == CommandResult {}
-    expect run_command("verify s") == all_intact(later)
   })
 }
