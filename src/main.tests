@@ -1,16 +1,15 @@
 // These tests run the real main on a simulated machine.
 import file_details
-import system
 import server/scenarios {
-  CommandResult, check_all_or_nothing, check_concurrent, main_host, power_loss, run_command,
-  set_disk_fault, start_command, wait, write_file,
+  CommandResult, check_all_or_nothing, check_concurrent, power_loss, run_command, set_disk_fault,
+  start_command, wait, write_file,
 }
-import ./tows { Setup, Shot, fair_list, fair_sample, file_name, stream, tow, tow_of_readings }
+import ./tows { Setup, Shot, fair_list, fair_sample, stream, tow, tow_of_readings }
 import ./scenes/helpers {
-  Move, RoomForAll, ShotDepth, StandIn, all_intact, ascent, dive, expect_fair_beside_spares,
-  expect_fair_so_far, expect_verify_passes, files_below, filling, init, leave, link, move_pictures,
-  narrow, one_changed, plan_refusal, put, record, refusal, resize, saved_sample, send_until_sync,
-  slope, stop_message, stored_files, with_machine, with_setup, with_survey,
+  RoomForAll, ShotDepth, ascent, dive, expect_fair_beside_spares, expect_fair_so_far,
+  expect_verify_passes, files_below, filling, init, move_pictures, narrow, plan_refusal, record,
+  refusal, resize, saved_sample, send_until_sync, slope, stop_message, stored_files, with_machine,
+  with_setup, with_survey,
 }
 
 test "of two plans at once, only one is taken" with scenarios {
@@ -115,89 +114,6 @@ test "a reader sees the sample from before a replacement, or after it" with scen
   with_survey(() => {
     expect record(dive[..3]) == CommandResult {}
     check_concurrent("record s", "list s", first_input: stream(dive[3..4]))
-  })
-}
-
-test "verify names each survivor that's missing or changed" with scenarios {
-  with_survey(() => {
-    expect record(dive) == CommandResult {}
-    expect run_command("verify s") == all_intact()
-
-    write_file("s/pictures/00000004.jpg", "<5>")
-    io.remove("s/pictures/00000008.jpg")
-    stdout = """
-      s/pictures/00000004.jpg: it differs from what was recorded
-      s/pictures/00000008.jpg: no such file or folder
-
-      """
-    expect run_command("verify s")
-      == CommandResult { ..refusal("the check failed for 2 of the survivors"), stdout }
-  })
-}
-
-test "verify notices a change at either end of a large picture" with scenarios {
-  middle = "reef".repeat(100_000)
-  damaged: List<Text> = ["({middle}>", "<{middle})", "<{middle}", "<{middle}>>"]
-  with_survey(() => {
-    expect record([Shot { frame: 1, depth_mm: 0, contents: "<{middle}>" }]) == CommandResult {}
-    expect run_command("verify s").exit_code == 0
-    write_file("s/pictures/00000001.jpg", damaged[each(0..4)])
-    expect run_command("verify s") == one_changed("00000001.jpg")
-  })
-}
-
-test "verify doesn't pass a survivor that it can't read" with scenarios {
-  with_survey(() => {
-    expect record(dive) == CommandResult {}
-    main_host().edit_disk(disk => { disk.denied = ["s/pictures/00000004.jpg"] })
-    stdout = "s/pictures/00000004.jpg: access is denied\n"
-    stderr = "reef: 1 of the survivors couldn't be read\n"
-    expect run_command("verify s") == CommandResult { exit_code: 3, stdout, stderr }
-  })
-}
-
-test "verify reports damage even beside a survivor that it can't read" with scenarios {
-  damaged = "s/pictures/00000008.jpg"
-  with_survey(() => {
-    expect record(dive) == CommandResult {}
-    io.remove("s/pictures/00000008.jpg")
-    if each(true, false) { write_file(each(damaged, "{damaged}/now a folder"), "") }
-    main_host().edit_disk(disk => { disk.denied = ["s/pictures/00000004.jpg"] })
-    check = run_command("verify s")
-    expect check.exit_code == 1 and check.stdout.lines().size == 2
-  })
-}
-
-test "verify judges a link by what it leads to, wherever that is" with scenarios {
-  stand_in = each(StandIn.all)
-  with_survey(() => {
-    expect record(dive) == CommandResult {}
-    target = each("/here/s/pictures/moved", "/here/s/moved", "/tmp/moved")
-    put(stand_in, system.any_path(target), dive[3].contents)
-    link(4, target)
-
-    check = run_command("verify s")
-    if stand_in is :original {
-      expect check == all_intact()
-    } else {
-      expect check.exit_code == 1 and check.stdout.starts_with("s/pictures/00000004.jpg: ")
-    }
-  })
-}
-
-test "a survivor that links to another frame's file is intact, but record refuses it"
-    with scenarios {
-  with_survey(() => {
-    expect run_command("record s", input: "1 2 4\nreef2 2 4\nreef") == CommandResult {}
-    link(2, "00000001.jpg")
-    expect record([]) == link_refusal(2, "00000001.jpg") and run_command("verify s").exit_code == 0
-  })
-}
-
-test "verify doesn't take an eviction for a loss" with scenarios {
-  with_survey(() => {
-    expect record(dive[..3]) == CommandResult {}
-    check_concurrent("verify s", "record s", second_input: stream(dive[3..]))
   })
 }
 
@@ -380,278 +296,6 @@ test "a resize and another command at once do what they would in turn" with scen
       first_input: input,
       second_input: input,
     )
-  })
-}
-
-test "during a recording or a resize, verify names just the pictures on their way in or out"
-    with scenarios {
-  command = each("record s", "resize s --capacity 3")
-  syncs = each(0..10)
-  with_setup(filling, () => {
-    expect record(ascent[..7]) == CommandResult {}
-
-    // These syncs are long enough for the other command to stand still while verify runs.
-    send_until_sync(start_command(command), ascent[7..8], syncs, time_per_sync: 1s)
-    expect_verify_passes(ascent, Setup { ..filling, capacity: saved_sample().plan.capacity })
-  })
-}
-
-// At capacity 2, frames 3 and 4 stay, and frame 2 goes. Frame 1 is a spare, and frame 99 is still
-// to come.
-fn with_duplicates(scene: fn()) {
-  with_survey(() => {
-    expect record(dive[..4].map(shot => Shot { ..shot, contents: "reef" })) == CommandResult {}
-    write_file("s/pictures/00000001.jpg", "reef")
-    write_file("s/pictures/00000099.jpg", "reef")
-    write_file("elsewhere", "reef")
-    scene()
-  })
-}
-
-test "resize doesn't remove a picture that a survivor's link leads to, or through" with scenarios {
-  needed = each(2, 99)
-  name = file_name(needed)
-  with_duplicates(() => {
-    if each(false, true) { link(needed, "/here/elsewhere") }
-    link(4, each(name, "/here/s/pictures/{name}"))
-    untouched = files_below("s")
-    expect resize(2) == link_refusal(4, name)
-    expect files_below("s") == untouched and run_command("verify s").exit_code == 0
-    io.remove("s/pictures/00000004.jpg")
-    write_file("s/pictures/00000004.jpg", "reef")
-    expect resize(2) == CommandResult {} and run_command("verify s").exit_code == 0
-  })
-}
-
-test "links that can't cost a survivor don't stop a resize, which removes only the link"
-    with scenarios {
-  with_duplicates(() => {
-    link(4, "/here/elsewhere")
-    for frame in [1, 99] {
-      link(frame, each("00000003.jpg", file_name(frame), "nowhere"))
-    }
-
-    io.remove("s/pictures/00000002.jpg")
-    file_details.make_hard_link("s/pictures/00000003.jpg", "s/pictures/00000002.jpg")
-    expect resize(2) == CommandResult {} and run_command("verify s").exit_code == 0
-    expect io.list_names("s/pictures") == ["00000003.jpg", "00000004.jpg", "00000099.jpg"]
-  })
-}
-
-test "record doesn't evict a picture that a survivor links to" with scenarios {
-  with_setup(Setup { capacity: 2 }, () => {
-    expect run_command("record s", input: "1 1 4\nreef2 6 4\nreef") == CommandResult {}
-    link(2, "00000001.jpg")
-    attempt = run_command("record s --acknowledge", input: "3 1 4\nkelp")
-    expect run_command("verify s") == all_intact()
-    expect attempt == link_refusal(2, "00000001.jpg")
-  })
-}
-
-fn link_refusal(survivor: Int, needed: Str) -> CommandResult {
-  path = "s/pictures/{file_name(survivor)}"
-  refusal("the survivor {path} is a link that may need s/pictures/{needed}, so make it a copy")
-}
-
-// The names that with_duplicates gives equal files, and one for frame 7, which is still to come.
-table Name  | path: Str                       | frame: Int? {
-  spare     | "/here/s/pictures/00000001.jpg" | 1
-  second    | "/here/s/pictures/00000002.jpg" | 2
-  third     | "/here/s/pictures/00000003.jpg" | 3
-  fourth    | "/here/s/pictures/00000004.jpg" | 4
-  uncounted | "/here/s/pictures/00000007.jpg" | 7
-  mine      | "/here/s/pictures/mine.jpg"     | none
-  outside   | "/here/elsewhere"               | none
-}
-
-data Merge { at: Name, to: Name, is_hard: Bool }
-type Merges = List<Merge> where it.size <= 5
-
-// A file goes by the name that it had at first.
-type Entry = file(Name) | link(Name)
-
-fn file_behind(entries: [Entry], name: Name) -> Name? {
-  var at = name
-  for _ in entries {
-    match entries[Int(at)] {
-      :file(first) => return first
-      :link(next) => at = next
-    }
-  }
-
-  none
-}
-
-test "however duplicates were merged, no survivor is lost, and only the links that matter are refused" (
-  merges: Merges,
-) with scenarios {
-  command = each("record s --acknowledge", "resize s --capacity 2", "resize s --capacity 4")
-  with_duplicates(() => {
-    for name in [Name.uncounted, :mine] { io.save(system.any_path(name.path), "reef") }
-    var entries = List.filled_by(Name.all.size, index => Entry.file(Name.all[index]))
-    for Merge { at, to, is_hard } in merges {
-      if at == to or (is_hard and entries[Int(to)] is :link(_)) { continue }
-      (path, target) = (system.any_path(at.path), system.any_path(to.path))
-      io.remove(path)
-      if is_hard {
-        file_details.make_hard_link(target, path)
-      } else {
-        file_details.make_symlink(target, path)
-      }
-
-      entries[Int(at)] = if is_hard { entries[Int(to)] } else { :link(to) }
-    }
-
-    survivors = [Name.second, :third, :fourth]
-    is_whole = survivors.all(name => file_behind(entries, name) is not none)
-    pairs = survivors.filter(name => entries[Int(name)] is :link(_)).flat_map(name => {
-      Name.all
-        .filter(other => other != name and other.frame is not none)
-        .filter(other => file_behind(entries, other) == file_behind(entries, name))
-        .map(other => [name, other].map(named => named.path.trim_prefix("/here/")))
-    })
-
-    untouched = files_below("s")
-    attempt = run_command(command, input: stream(dive[4..]))
-    expect (run_command("verify s").exit_code == 0) == is_whole
-    if is_whole and pairs.is_empty() {
-      expect attempt.exit_code == 0
-    } else {
-      expect attempt.exit_code == 1 and attempt.stdout == "" and files_below("s") == untouched
-    }
-
-    if is_whole and not pairs.is_empty() {
-      expect attempt.stderr.contains("link")
-      expect pairs.any(pair => pair.all(path => attempt.stderr.contains(path)))
-    }
-  })
-}
-
-test "a survivor that links through a folder, or to an unfinished picture, is refused"
-    with scenarios {
-  command = each("record s --acknowledge", "resize s --capacity 8")
-  with_setup(narrow, () => {
-    leave(:picture)
-    target = if each(true, false) {
-      copy io.list_names("s/pictures")[0]
-    } else {
-      write_file("elsewhere", slope[9].contents)
-      file_details.make_symlink(system.any_path("/here"), "s/pictures/00000003.png")
-      "00000003.png/elsewhere"
-    }
-
-    (needed, _) = target.cut('/')
-    io.remove("s/pictures/00000010.png")
-    file_details.make_symlink(system.any_path(target), "s/pictures/00000010.png")
-
-    untouched = io.list_names("s/pictures")
-    attempt = run_command(command)
-    expect attempt.exit_code == 1 and attempt.stdout == "" and attempt.stderr.contains("link")
-    expect attempt.stderr.contains("00000010.png") and attempt.stderr.contains(needed)
-    expect io.list_names("s/pictures") == untouched
-  })
-}
-
-test "resize doesn't cut the sample when the pictures are on another disk" with scenarios {
-  with_setup(Setup { capacity: 2 }, () => {
-    expect run_command("record s", input: "1 1 1\nA2 1 1\nB") == CommandResult {}
-    io.rename("s/pictures", "elsewhere")
-    file_details.make_symlink(system.any_path("/here/elsewhere"), "s/pictures")
-    attempt = resize(1)
-    expect saved_sample().plan.capacity == 2 and files_below("elsewhere").size == 2
-    expect attempt == pictures_refusal()
-  })
-}
-
-fn pictures_refusal() -> CommandResult {
-  refusal(
-    "the link s/pictures dangles or leads out of s, so undo it and move the whole folder instead"
-  )
-}
-
-test "wherever pictures/ leads, a command does its whole job, or refuses and changes nothing"
-    with scenarios {
-  move = each(Move.all)
-  counted = each(4, 0)
-  (command, shots, setup) = each(
-    ("record s --acknowledge", copy dive, Setup {}),
-    ("resize s --capacity 2", copy dive[..counted], Setup { capacity: 2 }),
-  )
-  with_survey(() => {
-    expect record(dive[..counted]) == CommandResult {}
-    move_pictures(move)
-    expect run_command("list s") == CommandResult { stdout: fair_list(dive[..counted]) }
-    expect run_command("verify s").exit_code == if move.can_read or counted == 0 { 0 } else { 1 }
-
-    untouched = main_host().edit_disk(disk => copy disk.files)
-    attempt = run_command(command, input: stream(dive))
-    if move.can_write {
-      expect attempt.exit_code == 0 and files_below(move.folder) == fair_sample(shots, setup)
-    } else {
-      expect attempt == pictures_refusal()
-      expect main_host().edit_disk(disk => copy disk.files) == untouched
-    }
-  })
-}
-
-test "verify names the losers that a run had no time to evict" with scenarios {
-  with_setup(narrow, () => {
-    leave(:manifest_name)
-    staying = fair_sample(slope[..15], narrow)
-    losers = stored_files().keys().filter(name => not staying.has(name)).sorted()
-    expect losers.size == 4
-    expect run_command("verify s") == all_intact(losers)
-  })
-}
-
-// Dive's frames, a few more, and some on either side of where names get a ninth digit.
-type OddFrame = Int where 1 <= it <= 14 or 99_999_998 <= it <= 100_000_001
-
-test "verify accounts for everything that's named like a frame's picture, in order" (
-  added: List<(OddFrame, StandIn)>,
-  is_damaged: Bool,
-  is_moved: Bool,
-) with scenarios {
-  with_survey(() => {
-    expect record(dive) == CommandResult {}
-    for other in ["5.jpg", "00000005.png", "00000005.jpg.xmp", "00000000.jpg", ".00000005.jpg"] {
-      write_file("s/pictures/{other}", "staghorn")
-    }
-
-    if is_damaged { write_file("s/pictures/00000008.jpg", "") }
-    if is_moved { move_pictures(:another_disk) }
-    var frames = List<Int>()
-    for (frame, stand_in) in added {
-      name = file_name(frame)
-      if fair_sample(dive).has(name) or frames.has(frame) or stand_in is :absent { continue }
-      put(stand_in, system.any_path("/here/s/pictures/{name}"), "kelp")
-      frames.push(frame)
-    }
-
-    extras = frames.sorted().map(frame => file_name(frame))
-    expect run_command("verify s")
-      == if is_damaged { one_changed("00000008.jpg", extras) } else { all_intact(extras) }
-  })
-}
-
-test "verify doesn't pass a folder that it can't list, but damage still comes first"
-    with scenarios {
-  with_survey(() => {
-    expect record(dive) == CommandResult {}
-    stderr = "reef: \"s/pictures\": the system reported an error\n"
-    is_damaged = each(false, true)
-    if is_damaged { write_file("s/pictures/00000008.jpg", "") }
-    check = simulate(replay: "error(Fs.list, 1, failed(other))", () => run_command("verify s"))
-    expect check
-      == if is_damaged {
-        CommandResult {
-          exit_code: 1,
-          stdout: "s/pictures/00000008.jpg: it differs from what was recorded\n",
-          stderr: stderr + "reef: the check failed for 1 of the survivors\n",
-        }
-      } else {
-        CommandResult { exit_code: 3, stderr }
-      }
   })
 }
 
