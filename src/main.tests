@@ -4,7 +4,7 @@ import file_details
 import server/scenarios { CommandResult, run_command, write_file }
 import ./tows { Setup, fair_sample, stream }
 import ./scenes/helpers {
-  dive, files_below, init, move_pictures, record, stored_files, with_machine, with_survey,
+  dive, files_below, init, move_pictures, record, refusal, stored_files, with_machine, with_survey,
 }
 
 test "whatever fails, no command blames a good stream or a sound survey" with scenarios {
@@ -58,5 +58,13 @@ test "final dots don't change what any command says" with scenarios {
     write_file("s/pictures/00000099.jpg", "mine")
     if each(true, false) { move_pictures(:another_disk) } else { write_file("s/manifest", "") }
     expect run_command(dotted) == run_command(command)
+  })
+}
+
+test "the root is no survey, and with a final dot it isn't even a valid path" with scenarios {
+  with_machine(() => {
+    expect run_command("report /") == refusal("there's no survey in /")
+    dotted = run_command("report /.")
+    expect dotted.exit_code == 3 and dotted.stderr.contains("an invalid path")
   })
 }
