@@ -16,27 +16,27 @@ pub data Audit {
   listing_error: io.Error?,  // why the extras couldn't be looked for
 }
 
-pub fn audit(top: Path) -> Audit {
-  sample = manifest.load(top)
+pub fn audit(folder: Path) -> Audit {
+  sample = manifest.load(folder)
   findings = sample.survivors().filter_map(picture => {
-    inspect(surveys.picture_path(top, sample.plan, picture.frame), picture)
+    inspect(surveys.picture_path(folder, sample.plan, picture.frame), picture)
   })
 
   var listing_error: io.Error? = none
-  stored = surveys.stored_frames(top, sample.plan) catch e {
+  stored = surveys.stored_frames(folder, sample.plan) catch e {
     // What isn't a folder, or is a link that loops, holds no files.
     if e.reason is not :not_folder | :invalid { listing_error = e }
     Set<Frame>()
   }
 
   // A recorder may have evicted some pictures meanwhile, and kept others.
-  still_kept = manifest.load(top).kept_frames()
+  still_kept = manifest.load(folder).kept_frames()
   extras = stored.difference(sample.kept_frames()).difference(still_kept).keys().sorted()
   Audit {
     findings: findings
       .filter(finding => still_kept.has(finding.frame))
       .sorted_by(finding => finding.frame),
-    extras: extras.map(frame => surveys.picture_path(top, sample.plan, frame)),
+    extras: extras.map(frame => surveys.picture_path(folder, sample.plan, frame)),
     listing_error,
   }
 }

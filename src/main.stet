@@ -28,10 +28,10 @@ data InitOptions {
   max_depth: Depth?,                // set aside the pictures that are this deep or deeper
   fill: Bool,                       // give the places that sparse bands leave to the others
 }
-  where if min_depth is some(top) and max_depth is some(bottom) { top < bottom },
+  where if min_depth is some(minimum) and max_depth is some(maximum) { minimum < maximum },
     "--min-depth must be less than --max-depth",
-    if min_depth is some(top) and max_depth is some(bottom) {
-      plans.bands_reached(top, bottom, band_width) <= capacity
+    if min_depth is some(minimum) and max_depth is some(maximum) {
+      plans.bands_reached(minimum, maximum, band_width) <= capacity
     }, "those depths reach into more bands than the capacity has places"
 
 // The limit isn't on Extension, since a manifest that has a longer one still has to load.
@@ -85,31 +85,31 @@ fn InitOptions.plan(self) -> Plan {
 }
 
 // Drops any final `/.`, which a Path would take for a marker once a name or a slash is added to it.
-fn top_of(folder: cli.File) -> Path {
+fn without_final_dots(folder: cli.File) -> Path {
   var names = folder.setting().split_settings("/")
   while names.size > 1 and names[names.size - 1] == "." { _ = names.pop() }
 
-  var top = names[0]
-  for name in names[1..] { top = "{top}/{name}" }
-  if top.is_empty() { "{top}/" } else { "{top}" }  // Nothing is left of `/.` but its slash.
+  var path = names[0]
+  for name in names[1..] { path = "{path}/{name}" }
+  if path.is_empty() { "{path}/" } else { "{path}" }  // Nothing is left of `/.` but its slash.
 }
 
 fn run(command: Command) {
   match command {
-    :init(folder, options) => surveys.create(top_of(folder), options.plan())
-    :record(folder, options) => record_until_signal(top_of(folder), options)
-    :resize(folder, options) => surveys.resize(top_of(folder), options.capacity)
-    :report(folder) => print(reports.summary(manifest.load(top_of(folder))))
-    :list(folder) => print(reports.survivors_csv(manifest.load(top_of(folder))))
-    :verify(folder) => verify(top_of(folder))
+    :init(folder, options) => surveys.create(without_final_dots(folder), options.plan())
+    :record(folder, options) => record_until_signal(without_final_dots(folder), options)
+    :resize(folder, options) => surveys.resize(without_final_dots(folder), options.capacity)
+    :report(folder) => print(reports.summary(manifest.load(without_final_dots(folder))))
+    :list(folder) => print(reports.survivors_csv(manifest.load(without_final_dots(folder))))
+    :verify(folder) => verify(without_final_dots(folder))
   }
 }
 
 // A signal cancels the recording, which then saves its counts. Shells and service managers expect
 // the program to end by that signal.
-fn record_until_signal(top: Path, options: RecordOptions) {
+fn record_until_signal(folder: Path, options: RecordOptions) {
   (_, received) = sockets.until_signal([:int, :term, :hup], shutdown_grace, () => {
-    recorder.record(top, options.acknowledge) catch io.Error { reason: :canceled, .. } {
+    recorder.record(folder, options.acknowledge) catch io.Error { reason: :canceled, .. } {
       fail recorder.Interrupted {}
     }
   })
@@ -123,8 +123,8 @@ Unreadable is Shown {
   fn text(self) -> LogLine { "{@count} of the survivors couldn't be read" }
 }
 
-fn verify(top: Path) {
-  audits.Audit { findings, extras, listing_error } = audits.audit(top)
+fn verify(folder: Path) {
+  audits.Audit { findings, extras, listing_error } = audits.audit(folder)
   for finding in findings { print("{finding.problem}\n") }
   for extra in extras { print("{extra.display()}: not in the sample\n") }
   if listing_error is some(cause) {

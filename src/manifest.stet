@@ -9,29 +9,32 @@ import ./samples { Sample }
 
 const checksum_size = 4
 
-pub fn exists_in(top: Path) -> Bool { io.exists(path_in(top)) }
+pub fn exists_in(folder: Path) -> Bool { io.exists(path_in(folder)) }
 
-pub fn check_exists(top: Path) {
-  if not exists_in(top) { fail error.other("there's no survey in {top.display()}") }
+pub fn check_exists(folder: Path) {
+  if not exists_in(folder) { fail error.other("there's no survey in {folder.display()}") }
 }
 
-pub fn load(top: Path) -> Sample {
+pub fn load(folder: Path) -> Sample {
   claim if succeeds {
-    any io.read(path, _) returned contents { path == path_in(top) and decode(contents) == result }
+    any io.read(path, _) returned contents {
+      path == path_in(folder) and decode(contents) == result
+    }
   }
 
-  check_exists(top)
-  decode(io.read(path_in(top))) else fail error.other("the manifest in {top.display()} is damaged")
+  check_exists(folder)
+  decode(io.read(path_in(folder)))
+    else fail error.other("the manifest in {folder.display()} is damaged")
 }
 
-pub fn save(top: Path, sample: Sample) {
+pub fn save(folder: Path, sample: Sample) {
   claim if succeeds { io.save(durable: true) returned _ }
-  claim before io.save(path, contents, _) { path == path_in(top) and contents == encode(sample) }
+  claim before io.save(path, contents, _) { path == path_in(folder) and contents == encode(sample) }
 
-  io.save(path_in(top), encode(sample))
+  io.save(path_in(folder), encode(sample))
 }
 
-fn path_in(top: Path) -> Path { "{top}/manifest" }
+fn path_in(folder: Path) -> Path { "{folder}/manifest" }
 
 fn encode(sample: Sample) -> List<u8> {
   var contents = bytes.encode(sample)

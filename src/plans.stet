@@ -41,8 +41,8 @@ pub type Destination = band(Int) | aside(Reason)
 pub fn Plan.destination_of(self, reading: Depth?) -> Destination {
   claim (result == :aside(:no_depth)) == (reading is none)
   claim if reading is some(depth) {
-    is_shallow = @min_depth is some(top) and depth < top
-    is_deep = @max_depth is some(bottom) and bottom <= depth
+    is_shallow = @min_depth is some(minimum) and depth < minimum
+    is_deep = @max_depth is some(maximum) and maximum <= depth
     (result == :band(@band_of(depth))) == not (is_shallow or is_deep)
       and (if result == :aside(:too_shallow) { is_shallow })
       and (if result == :aside(:too_deep) { is_deep })

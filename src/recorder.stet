@@ -27,7 +27,7 @@ pub Interrupted is Shown {
 }
 
 // Records until the input ends, something fails or the task is canceled.
-pub fn record(top: Path, acknowledges: Bool) {
+pub fn record(folder: Path, acknowledges: Bool) {
   // A write that fails ends the intake, and the run fails too.
   claim before Survey.take_in(_, _, _) { no_write_has_failed() }
   claim if succeeds { no_write_has_failed() }
@@ -38,7 +38,7 @@ pub fn record(top: Path, acknowledges: Bool) {
 
   claim never uses io.write_stdout except [Recorder.acknowledge]
 
-  survey = Survey.open(top)
+  survey = Survey.open(folder)
   replay = Replay.of(survey.sample)
   var recorder = Recorder { survey, feed: Feed(io.stdin()), replay, acknowledges }
   recorder.take_all() catch cause {

@@ -228,8 +228,8 @@ spec fn are_cut_from(by_index: Map<Int, Band>, before: Map<Int, Band>) -> Bool {
 // Whether every band would have a place, and none that has dropped a picture would gain one.
 spec fn Sample.can_have(self, capacity: Capacity) -> Bool {
   @bands.size <= capacity
-    and (if @plan.min_depth is some(top) and @plan.max_depth is some(bottom) {
-      plans.bands_reached(top, bottom, @plan.band_width) <= capacity
+    and (if @plan.min_depth is some(minimum) and @plan.max_depth is some(maximum) {
+      plans.bands_reached(minimum, maximum, @plan.band_width) <= capacity
     })
     and every _, band in @bands {
       band.kept.size == band.seen
@@ -245,8 +245,8 @@ fn Sample.objection_to(self, capacity: Capacity) -> WrongCapacity? {
   claim (result is none) == @can_have(capacity)
 
   if capacity < @bands.size { return :fewer_than_bands(@bands.size) }
-  if @plan.min_depth is some(top) and @plan.max_depth is some(bottom) {
-    reached = plans.bands_reached(top, bottom, @plan.band_width)
+  if @plan.min_depth is some(minimum) and @plan.max_depth is some(maximum) {
+    reached = plans.bands_reached(minimum, maximum, @plan.band_width)
     if capacity < reached { return :fewer_than_reached(reached) }
   }
 
@@ -494,19 +494,19 @@ pub proof fn survivors_belong(sample: Sample, stream: [Picture]) {
 pub proof fn limits_leave_room(
   sample: Sample,
   stream: [Picture],
-  top: Depth,
-  bottom: Depth,
+  minimum: Depth,
+  maximum: Depth,
   depth: Depth,
 ) {
   spec plan = sample.plan
 
-  require sample.is_sample_of(stream), plan.min_depth == top, plan.max_depth == bottom
-  require top < bottom, plans.bands_reached(top, bottom, plan.band_width) <= plan.capacity
+  require sample.is_sample_of(stream), plan.min_depth == minimum, plan.max_depth == maximum
+  require minimum < maximum, plans.bands_reached(minimum, maximum, plan.band_width) <= plan.capacity
 
   claim if plan.destination_of(depth) is :band(index) { has_room_for(sample.bands, plan, index) }
 
-  spec first = plan.band_of(top)
-  spec end = first + plans.bands_reached(top, bottom, plan.band_width)
+  spec first = plan.band_of(minimum)
+  spec end = first + plans.bands_reached(minimum, maximum, plan.band_width)
   survivors_belong(sample, stream)
   prove every index, band in sample.bands { first <= index < end } by {
     prove plan.destination_of(band.kept[0].depth) == :band(index)

@@ -17,7 +17,7 @@ import ./samples { Sample }
 
 // A survey that's open for recording or resizing.
 pub type Survey {
-  top: Path,
+  folder: Path,
   lock: io.Lock,
   locked: io.Stat,  // the folder that the lock is on
   pub readonly sample: Sample,
@@ -31,7 +31,7 @@ pub type Survey {
 
   claim @saved <= @sample.seen()
 
-  claim every method { @top == old @top }
+  claim every method { @folder == old @folder }
   claim every method except [take_in] { identical(@sample, old @sample) }
   claim every method { @saved == old @saved or has_saved(@saved) }
 
@@ -41,131 +41,134 @@ spec fn has_saved(count: Int) -> Bool {
 }
 
 // Starts a survey. If it already exists with this plan, it's kept, so a boot script can call this.
-pub fn create(top: Path, plan: Plan) {
+pub fn create(folder: Path, plan: Plan) {
   // It saves an empty sample only where there was no manifest, and otherwise the one that it read.
-  claim before manifest.save(folder, sample) {
-    folder == top
+  claim before manifest.save(saved_in, sample) {
+    saved_in == folder
       and sample.plan == plan
-      and ((manifest.exists_in(top) returned false and sample.is_sample_of([]))
-        or (last manifest.load(top) returned loaded and identical(sample, loaded)))
+      and ((manifest.exists_in(folder) returned false and sample.is_sample_of([]))
+        or (last manifest.load(folder) returned loaded and identical(sample, loaded)))
   }
 
-  claim before manifest.exists_in(_) { lock_folder(top) returned _ }
+  claim before manifest.exists_in(_) { lock_folder(folder) returned _ }
 
-  io.make_folders(top)
-  _lock = lock_folder(top)
-  if manifest.exists_in(top) {
-    sample = manifest.load(top)
+  io.make_folders(folder)
+  _lock = lock_folder(folder)
+  if manifest.exists_in(folder) {
+    sample = manifest.load(folder)
     if sample.plan != plan {
-      fail error.other("the folder {top.display()} has a survey with another plan")
+      fail error.other("the folder {folder.display()} has a survey with another plan")
     }
 
     // The run that saved it may have been killed before it was durable.
-    return manifest.save(top, sample)
+    return manifest.save(folder, sample)
   }
 
   // Pictures that the manifest doesn't name get removed, so somebody else's folder won't do.
-  if not io.list_names(top).all(name => file_trees.is_unfinished(name)) {
-    fail error.other("the folder {top.display()} isn't empty")
+  if not io.list_names(folder).all(name => file_trees.is_unfinished(name)) {
+    fail error.other("the folder {folder.display()} isn't empty")
   }
 
-  manifest.save(top, Sample(plan))
+  manifest.save(folder, Sample(plan))
 }
 
 // Locks the survey, and finishes whatever a crash left undone.
-pub fn Survey.open(top: Path) -> Survey {
+pub fn Survey.open(folder: Path) -> Survey {
   // A manifest that was read sooner could be stale, and another run's pictures would be evicted.
-  claim before manifest.load(_) { lock_folder(top) returned _ }
+  claim before manifest.load(_) { lock_folder(folder) returned _ }
 
-  claim before Survey.commit(survey) { survey.is_loaded_from(top) }
+  claim before Survey.commit(survey) { survey.is_loaded_from(folder) }
   claim if succeeds {
-    result.is_loaded_from(top) and has_saved(result.saved) and Survey.commit never failed
+    result.is_loaded_from(folder) and has_saved(result.saved) and Survey.commit never failed
   }
 
   // Nothing is removed, and no survey is opened, until every survivor has been found at full size.
-  claim before remove_unfinished(_, _) { has_found_survivors(top) }
-  claim before Survey.commit(_) { has_found_survivors(top) }
-  claim if succeeds { has_found_survivors(top) }
+  claim before remove_unfinished(_, _) { has_found_survivors(folder) }
+  claim before Survey.commit(_) { has_found_survivors(folder) }
+  claim if succeeds { has_found_survivors(folder) }
 
   // Nor until the survivors' links have been checked.
   claim before Survey.settle(_) { Survey.check_links returned _ }
   claim if succeeds { Survey.check_links returned _ }
 
-  var survey = Survey.load(top)
+  var survey = Survey.load(folder)
   survey.settle()
   survey
 }
 
 // The capacity and the selection change together, when the manifest is replaced. If only the
 // evictions were left undone, the same capacity again finishes them.
-pub fn resize(top: Path, capacity: Capacity) {
-  claim before manifest.load(_) { lock_folder(top) returned _ }
+pub fn resize(folder: Path, capacity: Capacity) {
+  claim before manifest.load(_) { lock_folder(folder) returned _ }
 
   // Nothing changes until there's no reason left to refuse, and no picture is ever written.
   claim never uses files except [files.read, io.lock, Survey.settle]
-  claim before Survey.settle(_) { has_found_survivors(top) and Survey.check_links returned _ }
+  claim before Survey.settle(_) {
+    has_found_survivors(folder) and Survey.check_links returned _
+  }
+
   claim Survey.store never called
 
   // One manifest is saved, which is the one that was read, resized.
   claim Survey.commit.calls.size <= 1
   claim before Survey.commit(survey) {
-    survey.top == top
-      and last manifest.load(top) returned loaded
+    survey.folder == folder
+      and last manifest.load(folder) returned loaded
       and survey.sample.is_resized(loaded, capacity)
   }
 
   claim if succeeds { Survey.commit returned _ }
 
-  var survey = Survey.load(top)
+  var survey = Survey.load(folder)
   survey.sample.resize(capacity)
   survey.settle()
 }
 
 // Locks the survey and checks it, but changes nothing.
-fn Survey.load(top: Path) -> Survey {
+fn Survey.load(folder: Path) -> Survey {
   claim never uses files except [files.read, io.lock]
 
-  manifest.check_exists(top)
-  lock = lock_folder(top)
-  locked = io.stat(top) else fail moved(top)
-  sample = manifest.load(top)
-  check_pictures_inside(top)
-  check_survivors(top, sample)
-  stored = stored_frames(top, sample.plan)
+  manifest.check_exists(folder)
+  lock = lock_folder(folder)
+  locked = io.stat(folder) else fail moved(folder)
+  sample = manifest.load(folder)
+  check_pictures_inside(folder)
+  check_survivors(folder, sample)
+  stored = stored_frames(folder, sample.plan)
 
   // Evictions go by this listing, so a survivor that isn't in it would never be removed.
   if sample.survivors().first_where(picture => not stored.has(picture.frame)) is some(unlisted) {
-    fail lost(picture_path(top, sample.plan, unlisted.frame))
+    fail lost(picture_path(folder, sample.plan, unlisted.frame))
   }
 
-  survey = Survey { top, lock, locked, saved: sample.seen(), sample, stored }
+  survey = Survey { folder, lock, locked, saved: sample.seen(), sample, stored }
   survey.check_links()
   survey
 }
 
 // Leaves the folder with this sample, and no other picture of a frame that has been counted.
 fn Survey.settle(edit self) {
-  io.make_folders(pictures_in(@top))
-  check_in_place(@top, @locked)
-  remove_unfinished(pictures_in(@top), @sample.plan)
+  io.make_folders(pictures_in(@folder))
+  check_in_place(@folder, @locked)
+  remove_unfinished(pictures_in(@folder), @sample.plan)
 
   // Even a manifest that hasn't changed is saved before any eviction, as it may not be durable yet.
   @commit()
 }
 
-spec fn Survey.is_loaded_from(self, top: Path) -> Bool {
-  @top == top and last manifest.load(top) returned loaded and identical(@sample, loaded)
+spec fn Survey.is_loaded_from(self, folder: Path) -> Bool {
+  @folder == folder and last manifest.load(folder) returned loaded and identical(@sample, loaded)
 }
 
-spec fn has_found_survivors(top: Path) -> Bool {
-  last manifest.load(top) returned sample and every picture: Picture {
-    if sample.keeps(picture) { has_found(top, sample.plan, picture) }
+spec fn has_found_survivors(folder: Path) -> Bool {
+  last manifest.load(folder) returned sample and every picture: Picture {
+    if sample.keeps(picture) { has_found(folder, sample.plan, picture) }
   }
 }
 
-spec fn has_found(top: Path, plan: Plan, picture: Picture) -> Bool {
+spec fn has_found(folder: Path, plan: Plan, picture: Picture) -> Bool {
   any io.stat(path) returned some(found) {
-    path == picture_path(top, plan, picture.frame).any_links()
+    path == picture_path(folder, plan, picture.frame).any_links()
       and found.kind is :file
       and found.size >= picture.size
   }
@@ -173,25 +176,25 @@ spec fn has_found(top: Path, plan: Plan, picture: Picture) -> Bool {
 
 // The limits in package.stet deny every change outside the survey's folder, so a run would get
 // stuck partway.
-fn check_pictures_inside(top: Path) {
-  folder = pictures_in(top)
-  if not is_link(folder) { return }
-  if stat_through_links(folder) is none or not io.is_within(folder, top) {
+fn check_pictures_inside(folder: Path) {
+  pictures = pictures_in(folder)
+  if not is_link(pictures) { return }
+  if stat_through_links(pictures) is none or not io.is_within(pictures, folder) {
     fail error.other(
-      "the link {folder.display()} dangles or leads out of {top.display()}, so undo it and move the whole folder instead"
+      "the link {pictures.display()} dangles or leads out of {folder.display()}, so undo it and move the whole folder instead"
     )
   }
 }
 
 // Whoever makes room on a full disk may well delete or empty the largest pictures, which is a bias
 // too. A longer file may only have had labels written into it, and a link may lead to another disk.
-fn check_survivors(top: Path, sample: Sample) {
+fn check_survivors(folder: Path, sample: Sample) {
   claim every picture: Picture {
-    if succeeds and sample.keeps(picture) { has_found(top, sample.plan, picture) }
+    if succeeds and sample.keeps(picture) { has_found(folder, sample.plan, picture) }
   }
 
   for picture in sample.survivors() {
-    path = picture_path(top, sample.plan, picture.frame)
+    path = picture_path(folder, sample.plan, picture.frame)
     found = stat_through_links(path) else fail lost(path)
     if found.kind is not :file {
       fail error.other("the survivor {path.display()} isn't a file")
@@ -210,17 +213,17 @@ fn check_survivors(top: Path, sample: Sample) {
 fn Survey.check_links(self) {
   var linked = Map<(Int, Int), Frame>()  // by the device and inode that they lead to
   for picture in @sample.survivors().sorted_by(picture => picture.frame) {
-    path = picture_path(@top, @sample.plan, picture.frame)
+    path = picture_path(@folder, @sample.plan, picture.frame)
     if not is_link(path) { continue }
     target = stat_through_links(path) else fail lost(path)
     linked[(target.device, target.inode)] = picture.frame
   }
 
   some_link = linked.values().first() else return
-  for name in io.list_names(pictures_in(@top)) {
+  for name in io.list_names(pictures_in(@folder)) {
     frame = @sample.plan.frame_named(name)
     if frame is none and not file_trees.is_unfinished(name) { continue }
-    path = file_in(pictures_in(@top), name)
+    path = file_in(pictures_in(@folder), name)
     target = stat_through_links(path) else continue
 
     // Any link might lead through a folder.
@@ -231,7 +234,7 @@ fn Survey.check_links(self) {
     }
 
     if frame == needy { continue }
-    survivor = picture_path(@top, @sample.plan, needy)
+    survivor = picture_path(@folder, @sample.plan, needy)
     fail error.other(
       "the survivor {survivor.display()} is a link that may need {path.display()}, so make it a copy"
     )
@@ -313,7 +316,10 @@ pub fn Survey.is_saved(self) -> Bool { @saved == @sample.seen() }
 
 // Saves the counts and the selection, and then evicts the pictures that have lost their places.
 pub fn Survey.commit(edit self) {
-  claim before manifest.save(top, sample) { top == old @top and identical(sample, old @sample) }
+  claim before manifest.save(saved_in, sample) {
+    saved_in == old @folder and identical(sample, old @sample)
+  }
+
   claim if succeeds {
     has_saved(@saved) and @saved == @sample.seen() and manifest.save never failed
   }
@@ -324,19 +330,19 @@ pub fn Survey.commit(edit self) {
     }
   }
 
-  check_in_place(@top, @locked)
-  manifest.save(@top, @sample)
+  check_in_place(@folder, @locked)
+  manifest.save(@folder, @sample)
   @saved = @sample.seen()
 
   // A signal doesn't cancel this, since there may be no later run to finish it.
   as_cleanup(() => {
     for frame in @stored.difference(@sample.kept_frames()) {
       if frame > @sample.seen() { continue }
-      check_in_place(@top, @locked)
+      check_in_place(@folder, @locked)
       @evict(frame)
     }
 
-    io.sync(pictures_in(@top))
+    io.sync(pictures_in(@folder))
   })
 }
 
@@ -359,10 +365,10 @@ fn Survey.store(edit self, header: Header, edit feed: Feed) -> u32 {
   claim if fails and @stored.has(header.frame) { (old @stored).has(header.frame) }
   claim never uses files except [files.read, io.save_with, Survey.displace]
   claim before io.save_with(path) {
-    path == picture_path(old @top, (old @sample).plan, header.frame)
+    path == picture_path(old @folder, (old @sample).plan, header.frame)
   }
 
-  path = picture_path(@top, @sample.plan, header.frame)
+  path = picture_path(@folder, @sample.plan, header.frame)
   var checksum: u32 = 0
   if @stored.has(header.frame) {
     // The file that has this name mustn't be lost to a garbled try, and the disk needn't have room
@@ -372,7 +378,7 @@ fn Survey.store(edit self, header: Header, edit feed: Feed) -> u32 {
     @displace(header.frame)
     io.save_with(path, add => add(whole))
   } else {
-    check_in_place(@top, @locked)
+    check_in_place(@folder, @locked)
     io.save_with(path, add => { checksum = feed.read_body(header, add) })
   }
 
@@ -388,10 +394,10 @@ fn Survey.displace(edit self, frame: Frame) {
   }
 
   claim never uses files except [files.read, io.remove]
-  claim before io.remove(path, _) { path == picture_path(old @top, (old @sample).plan, frame) }
+  claim before io.remove(path, _) { path == picture_path(old @folder, (old @sample).plan, frame) }
 
-  check_in_place(@top, @locked)
-  io.remove(picture_path(@top, @sample.plan, frame), durable: false)
+  check_in_place(@folder, @locked)
+  io.remove(picture_path(@folder, @sample.plan, frame), durable: false)
   _ = @stored.swap_remove(frame)
 }
 
@@ -404,31 +410,31 @@ fn Survey.evict(edit self, frame: Frame) {
   proved require frame <= @sample.seen()
 
   claim never uses files except [io.remove]
-  claim before io.remove(path, _) { path == picture_path(old @top, (old @sample).plan, frame) }
+  claim before io.remove(path, _) { path == picture_path(old @folder, (old @sample).plan, frame) }
 
-  io.remove(picture_path(@top, @sample.plan, frame), durable: false)
+  io.remove(picture_path(@folder, @sample.plan, frame), durable: false)
   _ = @stored.swap_remove(frame)
 }
 
-pub fn picture_path(top: Path, plan: Plan, frame: Frame) -> Path {
-  file_in(pictures_in(top), plan.file_name(frame))
+pub fn picture_path(folder: Path, plan: Plan, frame: Frame) -> Path {
+  file_in(pictures_in(folder), plan.file_name(frame))
 }
 
-fn pictures_in(top: Path) -> Path { "{top}/pictures" }
+fn pictures_in(folder: Path) -> Path { "{folder}/pictures" }
 
-fn file_in(folder: Path, name: Str) -> Path { "{folder}/{name}" }
+fn file_in(pictures: Path, name: Str) -> Path { "{pictures}/{name}" }
 
 // Removes what a killed run had written of a picture. `remove_temps` keeps quiet about a file that
 // it can't remove, which would take up a picture's room, so those are tried again.
-fn remove_unfinished(folder: Path, plan: Plan) {
+fn remove_unfinished(pictures: Path, plan: Plan) {
   claim never uses files except [files.read, file_changes.remove_temps, io.remove]
   claim before io.remove(path, _) {
-    last is_unfinished_picture(checked) returned true and path == file_in(folder, checked)
+    last is_unfinished_picture(checked) returned true and path == file_in(pictures, checked)
   }
 
-  _ = file_changes.remove_temps(folder)
-  for name in io.list_names(folder) {
-    if is_unfinished_picture(name, plan) { io.remove(file_in(folder, name)) }
+  _ = file_changes.remove_temps(pictures)
+  for name in io.list_names(pictures) {
+    if is_unfinished_picture(name, plan) { io.remove(file_in(pictures, name)) }
   }
 }
 
@@ -441,27 +447,27 @@ fn is_unfinished_picture(name: Str, plan: Plan) -> Bool {
 }
 
 // A file with any other kind of name, such as a picture's labels, is left alone.
-pub fn stored_frames(top: Path, plan: Plan) -> Set<Frame> {
+pub fn stored_frames(folder: Path, plan: Plan) -> Set<Frame> {
   // A survey that has only been started has no such folder.
-  names = io.list_names(pictures_in(top)) catch io.Error { reason: :missing, .. } { [] }
+  names = io.list_names(pictures_in(folder)) catch io.Error { reason: :missing, .. } { [] }
   Set.of(names.filter_map(name => plan.frame_named(name)))
 }
 
 // The kernel releases the lock however the process ends, so it's never left stale.
-fn lock_folder(top: Path) -> io.Lock {
+fn lock_folder(folder: Path) -> io.Lock {
   claim if succeeds { io.lock(shared: false) returned _ }
 
-  io.lock("{top}/", 0s) catch io.Error { reason: :busy, .. } {
-    fail error.other("another recorder is using {top.display()}")
+  io.lock("{folder}/", 0s) catch io.Error { reason: :busy, .. } {
+    fail error.other("another recorder is using {folder.display()}")
   }
 }
 
 // A folder that's renamed takes its lock along, and its name may go to another survey. Files are
 // reached by that name, so this comes just before each change, with no wait in between.
-fn check_in_place(top: Path, locked: io.Stat) {
-  if not (io.stat(top) is some(found) and found.is_same_file(locked)) { fail moved(top) }
+fn check_in_place(folder: Path, locked: io.Stat) {
+  if not (io.stat(folder) is some(found) and found.is_same_file(locked)) { fail moved(folder) }
 }
 
-fn moved(top: Path) -> error.Error {
-  error.other("the folder {top.display()} was moved during the recording")
+fn moved(folder: Path) -> error.Error {
+  error.other("the folder {folder.display()} was moved during the recording")
 }

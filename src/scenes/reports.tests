@@ -121,7 +121,7 @@ test "the files, the list and the report match the model with any limits, fill o
   shots = tow_of_readings(depths)
   with_machine(() => {
     attempt = run_command("init s {setup.options()}")
-    if min_mm is some(top) and max_mm is some(bottom) and top >= bottom {
+    if min_mm is some(minimum) and max_mm is some(maximum) and minimum >= maximum {
       expect attempt.exit_code == 2
     } else {
       expect attempt == CommandResult {}
