@@ -64,7 +64,7 @@ fn has_contents_of(path: Path, picture: Picture) -> Bool {
   file = io.open(target)
   if file.size() != picture.size { return false }
 
-  var checksum: u32 = 0
-  file.read_with(piece => { checksum = crc.crc32c(checksum, piece) })
-  checksum == picture.checksum
+  var crc32c: u32 = 0
+  file.read_with(piece => { crc32c = crc.crc32c(crc32c, piece) })
+  crc32c == picture.crc32c
 }

@@ -2,9 +2,11 @@
 import bytes { Bytes }
 import ./plans { Depth, Frame, Share }
 
-// What's known of a picture, apart from its bytes. `checksum` is their CRC-32C, and `depth` is none
-// if there was no reading.
-pub data Picture { frame: Frame, depth: Depth?, rank: u64, size: Size, checksum: u32 }
+// What's known of a picture, apart from its bytes. `depth` is none if there was no reading.
+pub data Picture { frame: Frame, depth: Depth?, rank: u64, size: Size, crc32c: u32 }
+
+// Manifests have always had the CRC under this name, though it isn't the checksum in a header.
+pub Picture is Bytes { crc32c as "checksum" }
 
 pub fn Picture.banded_depth(self) -> Depth {
   @depth else panic("a picture with no depth belongs to no band")

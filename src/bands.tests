@@ -1,7 +1,7 @@
 fn band_of_ranks(ranks: [u64], share: Share) -> Band {
   var band = Band()
   for index, rank in ranks {
-    band.add(Picture { frame: index + 1, depth: 0, rank, size: 0, checksum: 0 }, share)
+    band.add(Picture { frame: index + 1, depth: 0, rank, size: 0, crc32c: 0 }, share)
   }
 
   band

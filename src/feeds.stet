@@ -11,12 +11,12 @@ import ./plans { Depth, Frame, Meters }
 const max_header_bytes = 256
 
 // The SHA-256 of a picture's bytes, as the feeder knew them.
-pub type Digest = List<u8> where it.size == 32
+pub type Checksum = List<u8> where it.size == 32
 
-pub data Header { frame: Frame, depth: Depth?, size: Size, digest: Digest? }
+pub data Header { frame: Frame, depth: Depth?, size: Size, checksum: Checksum? }
 
 spec fn Header.describes(self, picture: [u8]) -> Bool {
-  picture.size == @size and if @digest is some(digest) { sha256.sha256_of(picture) == digest }
+  picture.size == @size and if @checksum is some(checksum) { sha256.sha256_of(picture) == checksum }
 }
 
 pub type Feed { input: io.Reader, previous: Frame? = none }
@@ -83,12 +83,12 @@ pub fn Feed.read_body<E>(edit self, header: Header, add: fn([u8]) fails E) -> u3
     }
   }
 
-  var remaining = header.size, checksum: u32 = 0, hash = sha256.Sha256()
+  var remaining = header.size, crc32c: u32 = 0, hash = sha256.Sha256()
   spec start = @input.position()
   spec var passed: [u8] = []
   while remaining > 0 {
     invariant passed.size == header.size - remaining and @input.position() == start + passed.size
-    invariant header.digest is none or hash.has_input(passed)
+    invariant header.checksum is none or hash.has_input(passed)
     invariant every stream: List<u8> {
       if io.holds(@input.name, stream) {
         passed == (stream.slice(start, @input.position()) else [])
@@ -98,8 +98,8 @@ pub fn Feed.read_body<E>(edit self, header: Header, add: fn([u8]) fails E) -> u3
     if @input.fill(1) == 0 { fail FeedError.cut_short(header.frame) }
     piece = @input.buffered().first_items(remaining)
     add(piece)
-    checksum = crc.crc32c(checksum, piece)
-    if header.digest is not none {
+    crc32c = crc.crc32c(crc32c, piece)
+    if header.checksum is not none {
       spec was = hash
       hash.add(piece)
       proof hash.add_appends_input(was, passed, piece)
@@ -110,12 +110,12 @@ pub fn Feed.read_body<E>(edit self, header: Header, add: fn([u8]) fails E) -> u3
     @input.skip(piece.size)
   }
 
-  if header.digest is some(digest) {
+  if header.checksum is some(checksum) {
     proof hash.digest_matches_spec(passed)
-    if hash.digest() != digest { fail FeedError.garbled(header.frame) }
+    if hash.digest() != checksum { fail FeedError.garbled(header.frame) }
   }
 
-  checksum
+  crc32c
 }
 
 fn parse_header(line: [u8]) -> Header? {
@@ -125,9 +125,9 @@ fn parse_header(line: [u8]) -> Header? {
     frame: try Frame.of(try frame.to_int()),
     depth: if depth == "?" { none } else { try Depth.of(try Meters.read(depth)) },
     size: try Size.of(try size.to_int()),
-    digest: match fields[3..] {
+    checksum: match fields[3..] {
       [] => none
-      [digits] => try Digest.of(try codec.from_hex(digits))
+      [digits] => try Checksum.of(try codec.from_hex(digits))
       else => return none
     },
   }

@@ -8,8 +8,8 @@ fn read_all(stream: [u8]) -> List<Text> {
   var feed = Feed(io.stdin()), pictures = List<Text>()
   while feed.read_header() is some(header) {
     var body = List<u8>()
-    checksum = feed.read_body(header, piece => body.extend(piece))
-    expect body.size == header.size and checksum == crc.crc32c(0, body)
+    crc32c = feed.read_body(header, piece => body.extend(piece))
+    expect body.size == header.size and crc32c == crc.crc32c(0, body)
     depth = if header.depth is some(meters) { "{meters}" } else { "none" }
     pictures.push("{header.frame} {depth} {body.utf8_lossy()}")
   }

@@ -7,7 +7,7 @@ import io
 import ./bands { Picture }
 import ./samples { Sample }
 
-const checksum_size = 4
+const crc_size = 4
 
 pub fn exists_in(folder: Path) -> Bool { io.exists(path_in(folder)) }
 
@@ -43,7 +43,7 @@ fn encode(sample: Sample) -> List<u8> {
 }
 
 pub fn decode(contents: [u8]) -> Sample? {
-  body = try contents.slice(0, contents.size - checksum_size)
+  body = try contents.slice(0, contents.size - crc_size)
   if contents.be32(body.size) != crc.crc32c(0, body) { return none }
   bytes.try_decode<Sample>(body)
 }

@@ -4,14 +4,14 @@ import ./plans { BandWidth, Capacity, Depth, Meters, Plan }
 
 fn example() -> Sample {
   var sample = Sample(Plan { seed: 7, capacity: 4, band_width: 5 })
-  sample.add(Picture { frame: 1, depth: 3.2, rank: 900, size: 10, checksum: 1 })
-  sample.add(Picture { frame: 2, depth: -0.1, rank: 400, size: 20, checksum: 2 })
+  sample.add(Picture { frame: 1, depth: 3.2, rank: 900, size: 10, crc32c: 1 })
+  sample.add(Picture { frame: 2, depth: -0.1, rank: 400, size: 20, crc32c: 2 })
   sample
 }
 
 test "a sample reads back as it was written" { expect decode(encode(example())) == example() }
 
-data Arrival { depth: Depth?, rank: u64, size: Size, checksum: u32 }
+data Arrival { depth: Depth?, rank: u64, size: Size, crc32c: u32 }
 
 test "a sample that's read back after every picture equals one that never was" (
   seed: u64,
@@ -24,8 +24,8 @@ test "a sample that's read back after every picture equals one that never was" (
 ) {
   plan = Plan { seed, capacity, band_width, extension: "CR2", min_depth, max_depth, fills }
   var calm = Sample(plan), restarted = copy calm
-  for Arrival { depth, rank, size, checksum } in arrivals {
-    picture = Picture { frame: calm.seen() + 1, depth, rank, size, checksum }
+  for Arrival { depth, rank, size, crc32c } in arrivals {
+    picture = Picture { frame: calm.seen() + 1, depth, rank, size, crc32c }
     calm.add(picture) catch samples.TooManyBands(_) { continue }
     restarted.add(picture)
     restarted = decode(encode(restarted)) else panic("the manifest doesn't read back")
@@ -37,9 +37,9 @@ test "an empty sample reads back, and so does one with every number at its limit
   var sample = Sample(Plan { seed: u64.max_value(), capacity: Int.max_value(), band_width: 0.001 })
   expect decode(encode(sample)) == sample
 
-  sample.add(Picture { frame: 1, depth: -11_000, rank: 0, size: 0, checksum: 0 })
-  (rank, checksum) = (u64.max_value(), u32.max_value())
-  sample.add(Picture { frame: 2, depth: 11_000, rank, size: 1 << 56, checksum })
+  sample.add(Picture { frame: 1, depth: -11_000, rank: 0, size: 0, crc32c: 0 })
+  (rank, crc32c) = (u64.max_value(), u32.max_value())
+  sample.add(Picture { frame: 2, depth: 11_000, rank, size: 1 << 56, crc32c })
   expect decode(encode(sample)) == sample
 }
 
@@ -47,8 +47,8 @@ fn recorded(plan: Plan, shots: [(Depth, Str)]) -> Sample {
   var sample = Sample(plan)
   for (depth, contents) in shots {
     frame = sample.seen() + 1
-    checksum = crc.crc32c(0, contents)
-    sample.add(Picture { frame, depth, rank: plan.rank_of(frame), size: contents.size, checksum })
+    crc32c = crc.crc32c(0, contents)
+    sample.add(Picture { frame, depth, rank: plan.rank_of(frame), size: contents.size, crc32c })
   }
 
   sample

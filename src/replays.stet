@@ -18,9 +18,9 @@ pub fn Replay.of(sample: Sample) -> Replay {
 
 // Reads past a picture that an earlier run counted.
 pub fn Replay.skip(self, header: Header, edit feed: Feed) {
-  checksum = feed.read_body(header, _ => {})
+  crc32c = feed.read_body(header, _ => {})
   original = @known.get(header.frame) else return
-  if (header.depth, header.size, checksum) != (original.depth, original.size, original.checksum) {
+  if (header.depth, header.size, crc32c) != (original.depth, original.size, original.crc32c) {
     fail error.other(
       "this isn't a replay, since frame {header.frame} differs from the recorded one"
     )

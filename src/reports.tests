@@ -5,7 +5,7 @@ import ./plans { Plan }
 fn printed_weight(seen: Int, kept: Int) -> Text {
   var sample = Sample(Plan { seed: 7, capacity: kept, band_width: 5 })
   for frame in 1..=seen {
-    sample.add(Picture { frame, depth: 1, rank: 0, size: 0, checksum: 0 })
+    sample.add(Picture { frame, depth: 1, rank: 0, size: 0, crc32c: 0 })
   }
 
   printed = summary(sample).words().last() else panic("a summary has words")

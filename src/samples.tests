@@ -7,7 +7,7 @@ type SmallCapacity = Int where 1 <= it <= 12
 
 fn Sample.next_picture(self, arrival: Arrival) -> Picture {
   depth = plans.Meters.units(arrival.meters * 1000)
-  Picture { frame: @seen() + 1, depth, rank: u64(arrival.rank), size: 0, checksum: 0 }
+  Picture { frame: @seen() + 1, depth, rank: u64(arrival.rank), size: 0, crc32c: 0 }
 }
 
 fn sample_of(capacity: Int, arrivals: [(Int, Int)], fills: Bool = false) -> Sample {

@@ -289,7 +289,7 @@ pub fn Survey.take_in(edit self, header: Header, edit feed: Feed) {
   Header { frame, depth, size, .. } = header
   rank = @sample.plan.rank_of(frame)
   is_kept = @sample.would_keep(depth, rank)
-  checksum = if is_kept {
+  crc32c = if is_kept {
     @store(header, edit feed)
   } else {
     feed.read_body(header, _ => {})
@@ -297,7 +297,7 @@ pub fn Survey.take_in(edit self, header: Header, edit feed: Feed) {
 
   // This is why the selection may now name the picture.
   prove if is_kept { @stored.has(frame) }
-  @sample.add(Picture { frame, depth, rank, size, checksum })
+  @sample.add(Picture { frame, depth, rank, size, crc32c })
   if is_kept { @commit() } else if @stored.has(frame) { @displace(frame) }
 }
 
@@ -346,7 +346,7 @@ pub fn Survey.commit(edit self) {
   })
 }
 
-// Returns the picture's checksum, once its file is durable.
+// Returns the picture's CRC-32C, once its file is durable.
 fn Survey.store(edit self, header: Header, edit feed: Feed) -> u32 {
   // No survivor's file is ever written over.
   proved require header.frame > @saved and every picture: Picture {
@@ -369,21 +369,21 @@ fn Survey.store(edit self, header: Header, edit feed: Feed) -> u32 {
   }
 
   path = picture_path(@folder, @sample.plan, header.frame)
-  var checksum: u32 = 0
+  var crc32c: u32 = 0
   if @stored.has(header.frame) {
     // The file that has this name mustn't be lost to a garbled try, and the disk needn't have room
     // for both. So the picture waits in memory until it's whole.
     var whole = List<u8>()
-    checksum = feed.read_body(header, piece => whole.extend(piece))
+    crc32c = feed.read_body(header, piece => whole.extend(piece))
     @displace(header.frame)
     io.save_with(path, add => add(whole))
   } else {
     check_in_place(@folder, @locked)
-    io.save_with(path, add => { checksum = feed.read_body(header, add) })
+    io.save_with(path, add => { crc32c = feed.read_body(header, add) })
   }
 
   @stored.add(header.frame)
-  checksum
+  crc32c
 }
 
 // Removes the file that had a frame's name before that frame arrived.
