@@ -2,9 +2,9 @@
 import crc
 import io
 import ./bands { Picture }
+import ./layout { picture_path, stored_frames }
 import ./manifest
 import ./plans { Frame }
-import ./surveys
 
 // A file that only couldn't be read isn't damage, since it may well be intact.
 pub data Finding { frame: Frame, problem: Text, is_damage: Bool }
@@ -19,11 +19,11 @@ pub data Audit {
 pub fn audit(folder: Path) -> Audit {
   sample = manifest.load(folder)
   findings = sample.survivors().filter_map(picture => {
-    inspect(surveys.picture_path(folder, sample.plan, picture.frame), picture)
+    inspect(picture_path(folder, sample.plan, picture.frame), picture)
   })
 
   var listing_error: io.Error? = none
-  stored = surveys.stored_frames(folder, sample.plan) catch e {
+  stored = stored_frames(folder, sample.plan) catch e {
     // What isn't a folder, or is a link that loops, holds no files.
     if e.reason is not :not_folder | :invalid { listing_error = e }
     Set<Frame>()
@@ -36,7 +36,7 @@ pub fn audit(folder: Path) -> Audit {
     findings: findings
       .filter(finding => still_kept.has(finding.frame))
       .sorted_by(finding => finding.frame),
-    extras: extras.map(frame => surveys.picture_path(folder, sample.plan, frame)),
+    extras: extras.map(frame => picture_path(folder, sample.plan, frame)),
     listing_error,
   }
 }

@@ -4,6 +4,7 @@ import error
 import io
 import sockets
 import ./audits
+import ./leftovers
 import ./manifest
 import ./plans { BandWidth, Capacity, Depth, Extension, Plan }
 import ./recorder
@@ -62,7 +63,7 @@ claim never uses files except [
   io.make_folders,
   io.sync,
   manifest.save,
-  surveys.remove_unfinished,
+  leftovers.remove_unfinished,
   surveys.Survey.store,
   surveys.Survey.evict,
   surveys.Survey.displace,

@@ -5,12 +5,13 @@
 // So a crash can leave spare files, but never a manifest that names a missing one. A file that's
 // named for a frame which is still to come stays until that frame has arrived.
 import error
-import file_changes
 import file_details
 import file_trees
 import io
 import ./bands { Picture }
 import ./feeds { Feed, Header }
+import ./layout { file_in, picture_path, pictures_in, stored_frames }
+import ./leftovers
 import ./manifest
 import ./plans { Capacity, Frame, Plan }
 import ./samples { Sample }
@@ -83,7 +84,7 @@ pub fn Survey.open(folder: Path) -> Survey {
   }
 
   // Nothing is removed, and no survey is opened, until every survivor has been found at full size.
-  claim before remove_unfinished(_, _) { has_found_survivors(folder) }
+  claim before leftovers.remove_unfinished(_, _) { has_found_survivors(folder) }
   claim before Survey.commit(_) { has_found_survivors(folder) }
   claim if succeeds { has_found_survivors(folder) }
 
@@ -150,7 +151,7 @@ fn Survey.load(folder: Path) -> Survey {
 fn Survey.settle(edit self) {
   io.make_folders(pictures_in(@folder))
   check_in_place(@folder, @locked)
-  remove_unfinished(pictures_in(@folder), @sample.plan)
+  leftovers.remove_unfinished(pictures_in(@folder), @sample.plan)
 
   // Even a manifest that hasn't changed is saved before any eviction, as it may not be durable yet.
   @commit()
@@ -414,43 +415,6 @@ fn Survey.evict(edit self, frame: Frame) {
 
   io.remove(picture_path(@folder, @sample.plan, frame), durable: false)
   _ = @stored.swap_remove(frame)
-}
-
-pub fn picture_path(folder: Path, plan: Plan, frame: Frame) -> Path {
-  file_in(pictures_in(folder), plan.file_name(frame))
-}
-
-fn pictures_in(folder: Path) -> Path { "{folder}/pictures" }
-
-fn file_in(pictures: Path, name: Str) -> Path { "{pictures}/{name}" }
-
-// Removes what a killed run had written of a picture. `remove_temps` keeps quiet about a file that
-// it can't remove, which would take up a picture's room, so those are tried again.
-fn remove_unfinished(pictures: Path, plan: Plan) {
-  claim never uses files except [files.read, file_changes.remove_temps, io.remove]
-  claim before io.remove(path, _) {
-    last is_unfinished_picture(checked) returned true and path == file_in(pictures, checked)
-  }
-
-  _ = file_changes.remove_temps(pictures)
-  for name in io.list_names(pictures) {
-    if is_unfinished_picture(name, plan) { io.remove(file_in(pictures, name)) }
-  }
-}
-
-// Such a name is .FRAME.EXTENSION.TOKEN.SUFFIX. Other unfinished files may be in somebody's use.
-fn is_unfinished_picture(name: Str, plan: Plan) -> Bool {
-  claim if result { file_trees.is_unfinished(name) }
-
-  ["", digits, extension, _, _] = name.split('.').list() else return false
-  file_trees.is_unfinished(name) and plan.frame_named("{digits}.{extension}") is not none
-}
-
-// A file with any other kind of name, such as a picture's labels, is left alone.
-pub fn stored_frames(folder: Path, plan: Plan) -> Set<Frame> {
-  // A survey that has only been started has no such folder.
-  names = io.list_names(pictures_in(folder)) catch io.Error { reason: :missing, .. } { [] }
-  Set.of(names.filter_map(name => plan.frame_named(name)))
 }
 
 // The kernel releases the lock however the process ends, so it's never left stale.
