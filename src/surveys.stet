@@ -12,15 +12,14 @@ import ./bands { Picture }
 import ./feeds { Feed, Header }
 import ./layout { file_in, picture_path, pictures_in, stored_frames }
 import ./leftovers
+import ./locks { LockedFolder, lock_folder }
 import ./manifest
 import ./plans { Capacity, Frame, Plan }
 import ./samples { Sample }
 
 // A survey that's open for recording or resizing.
 pub type Survey {
-  folder: Path,
-  lock: io.Lock,
-  locked: io.Stat,  // the folder that the lock is on
+  folder: LockedFolder,
   pub readonly sample: Sample,
   pub readonly saved: Size,  // how many frames the manifest on the disk has counted
   stored: Set<Frame>,        // the frames that have a file
@@ -32,7 +31,7 @@ pub type Survey {
 
   claim @saved <= @sample.seen()
 
-  claim every method { @folder == old @folder }
+  claim every method { @folder.path == old @folder.path }
   claim every method except [take_in] { identical(@sample, old @sample) }
   claim every method { @saved == old @saved or has_saved(@saved) }
 
@@ -113,7 +112,7 @@ pub fn resize(folder: Path, capacity: Capacity) {
   // One manifest is saved, which is the one that was read, resized.
   claim Survey.commit.calls.size <= 1
   claim before Survey.commit(survey) {
-    survey.folder == folder
+    survey.folder.path == folder
       and last manifest.load(folder) returned loaded
       and survey.sample.is_resized(loaded, capacity)
   }
@@ -130,8 +129,7 @@ fn Survey.load(folder: Path) -> Survey {
   claim never uses files except [files.read, io.lock]
 
   manifest.check_exists(folder)
-  lock = lock_folder(folder)
-  locked = io.stat(folder) else fail moved(folder)
+  locked = LockedFolder(folder)
   sample = manifest.load(folder)
   check_pictures_inside(folder)
   check_survivors(folder, sample)
@@ -142,23 +140,25 @@ fn Survey.load(folder: Path) -> Survey {
     fail lost(picture_path(folder, sample.plan, unlisted.frame))
   }
 
-  survey = Survey { folder, lock, locked, saved: sample.seen(), sample, stored }
+  survey = Survey { folder: locked, saved: sample.seen(), sample, stored }
   survey.check_links()
   survey
 }
 
 // Leaves the folder with this sample, and no other picture of a frame that has been counted.
 fn Survey.settle(edit self) {
-  io.make_folders(pictures_in(@folder))
-  check_in_place(@folder, @locked)
-  leftovers.remove_unfinished(pictures_in(@folder), @sample.plan)
+  io.make_folders(pictures_in(@folder.path))
+  @folder.check_in_place()
+  leftovers.remove_unfinished(pictures_in(@folder.path), @sample.plan)
 
   // Even a manifest that hasn't changed is saved before any eviction, as it may not be durable yet.
   @commit()
 }
 
 spec fn Survey.is_loaded_from(self, folder: Path) -> Bool {
-  @folder == folder and last manifest.load(folder) returned loaded and identical(@sample, loaded)
+  @folder.path == folder
+    and last manifest.load(folder) returned loaded
+    and identical(@sample, loaded)
 }
 
 spec fn has_found_survivors(folder: Path) -> Bool {
@@ -214,17 +214,17 @@ fn check_survivors(folder: Path, sample: Sample) {
 fn Survey.check_links(self) {
   var linked = Map<(Int, Int), Frame>()  // by the device and inode that they lead to
   for picture in @sample.survivors().sorted_by(picture => picture.frame) {
-    path = picture_path(@folder, @sample.plan, picture.frame)
+    path = picture_path(@folder.path, @sample.plan, picture.frame)
     if not is_link(path) { continue }
     target = stat_through_links(path) else fail lost(path)
     linked[(target.device, target.inode)] = picture.frame
   }
 
   some_link = linked.values().first() else return
-  for name in io.list_names(pictures_in(@folder)) {
+  for name in io.list_names(pictures_in(@folder.path)) {
     frame = @sample.plan.frame_named(name)
     if frame is none and not file_trees.is_unfinished(name) { continue }
-    path = file_in(pictures_in(@folder), name)
+    path = file_in(pictures_in(@folder.path), name)
     target = stat_through_links(path) else continue
 
     // Any link might lead through a folder.
@@ -235,7 +235,7 @@ fn Survey.check_links(self) {
     }
 
     if frame == needy { continue }
-    survivor = picture_path(@folder, @sample.plan, needy)
+    survivor = picture_path(@folder.path, @sample.plan, needy)
     fail error.other(
       "the survivor {survivor.display()} is a link that may need {path.display()}, so make it a copy"
     )
@@ -318,7 +318,7 @@ pub fn Survey.is_saved(self) -> Bool { @saved == @sample.seen() }
 // Saves the counts and the selection, and then evicts the pictures that have lost their places.
 pub fn Survey.commit(edit self) {
   claim before manifest.save(saved_in, sample) {
-    saved_in == old @folder and identical(sample, old @sample)
+    saved_in == old @folder.path and identical(sample, old @sample)
   }
 
   claim if succeeds {
@@ -331,19 +331,19 @@ pub fn Survey.commit(edit self) {
     }
   }
 
-  check_in_place(@folder, @locked)
-  manifest.save(@folder, @sample)
+  @folder.check_in_place()
+  manifest.save(@folder.path, @sample)
   @saved = @sample.seen()
 
   // A signal doesn't cancel this, since there may be no later run to finish it.
   as_cleanup(() => {
     for frame in @stored.difference(@sample.kept_frames()) {
       if frame > @sample.seen() { continue }
-      check_in_place(@folder, @locked)
+      @folder.check_in_place()
       @evict(frame)
     }
 
-    io.sync(pictures_in(@folder))
+    io.sync(pictures_in(@folder.path))
   })
 }
 
@@ -366,10 +366,10 @@ fn Survey.store(edit self, header: Header, edit feed: Feed) -> u32 {
   claim if fails and @stored.has(header.frame) { (old @stored).has(header.frame) }
   claim never uses files except [files.read, io.save_with, Survey.displace]
   claim before io.save_with(path) {
-    path == picture_path(old @folder, (old @sample).plan, header.frame)
+    path == picture_path(old @folder.path, (old @sample).plan, header.frame)
   }
 
-  path = picture_path(@folder, @sample.plan, header.frame)
+  path = picture_path(@folder.path, @sample.plan, header.frame)
   var crc32c: u32 = 0
   if @stored.has(header.frame) {
     // The file that has this name mustn't be lost to a garbled try, and the disk needn't have room
@@ -379,7 +379,7 @@ fn Survey.store(edit self, header: Header, edit feed: Feed) -> u32 {
     @displace(header.frame)
     io.save_with(path, add => add(whole))
   } else {
-    check_in_place(@folder, @locked)
+    @folder.check_in_place()
     io.save_with(path, add => { crc32c = feed.read_body(header, add) })
   }
 
@@ -395,10 +395,12 @@ fn Survey.displace(edit self, frame: Frame) {
   }
 
   claim never uses files except [files.read, io.remove]
-  claim before io.remove(path, _) { path == picture_path(old @folder, (old @sample).plan, frame) }
+  claim before io.remove(path, _) {
+    path == picture_path(old @folder.path, (old @sample).plan, frame)
+  }
 
-  check_in_place(@folder, @locked)
-  io.remove(picture_path(@folder, @sample.plan, frame), durable: false)
+  @folder.check_in_place()
+  io.remove(picture_path(@folder.path, @sample.plan, frame), durable: false)
   _ = @stored.swap_remove(frame)
 }
 
@@ -411,27 +413,10 @@ fn Survey.evict(edit self, frame: Frame) {
   proved require frame <= @sample.seen()
 
   claim never uses files except [io.remove]
-  claim before io.remove(path, _) { path == picture_path(old @folder, (old @sample).plan, frame) }
-
-  io.remove(picture_path(@folder, @sample.plan, frame), durable: false)
-  _ = @stored.swap_remove(frame)
-}
-
-// The kernel releases the lock however the process ends, so it's never left stale.
-fn lock_folder(folder: Path) -> io.Lock {
-  claim if succeeds { io.lock(shared: false) returned _ }
-
-  io.lock("{folder}/", 0s) catch io.Error { reason: :busy, .. } {
-    fail error.other("another recorder is using {folder.display()}")
+  claim before io.remove(path, _) {
+    path == picture_path(old @folder.path, (old @sample).plan, frame)
   }
-}
 
-// A folder that's renamed takes its lock along, and its name may go to another survey. Files are
-// reached by that name, so this comes just before each change, with no wait in between.
-fn check_in_place(folder: Path, locked: io.Stat) {
-  if not (io.stat(folder) is some(found) and found.is_same_file(locked)) { fail moved(folder) }
-}
-
-fn moved(folder: Path) -> error.Error {
-  error.other("the folder {folder.display()} was moved during the recording")
+  io.remove(picture_path(@folder.path, @sample.plan, frame), durable: false)
+  _ = @stored.swap_remove(frame)
 }
