@@ -5,4 +5,4 @@ limits src/main.stet
   may edit args
   // A survivor may be a link to another disk, which `record` and `verify` follow.
   may read anything
-  only src/audits, src/surveys may use Path.any_links
+  only src/audits, src/checks may use Path.any_links

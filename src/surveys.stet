@@ -5,12 +5,12 @@
 // So a crash can leave spare files, but never a manifest that names a missing one. A file that's
 // named for a frame which is still to come stays until that frame has arrived.
 import error
-import file_details
 import file_trees
 import io
 import ./bands { Picture }
+import ./checks
 import ./feeds { Feed, Header }
-import ./layout { file_in, picture_path, pictures_in, stored_frames }
+import ./layout { picture_path, pictures_in, stored_frames }
 import ./leftovers
 import ./locks { LockedFolder, lock_folder }
 import ./manifest
@@ -88,8 +88,8 @@ pub fn Survey.open(folder: Path) -> Survey {
   claim if succeeds { has_found_survivors(folder) }
 
   // Nor until the survivors' links have been checked.
-  claim before Survey.settle(_) { Survey.check_links returned _ }
-  claim if succeeds { Survey.check_links returned _ }
+  claim before Survey.settle(_) { checks.check_links returned _ }
+  claim if succeeds { checks.check_links returned _ }
 
   var survey = Survey.load(folder)
   survey.settle()
@@ -104,7 +104,7 @@ pub fn resize(folder: Path, capacity: Capacity) {
   // Nothing changes until there's no reason left to refuse, and no picture is ever written.
   claim never uses files except [files.read, io.lock, Survey.settle]
   claim before Survey.settle(_) {
-    has_found_survivors(folder) and Survey.check_links returned _
+    has_found_survivors(folder) and checks.check_links returned _
   }
 
   claim Survey.store never called
@@ -131,18 +131,12 @@ fn Survey.load(folder: Path) -> Survey {
   manifest.check_exists(folder)
   locked = LockedFolder(folder)
   sample = manifest.load(folder)
-  check_pictures_inside(folder)
-  check_survivors(folder, sample)
+  checks.check_pictures_inside(folder)
+  checks.check_survivors(folder, sample)
   stored = stored_frames(folder, sample.plan)
-
-  // Evictions go by this listing, so a survivor that isn't in it would never be removed.
-  if sample.survivors().first_where(picture => not stored.has(picture.frame)) is some(unlisted) {
-    fail lost(picture_path(folder, sample.plan, unlisted.frame))
-  }
-
-  survey = Survey { folder: locked, saved: sample.seen(), sample, stored }
-  survey.check_links()
-  survey
+  checks.check_listed(folder, sample, stored)
+  checks.check_links(folder, sample)
+  Survey { folder: locked, saved: sample.seen(), sample, stored }
 }
 
 // Leaves the folder with this sample, and no other picture of a frame that has been counted.
@@ -163,93 +157,9 @@ spec fn Survey.is_loaded_from(self, folder: Path) -> Bool {
 
 spec fn has_found_survivors(folder: Path) -> Bool {
   last manifest.load(folder) returned sample and every picture: Picture {
-    if sample.keeps(picture) { has_found(folder, sample.plan, picture) }
+    if sample.keeps(picture) { checks.has_found(folder, sample.plan, picture) }
   }
 }
-
-spec fn has_found(folder: Path, plan: Plan, picture: Picture) -> Bool {
-  any io.stat(path) returned some(found) {
-    path == picture_path(folder, plan, picture.frame).any_links()
-      and found.kind is :file
-      and found.size >= picture.size
-  }
-}
-
-// The limits in package.stet deny every change outside the survey's folder, so a run would get
-// stuck partway.
-fn check_pictures_inside(folder: Path) {
-  pictures = pictures_in(folder)
-  if not is_link(pictures) { return }
-  if stat_through_links(pictures) is none or not io.is_within(pictures, folder) {
-    fail error.other(
-      "the link {pictures.display()} dangles or leads out of {folder.display()}, so undo it and move the whole folder instead"
-    )
-  }
-}
-
-// Whoever makes room on a full disk may well delete or empty the largest pictures, which is a bias
-// too. A longer file may only have had labels written into it, and a link may lead to another disk.
-fn check_survivors(folder: Path, sample: Sample) {
-  claim every picture: Picture {
-    if succeeds and sample.keeps(picture) { has_found(folder, sample.plan, picture) }
-  }
-
-  for picture in sample.survivors() {
-    path = picture_path(folder, sample.plan, picture.frame)
-    found = stat_through_links(path) else fail lost(path)
-    if found.kind is not :file {
-      fail error.other("the survivor {path.display()} isn't a file")
-    }
-
-    if found.size < picture.size {
-      fail error.other(
-        "the survivor {path.display()} has only {found.size} of its {picture.size} bytes"
-      )
-    }
-  }
-}
-
-// A tool that merges duplicates may have made a survivor a link to another frame's file, and
-// removing that file would lose them both. Any frame's may go some day, as may an unfinished one.
-fn Survey.check_links(self) {
-  var linked = Map<(Int, Int), Frame>()  // by the device and inode that they lead to
-  for picture in @sample.survivors().sorted_by(picture => picture.frame) {
-    path = picture_path(@folder.path, @sample.plan, picture.frame)
-    if not is_link(path) { continue }
-    target = stat_through_links(path) else fail lost(path)
-    linked[(target.device, target.inode)] = picture.frame
-  }
-
-  some_link = linked.values().first() else return
-  for name in io.list_names(pictures_in(@folder.path)) {
-    frame = @sample.plan.frame_named(name)
-    if frame is none and not file_trees.is_unfinished(name) { continue }
-    path = file_in(pictures_in(@folder.path), name)
-    target = stat_through_links(path) else continue
-
-    // Any link might lead through a folder.
-    needy = if target.kind is :folder {
-      some_link
-    } else {
-      linked.get((target.device, target.inode)) else continue
-    }
-
-    if frame == needy { continue }
-    survivor = picture_path(@folder.path, @sample.plan, needy)
-    fail error.other(
-      "the survivor {survivor.display()} is a link that may need {path.display()}, so make it a copy"
-    )
-  }
-}
-
-fn is_link(path: Path) -> Bool { file_details.metadata(path, follow: false)?.kind == :link }
-
-// Links that form a loop are `invalid`, and lead to nothing.
-fn stat_through_links(path: Path) -> io.Stat? {
-  io.stat(path.any_links()) catch io.Error { reason: :invalid, .. } { none }
-}
-
-fn lost(path: Path) -> error.Error { error.other("the sample has lost {path.display()}") }
 
 // Counts the next picture, and keeps it if it ranks well enough. One that can't be read or stored
 // isn't counted, so it remains the only picture that can come next.
