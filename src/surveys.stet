@@ -249,7 +249,6 @@ pub fn Survey.commit(edit self) {
   as_cleanup(() => {
     for frame in @stored.difference(@sample.kept_frames()) {
       if frame > @sample.seen() { continue }
-      @folder.check_in_place()
       @evict(frame)
     }
 
@@ -260,9 +259,7 @@ pub fn Survey.commit(edit self) {
 // Returns the picture's CRC-32C, once its file is durable.
 fn Survey.store(edit self, header: Header, edit feed: Feed) -> u32 {
   // No survivor's file is ever written over.
-  proved require header.frame > @saved and every picture: Picture {
-    if @sample.keeps(picture) { picture.frame != header.frame }
-  }
+  proved require header.frame > @saved and not @selects(header.frame)
 
   claim identical(@sample, old @sample)
   claim if succeeds {
@@ -299,11 +296,27 @@ fn Survey.store(edit self, header: Header, edit feed: Feed) -> u32 {
 
 // Removes the file that had a frame's name before that frame arrived.
 fn Survey.displace(edit self, frame: Frame) {
-  // Neither this selection nor the one on the disk can name it.
-  proved require frame > @saved and every picture: Picture {
-    if @sample.keeps(picture) { picture.frame != frame }
-  }
+  // The manifest on the disk hasn't counted that frame, so it can't name this file.
+  proved require frame > @saved and not @selects(frame)
+  claim never uses files except [Survey.remove_picture]
+  claim before Survey.remove_picture(_, removed) { removed == frame }
 
+  @remove_picture(frame)
+}
+
+// Removes the picture of a frame that has lost its place.
+fn Survey.evict(edit self, frame: Frame) {
+  // A file that's named for a frame which is still to come may be somebody's only copy.
+  proved require frame <= @sample.seen() and not @selects(frame)
+  claim never uses files except [Survey.remove_picture]
+  claim before Survey.remove_picture(_, removed) { removed == frame }
+
+  @remove_picture(frame)
+}
+
+// Only `evict` and `displace` call this, and each has its own condition for when a file may go.
+fn Survey.remove_picture(edit self, frame: Frame) {
+  proved require not @selects(frame)
   claim never uses files except [files.read, io.remove]
   claim before io.remove(path, _) {
     path == picture_path(old @folder.path, (old @sample).plan, frame)
@@ -314,19 +327,6 @@ fn Survey.displace(edit self, frame: Frame) {
   _ = @stored.swap_remove(frame)
 }
 
-fn Survey.evict(edit self, frame: Frame) {
-  proved require every picture: Picture {
-    if @sample.keeps(picture) { picture.frame != frame }
-  }
-
-  // A file that's named for a frame which is still to come may be somebody's only copy.
-  proved require frame <= @sample.seen()
-
-  claim never uses files except [io.remove]
-  claim before io.remove(path, _) {
-    path == picture_path(old @folder.path, (old @sample).plan, frame)
-  }
-
-  io.remove(picture_path(@folder.path, @sample.plan, frame), durable: false)
-  _ = @stored.swap_remove(frame)
+spec fn Survey.selects(self, frame: Frame) -> Bool {
+  any picture: Picture { @sample.keeps(picture) and picture.frame == frame }
 }
