@@ -70,7 +70,8 @@ claim never uses files except [
 ]
 
 claim never uses surveys.Survey.evict except [surveys.Survey.commit]
-claim never uses surveys.Survey.displace except [surveys.Survey.take_in]
+claim never uses surveys.Survey.displace except [surveys.Survey.take_over_name]
+claim never uses surveys.Survey.take_over_name except [surveys.Survey.take_in]
 
 // These two have claims about which sample they save.
 claim never uses manifest.save except [surveys.create, surveys.Survey.commit]

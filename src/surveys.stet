@@ -2,8 +2,9 @@
 //
 // A picture joins the sample in three steps, each of them durable before the next begins: its file
 // is stored, the manifest is replaced, and the files that the manifest no longer names are removed.
-// So a crash can leave spare files, but never a manifest that names a missing one. A file that's
-// named for a frame which is still to come stays until that frame has arrived.
+// So a crash can leave spare files, but never a manifest that names a missing one.
+part waiting_files
+
 import error
 import file_trees
 import io
@@ -32,7 +33,7 @@ pub type Survey {
   claim @saved <= @sample.seen()
 
   claim every method { @folder.path == old @folder.path }
-  claim every method except [take_in] { identical(@sample, old @sample) }
+  claim every method except [take_in, take_over_name] { identical(@sample, old @sample) }
   claim every method { @saved == old @saved or has_saved(@saved) }
 
 // Whether a manifest that counts this many frames has been made durable.
@@ -197,19 +198,22 @@ pub fn Survey.take_in(edit self, header: Header, edit feed: Feed) {
   claim identical(@sample, old @sample) or has_gained(old @sample, header, @sample)
   claim before Survey.commit(survey) { has_gained(old @sample, header, survey.sample) }
 
-  Header { frame, depth, size, .. } = header
-  rank = @sample.plan.rank_of(frame)
-  is_kept = @sample.would_keep(depth, rank)
-  crc32c = if is_kept {
-    @store(header, edit feed)
+  rank = @sample.plan.rank_of(header.frame)
+  if @has_waiting_file(header.frame) {
+    @take_over_name(header, rank, edit feed)
+  } else if @sample.would_keep(header.depth, rank) {
+    var crc32c: u32 = 0
+    @store(header.frame, add => { crc32c = feed.read_body(header, add) })
+    @sample.add(picture_of(header, rank, crc32c))
+    @commit()
   } else {
-    feed.read_body(header, _ => {})
+    crc32c = feed.read_body(header, _ => {})
+    @sample.add(picture_of(header, rank, crc32c))
   }
+}
 
-  // This is why the selection may now name the picture.
-  prove if is_kept { @stored.has(frame) }
-  @sample.add(Picture { frame, depth, rank, size, crc32c })
-  if is_kept { @commit() } else if @stored.has(frame) { @displace(frame) }
+fn picture_of(header: Header, rank: u64, crc32c: u32) -> Picture {
+  Picture { frame: header.frame, depth: header.depth, rank, size: header.size, crc32c }
 }
 
 // Whether `now` is the sample of the stream that `was` is the sample of, and then of this picture.
@@ -247,61 +251,39 @@ pub fn Survey.commit(edit self) {
 
   // A signal doesn't cancel this, since there may be no later run to finish it.
   as_cleanup(() => {
-    for frame in @stored.difference(@sample.kept_frames()) {
-      if frame > @sample.seen() { continue }
-      @evict(frame)
-    }
-
+    for frame in @losers() { @evict(frame) }
     io.sync(pictures_in(@folder.path))
   })
 }
 
-// Returns the picture's CRC-32C, once its file is durable.
-fn Survey.store(edit self, header: Header, edit feed: Feed) -> u32 {
+// The frames that have been counted and have a file, but no place.
+fn Survey.losers(self) -> Set<Frame> {
+  @stored.difference(@sample.kept_frames()).filter(frame => frame <= @sample.seen())
+}
+
+// Gives a frame a durable file, with the bytes that `fill` passes on. If that fails, it gets none.
+fn Survey.store<E>(edit self, frame: Frame, fill: fn(fn([u8]) fails io.Error) fails E | io.Error) {
   // No survivor's file is ever written over.
-  proved require header.frame > @saved and not @selects(header.frame)
+  proved require frame > @saved and not @selects(frame)
 
   claim identical(@sample, old @sample)
   claim if succeeds {
-    io.save_with(durable: true) returned _ and @stored.has(header.frame)
+    io.save_with(durable: true) returned _ and @stored.has(frame)
   }
 
-  claim every frame: Frame {
-    if frame != header.frame { @stored.has(frame) == (old @stored).has(frame) }
+  claim if io.save_with failed _ { fails }
+  claim every other: Frame {
+    if other != frame or fails { @stored.has(other) == (old @stored).has(other) }
   }
 
-  claim if fails and @stored.has(header.frame) { (old @stored).has(header.frame) }
-  claim never uses files except [files.read, io.save_with, Survey.displace]
+  claim never uses files except [files.read, io.save_with]
   claim before io.save_with(path) {
-    path == picture_path(old @folder.path, (old @sample).plan, header.frame)
+    path == picture_path(old @folder.path, (old @sample).plan, frame)
   }
 
-  path = picture_path(@folder.path, @sample.plan, header.frame)
-  var crc32c: u32 = 0
-  if @stored.has(header.frame) {
-    // The file that has this name mustn't be lost to a garbled try, and the disk needn't have room
-    // for both. So the picture waits in memory until it's whole.
-    var whole = List<u8>()
-    crc32c = feed.read_body(header, piece => whole.extend(piece))
-    @displace(header.frame)
-    io.save_with(path, add => add(whole))
-  } else {
-    @folder.check_in_place()
-    io.save_with(path, add => { crc32c = feed.read_body(header, add) })
-  }
-
-  @stored.add(header.frame)
-  crc32c
-}
-
-// Removes the file that had a frame's name before that frame arrived.
-fn Survey.displace(edit self, frame: Frame) {
-  // The manifest on the disk hasn't counted that frame, so it can't name this file.
-  proved require frame > @saved and not @selects(frame)
-  claim never uses files except [Survey.remove_picture]
-  claim before Survey.remove_picture(_, removed) { removed == frame }
-
-  @remove_picture(frame)
+  @folder.check_in_place()
+  io.save_with(picture_path(@folder.path, @sample.plan, frame), fill)
+  @stored.add(frame)
 }
 
 // Removes the picture of a frame that has lost its place.
