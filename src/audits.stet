@@ -1,5 +1,6 @@
 // Checks pictures/ against the manifest. It takes no lock, so it can run during a tow.
 import crc
+import error
 import io
 import ./bands { Picture }
 import ./layout { picture_path, stored_frames }
@@ -7,13 +8,19 @@ import ./manifest
 import ./plans { Frame }
 
 // A file that only couldn't be read isn't damage, since it may well be intact.
-pub data Finding { frame: Frame, problem: Text, is_damage: Bool }
+data Finding { frame: Frame, problem: Text, is_damage: Bool }
 
 // Both lists are in the order of their frames.
-pub data Audit {
+pub type Audit {
   findings: List<Finding>,   // for each survivor that isn't what the camera sent, or can't be read
   extras: List<Path>,        // what's named like a frame's picture, but isn't in the sample
   listing_error: io.Error?,  // why the extras couldn't be looked for
+}
+
+pub data Unreadable { count: Int }
+
+pub Unreadable is Shown {
+  fn text(self) -> LogLine { "{@count} of the survivors couldn't be read" }
 }
 
 pub fn audit(folder: Path) -> Audit {
@@ -39,6 +46,29 @@ pub fn audit(folder: Path) -> Audit {
     extras: extras.map(frame => picture_path(folder, sample.plan, frame)),
     listing_error,
   }
+}
+
+// What `verify` prints, whether or not the survey passes.
+pub fn Audit.lines(self) -> List<Text> {
+  var lines = @findings.map(finding => finding.problem)
+  for extra in @extras { lines.push("{extra.display()}: not in the sample") }
+  if @findings.is_empty() and @listing_error is none { lines.push("every survivor is intact") }
+  lines
+}
+
+// Fails unless the survey passes, which extras don't prevent. Damage comes before a survivor that
+// couldn't be read, and that comes before a listing that failed, which is then only logged.
+pub fn Audit.judge(self) {
+  if @listing_error is some(cause) {
+    if @findings.is_empty() { fail cause }
+    Log.line("reef: {cause}")
+  }
+
+  if @findings.any(finding => finding.is_damage) {
+    fail error.other("the check failed for {@findings.size} of the survivors")
+  }
+
+  if not @findings.is_empty() { fail Unreadable { count: @findings.size } }
 }
 
 fn inspect(path: Path, picture: Picture) -> Finding? {

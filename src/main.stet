@@ -1,6 +1,5 @@
 // The command line of reef, and its exit codes.
 import cli
-import error
 import io
 import sockets
 import ./audits
@@ -119,24 +118,10 @@ fn record_until_signal(folder: Path, options: RecordOptions) {
   if received is some(signal) { Signals.exit_with_signal(signal) }
 }
 
-data Unreadable { count: Int }
-
-Unreadable is Shown {
-  fn text(self) -> LogLine { "{@count} of the survivors couldn't be read" }
-}
-
 fn verify(folder: Path) {
-  audits.Audit { findings, extras, listing_error } = audits.audit(folder)
-  for finding in findings { print("{finding.problem}\n") }
-  for extra in extras { print("{extra.display()}: not in the sample\n") }
-  if listing_error is some(cause) {
-    if findings.is_empty() { fail cause }
-    Log.line("reef: {cause}")
-  }
-
-  if findings.is_empty() { return print("every survivor is intact\n") }
-  if not findings.any(finding => finding.is_damage) { fail Unreadable { count: findings.size } }
-  fail error.other("the check failed for {findings.size} of the survivors")
+  audit = audits.audit(folder)
+  for line in audit.lines() { print("{line}\n") }
+  audit.judge()
 }
 
 fn print(text: Str) { io.with_stdout(add => add(text)) }
@@ -145,7 +130,7 @@ fn main() -> u8 {
   command = cli.read<Command>("reef") catch e { return cli.report(e) }
   run(command) catch e {
     return io.report(
-      if e is io.Error(_) | Unreadable(_) { disk_failed } else { refused },
+      if e is io.Error(_) | audits.Unreadable(_) { disk_failed } else { refused },
       "reef: {e}",
     )
   }
