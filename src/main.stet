@@ -85,24 +85,33 @@ fn InitOptions.plan(self) -> Plan {
   Plan { seed, capacity, band_width, extension, min_depth, max_depth, fills: fill }
 }
 
+fn Command.folder(self) -> cli.File {
+  match self {
+    :init(folder, _) | :record(folder, _) | :resize(folder, _) => folder
+    :report(folder) | :list(folder) | :verify(folder) => folder
+  }
+}
+
 // Drops any final `/.`, which a Path would take for a marker once a name or a slash is added to it.
+// That leaves nothing of the root's `/.`, which is then refused as an invalid path.
 fn without_final_dots(folder: cli.File) -> Path {
   var names = folder.setting().split_settings("/")
   while names.size > 1 and names[names.size - 1] == "." { _ = names.pop() }
 
   var path = names[0]
   for name in names[1..] { path = "{path}/{name}" }
-  if path.is_empty() { "{path}/" } else { "{path}" }  // Nothing is left of `/.` but its slash.
+  "{path}"
 }
 
 fn run(command: Command) {
+  folder = without_final_dots(command.folder())
   match command {
-    :init(folder, options) => surveys.create(without_final_dots(folder), options.plan())
-    :record(folder, options) => record_until_signal(without_final_dots(folder), options)
-    :resize(folder, options) => surveys.resize(without_final_dots(folder), options.capacity)
-    :report(folder) => print(reports.summary(manifest.load(without_final_dots(folder))))
-    :list(folder) => print(reports.survivors_csv(manifest.load(without_final_dots(folder))))
-    :verify(folder) => verify(without_final_dots(folder))
+    :init(_, options) => surveys.create(folder, options.plan())
+    :record(_, options) => record_until_signal(folder, options)
+    :resize(_, options) => surveys.resize(folder, options.capacity)
+    :report(_) => print(reports.summary(manifest.load(folder)))
+    :list(_) => print(reports.survivors_csv(manifest.load(folder)))
+    :verify(_) => verify(folder)
   }
 }
 
