@@ -56,6 +56,16 @@ pub fn Band.add(edit self, picture: Picture, share: Share) {
 // This is for good. A larger share couldn't be filled fairly, as the runners-up are gone.
 pub fn Band.shrink_to(edit self, share: Share) { @kept.truncate(share) }
 
+// Whether these are the same bands with the same counts, less some of their worst pictures.
+pub spec fn are_cut_from(by_index: Map<Int, Band>, before: Map<Int, Band>) -> Bool {
+  by_index.keys() == before.keys() and every index, band in by_index {
+    before.get(index) is some(was)
+      and band.seen == was.seen
+      and band.kept.size <= was.kept.size
+      and band.kept == was.kept[..band.kept.size]
+  }
+}
+
 pub proof fn keeps_the_best(band: Band, arrivals: [Picture], share: Int) {
   require band.is_sample_of(arrivals, share)
   claim every survivor in band.kept { arrivals.has(survivor) }

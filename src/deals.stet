@@ -6,7 +6,7 @@
 // fill fairly, as its runners-up are gone.
 part proofs/deals
 
-import ./bands { Band }
+import ./bands { Band, are_cut_from }
 import ./plans { Capacity }
 
 // A round and a band, so that turns compare in the order that they come.
@@ -65,6 +65,47 @@ pub fn extra_place(by_index: Map<Int, Band>, capacity: Capacity, index: Int) -> 
   }
 
   if (places_of(by_index, index) + 1, index) < last { :taken_from(last.1) } else { none }
+}
+
+// If that band's next picture earns it another band's place, this takes the place away.
+pub fn free_place_for(edit by_index: Map<Int, Band>, capacity: Capacity, index: Int) {
+  proved require is_deal(by_index, capacity) and (by_index.has(index) or by_index.size < capacity)
+
+  if extra_place(by_index, capacity, index) is some(:taken_from(holder)) {
+    drop_worst(edit by_index, holder)
+  }
+}
+
+// Undoes the deal's last turns, until it fits the capacity.
+pub fn take_back_places(edit by_index: Map<Int, Band>, capacity: Capacity) {
+  proved require by_index.size <= capacity
+  proved require is_deal(by_index, max(capacity, total_kept(by_index)))
+  claim is_deal(by_index, capacity) and are_cut_from(by_index, old by_index)
+  claim total_seen(by_index) == total_seen(old by_index)
+
+  var kept = by_index.map((_, band) => band.kept.size).sum()
+  while kept > capacity {
+    invariant kept == total_kept(by_index) and is_deal(by_index, max(capacity, kept))
+    invariant are_cut_from(by_index, old by_index)
+    invariant total_seen(by_index) == total_seen(old by_index)
+
+    (round, holder) = last_turn(by_index) else panic("a sample with a picture has a band")
+
+    // There are more pictures than bands, so this isn't that band's only one.
+    prove round >= 2 by {
+      if round < 2 { sum_bounds(by_index.values(), band => band.kept.size, 1, 1) }
+    }
+
+    drop_worst(edit by_index, holder)
+    kept -= 1
+  }
+}
+
+fn drop_worst(edit by_index: Map<Int, Band>, index: Int) {
+  claim total_kept(by_index) == total_kept(old by_index) - 1
+
+  edit band = by_index[index]
+  band.shrink_to(band.kept.size - 1)
 }
 
 pub fn places_of(by_index: Map<Int, Band>, index: Int) -> Size {

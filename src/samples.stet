@@ -2,7 +2,7 @@
 part proofs/samples
 
 import bytes { Bytes }
-import ./bands { Band, Picture }
+import ./bands { Band, Picture, are_cut_from }
 import ./deals
 import ./plans { Capacity, Depth, Frame, Plan, Reason, Share }
 
@@ -198,7 +198,7 @@ pub fn Sample.resize(edit self, capacity: Capacity) {
   plan = Plan { ..@plan, capacity }
   if plan.fills {
     proof deals.drops_show(@bands)
-    take_back_places(edit @bands, capacity)
+    deals.take_back_places(edit @bands, capacity)
   } else if not @bands.is_empty() {
     shrink_all(edit @bands, plan.share(@bands.size))
   }
@@ -215,16 +215,6 @@ pub spec fn Sample.is_resized(self, was: Sample, capacity: Capacity) -> Bool {
     and every stream: [Picture] {
       if was.is_sample_of(stream) { @is_sample_of(stream) }
     }
-}
-
-// Whether these are the same bands with the same counts, less some of their worst pictures.
-spec fn are_cut_from(by_index: Map<Int, Band>, before: Map<Int, Band>) -> Bool {
-  by_index.keys() == before.keys() and every index, band in by_index {
-    before.get(index) is some(was)
-      and band.seen == was.seen
-      and band.kept.size <= was.kept.size
-      and band.kept == was.kept[..band.kept.size]
-  }
 }
 
 // Whether every band would have a place, and none that has dropped a picture would gain one.
@@ -256,31 +246,6 @@ fn Sample.objection_to(self, capacity: Capacity) -> WrongCapacity? {
   if @bands.all((_, band) => band.kept.size == band.seen) { return none }
   most = if @plan.fills { @plan.capacity } else { (@plan.share(@bands.size) + 1) * @bands.size - 1 }
   if capacity > most { :too_late_to_grow(most) } else { none }
-}
-
-// Undoes the deal's last turns, until it fits the capacity.
-fn take_back_places(edit by_index: Map<Int, Band>, capacity: Capacity) {
-  proved require by_index.size <= capacity
-  proved require deals.is_deal(by_index, max(capacity, deals.total_kept(by_index)))
-  claim deals.is_deal(by_index, capacity) and are_cut_from(by_index, old by_index)
-  claim deals.total_seen(by_index) == deals.total_seen(old by_index)
-
-  var kept = by_index.map((_, band) => band.kept.size).sum()
-  while kept > capacity {
-    invariant kept == deals.total_kept(by_index) and deals.is_deal(by_index, max(capacity, kept))
-    invariant are_cut_from(by_index, old by_index)
-    invariant deals.total_seen(by_index) == deals.total_seen(old by_index)
-
-    (round, holder) = deals.last_turn(by_index) else panic("a sample with a picture has a band")
-
-    // There are more pictures than bands, so this isn't that band's only one.
-    prove round >= 2 by {
-      if round < 2 { sum_bounds(by_index.values(), band => band.kept.size, 1, 1) }
-    }
-
-    drop_worst(edit by_index, holder)
-    kept -= 1
-  }
 }
 
 // What the claims on Sample say of its bands' sizes.
@@ -337,9 +302,7 @@ fn admit(edit by_index: Map<Int, Band>, plan: Plan, index: Int, picture: Picture
   share = next_share(by_index, plan, index)
   spec source = if plan.fills { deals.extra_place(by_index, plan.capacity, index) } else { none }
   if plan.fills {
-    if deals.extra_place(by_index, plan.capacity, index) is some(:taken_from(other)) {
-      drop_worst(edit by_index, other)
-    }
+    deals.free_place_for(edit by_index, plan.capacity, index)
   } else if not by_index.has(index) {
     shrink_all(edit by_index, share)
   }
@@ -367,13 +330,6 @@ fn admit(edit by_index: Map<Int, Band>, plan: Plan, index: Int, picture: Picture
   prove if plan.fills { deals.is_deal(by_index, plan.capacity) } by {
     deals.deal_goes_on(old by_index, by_index, plan.capacity, index, source)
   }
-}
-
-fn drop_worst(edit by_index: Map<Int, Band>, index: Int) {
-  claim deals.total_kept(by_index) == deals.total_kept(old by_index) - 1
-
-  edit band = by_index[index]
-  band.shrink_to(band.kept.size - 1)
 }
 
 fn add_to_band(
