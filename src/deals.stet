@@ -67,13 +67,12 @@ pub fn extra_place(by_index: Map<Int, Band>, capacity: Capacity, index: Int) -> 
   if (places_of(by_index, index) + 1, index) < last { :taken_from(last.1) } else { none }
 }
 
-// If that band's next picture earns it another band's place, this takes the place away.
-pub fn free_place_for(edit by_index: Map<Int, Band>, capacity: Capacity, index: Int) {
-  proved require is_deal(by_index, capacity) and (by_index.has(index) or by_index.size < capacity)
+// Takes the place away from its holder, if it has one.
+pub fn free_place(edit by_index: Map<Int, Band>, source: Source?) {
+  claim are_cut_from(by_index, old by_index) and total_seen(by_index) == total_seen(old by_index)
+  claim is_freed(by_index, old by_index, source)
 
-  if extra_place(by_index, capacity, index) is some(:taken_from(holder)) {
-    drop_worst(edit by_index, holder)
-  }
+  if source is some(:taken_from(holder)) { drop_worst(edit by_index, holder) }
 }
 
 // Undoes the deal's last turns, until it fits the capacity.

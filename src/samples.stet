@@ -300,36 +300,39 @@ fn admit(edit by_index: Map<Int, Band>, plan: Plan, index: Int, picture: Picture
   }
 
   share = next_share(by_index, plan, index)
-  spec source = if plan.fills { deals.extra_place(by_index, plan.capacity, index) } else { none }
   if plan.fills {
-    deals.free_place_for(edit by_index, plan.capacity, index)
-  } else if not by_index.has(index) {
-    shrink_all(edit by_index, share)
+    source = deals.extra_place(by_index, plan.capacity, index)
+    deals.free_place(edit by_index, source)
+    proof cutting_keeps_samples(old by_index, by_index, plan)
+    add_to_band(edit by_index, plan, index, picture, share)
+    proof deals.deal_goes_on(old by_index, by_index, plan.capacity, index, source)
+  } else {
+    if not by_index.has(index) { shrink_all(edit by_index, share) }
+    proof cutting_keeps_samples(old by_index, by_index, plan)
+    add_to_band(edit by_index, plan, index, picture, share)
   }
+}
 
-  // Each band is now as it would be had it always had these places.
-  prove if not plan.fills and (old by_index).size > 0 { share <= plan.share((old by_index).size) }
-  prove share >= 1
-  prove if not plan.fills {
-    every _, band in by_index { band.seen >= 1 and band.kept.size == min(band.seen, share) }
-  }
-
-  prove every at, band in by_index {
-    (old by_index).get(at) is some(was)
-      and band.seen == was.seen
-      and band.kept.size <= was.kept.size
-      and band.kept == was.kept[..band.kept.size]
-  }
-
-  prove every stream: [Picture] {
-    if are_samples_of(old by_index, stream, plan) { are_samples_of(by_index, stream, plan) }
-  }
-
-  add_to_band(edit by_index, plan, index, picture, share)
-  prove if not plan.fills { share == plan.capacity / by_index.size }
-  prove if plan.fills { deals.is_deal(by_index, plan.capacity) } by {
-    deals.deal_goes_on(old by_index, by_index, plan.capacity, index, source)
-  }
+// Whether just that band has seen one more picture than in `before`, and keeps up to `share`.
+spec fn has_one_more(
+  by_index: Map<Int, Band>,
+  before: Map<Int, Band>,
+  index: Int,
+  share: Int,
+) -> Bool {
+  by_index.has(index)
+    and by_index.size == before.size + (if before.has(index) { 0 } else { 1 })
+    and deals.total_seen(by_index) == deals.total_seen(before) + 1
+    and deals.total_kept(by_index) - by_index[index].kept.size
+      == deals.total_kept(before) - deals.places_of(before, index)
+    and every at, band in by_index {
+      was = before.get(at) else Band()
+      if at == index {
+        band.seen == was.seen + 1 and band.kept.size == min(band.seen, share)
+      } else {
+        before.has(at) and band == was
+      }
+    }
 }
 
 fn add_to_band(
@@ -344,20 +347,7 @@ fn add_to_band(
   // A band can only gain a place if it has dropped nothing.
   proved require if by_index.get(index) is some(band) { band.kept.size == min(band.seen, share) }
 
-  claim every at, band in by_index {
-    was = (old by_index).get(at) else Band()
-    if at == index {
-      band.seen == was.seen + 1 and band.kept.size == min(band.seen, share)
-    } else {
-      (old by_index).has(at) and band == was
-    }
-  }
-
-  claim deals.total_kept(by_index) - by_index[index].kept.size
-    == deals.total_kept(old by_index) - deals.places_of(old by_index, index)
-  claim by_index.size == (old by_index).size + if (old by_index).has(index) { 0 } else { 1 }
-  claim by_index.values().sum(band => band.seen)
-    == (old by_index).values().sum(band => band.seen) + 1
+  claim has_one_more(by_index, old by_index, index, share)
   claim every stream: [Picture] {
     if are_samples_of(old by_index, stream, plan) {
       are_samples_of(by_index, stream + [picture], plan)
@@ -394,7 +384,7 @@ fn add_to_band(
 
 fn shrink_all(edit by_index: Map<Int, Band>, share: Share) {
   claim by_index.keys() == (old by_index).keys()
-  claim by_index.values().sum(band => band.seen) == (old by_index).values().sum(band => band.seen)
+  claim deals.total_seen(by_index) == deals.total_seen(old by_index)
   claim every index, was in old by_index {
     by_index.get(index) is some(band)
       and band.seen == was.seen

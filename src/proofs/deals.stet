@@ -30,6 +30,14 @@ spec fn is_before(round: Int, index: Int, other_round: Int, other_index: Int) ->
   round < other_round or (round == other_round and index < other_index)
 }
 
+// Whether the bands have the places of `before`, less the one that `source` takes, if it takes one.
+pub spec fn is_freed(by_index: Map<Int, Band>, before: Map<Int, Band>, source: Source?) -> Bool {
+  total_kept(by_index) == total_kept(before) - (if source is some(:taken_from(_)) { 1 } else { 0 })
+    and every at, band in by_index {
+      band.kept.size == places_of(before, at) - if source == some(:taken_from(at)) { 1 } else { 0 }
+    }
+}
+
 // If a band has dropped a picture, the sample keeps fewer than it has seen.
 pub proof fn drops_show(by_index: Map<Int, Band>) {
   require every _, band in by_index { band.kept.size <= band.seen }

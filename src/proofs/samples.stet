@@ -1,6 +1,14 @@
 // What follows for any stream from the claims in samples.stet.
 part of samples
 
+// A band that gives up its worst pictures is as it would be had it always had so few places.
+proof fn cutting_keeps_samples(before: Map<Int, Band>, cut: Map<Int, Band>, plan: Plan) {
+  require are_cut_from(cut, before)
+  claim every stream: [Picture] {
+    if are_samples_of(before, stream, plan) { are_samples_of(cut, stream, plan) }
+  }
+}
+
 // A sample depends only on its plan and its stream, and not on where its runs began and ended.
 pub proof fn stream_decides(one: Sample, other: Sample, stream: [Picture]) {
   require one.plan == other.plan, one.is_sample_of(stream), other.is_sample_of(stream)
