@@ -38,6 +38,13 @@ pub spec fn total_kept(by_index: Map<Int, Band>) -> Int {
 
 pub spec fn total_seen(by_index: Map<Int, Band>) -> Int { by_index.values().sum(band => band.seen) }
 
+// Code can't call a spec function, so this adds up `total_kept` again.
+fn count_kept(by_index: Map<Int, Band>) -> Int {
+  claim result == total_kept(by_index)
+
+  by_index.map((_, band) => band.kept.size).sum()
+}
+
 // Each manifest that's read is tested by this, so it doesn't compare every pair of bands.
 pub fn are_in_turn(by_index: Map<Int, Band>) -> Bool {
   claim result == nobody_is_skipped(by_index)
@@ -55,7 +62,7 @@ pub fn extra_place(by_index: Map<Int, Band>, capacity: Capacity, index: Int) -> 
 
   // This is the answer for most pictures, which so needn't look at the other bands.
   if by_index.get(index) is some(band) and band.kept.size < band.seen { return none }
-  if by_index.map((_, band) => band.kept.size).sum() < capacity { return :spare }
+  if count_kept(by_index) < capacity { return :spare }
 
   last = last_turn(by_index) else panic("a full sample has a band")
 
@@ -82,7 +89,7 @@ pub fn take_back_places(edit by_index: Map<Int, Band>, capacity: Capacity) {
   claim is_deal(by_index, capacity) and are_cut_from(by_index, old by_index)
   claim total_seen(by_index) == total_seen(old by_index)
 
-  var kept = by_index.map((_, band) => band.kept.size).sum()
+  var kept = count_kept(by_index)
   while kept > capacity {
     invariant kept == total_kept(by_index) and is_deal(by_index, max(capacity, kept))
     invariant are_cut_from(by_index, old by_index)

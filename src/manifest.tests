@@ -94,3 +94,18 @@ test "any flipped bit or missing end is noticed" {
     }
   }
 }
+
+test "a manifest whose counts or places don't add up is refused, even with the right CRC" {
+  plan = Plan { seed: 7, capacity: 3, band_width: 5, max_depth: 10, fills: true }
+  body = bytes.encode(recorded(plan, [(1, "a"), (1, "b"), (1, "c"), (7, "d"), (12, "e")]))
+  step = each(u8(1), 255)
+  for at in 0..body.size {
+    var changed = copy body
+    changed[at] +%= step
+    changed.put_be32(crc.crc32c(0, changed))
+    sample = decode(changed) else continue
+    in_bands = sample.bands.values().sum(band => Int(band.seen))
+    expect in_bands + sample.aside.total() == sample.seen()
+    expect sample.survivors().size == min(sample.plan.capacity, in_bands) or not sample.plan.fills
+  }
+}

@@ -30,12 +30,11 @@ pub type Sample {
   // With filling, places have been dealt in turn until the capacity or the pictures ran out.
   claim if @plan.fills {
     deals.are_in_turn(@bands)
-      and @bands.values().sum(band => band.kept.size)
-        == min(@plan.capacity, @bands.values().sum(band => band.seen))
+      and deals.total_kept(@bands) == min(@plan.capacity, deals.total_seen(@bands))
   }
 
   // The counts add up to the frames seen, and every survivor is one of those frames.
-  claim @bands.values().sum(band => band.seen) + @aside.total() == (@last?.frame else 0)
+  claim deals.total_seen(@bands) + @aside.total() == (@last?.frame else 0)
   claim every _, band in @bands {
     every picture in band.kept { picture.frame <= (@last?.frame else 0) }
   }
@@ -129,6 +128,7 @@ pub fn Sample.survivors(self) -> List<Picture> {
       or @bands.is_empty()
       or survivors.size <= (@bands.size - _rest.size()) * @plan.share(@bands.size)
 
+    // The bands that are left aren't a Map, so `deals.total_kept` can't take them.
     invariant survivors.size + _rest.entry_list().sum(entry => entry.value.kept.size)
       == deals.total_kept(@bands)
 
