@@ -58,8 +58,6 @@ pub fn extra_place(by_index: Map<Int, Band>, capacity: Capacity, index: Int) -> 
   proved require is_deal(by_index, capacity) and (by_index.has(index) or by_index.size < capacity)
   claim is_source(result, by_index, capacity, index)
 
-  proof drops_show(by_index)
-
   // This is the answer for most pictures, which so needn't look at the other bands.
   if by_index.get(index) is some(band) and band.kept.size < band.seen { return none }
   if count_kept(by_index) < capacity { return :spare }
@@ -67,9 +65,7 @@ pub fn extra_place(by_index: Map<Int, Band>, capacity: Capacity, index: Int) -> 
   last = last_turn(by_index) else panic("a full sample has a band")
 
   // A new band always gets a place, since the others have more than one each between them.
-  prove if not by_index.has(index) { last.0 >= 2 } by {
-    if last.0 < 2 { sum_bounds(by_index.values(), band => band.kept.size, 1, 1) }
-  }
+  prove if not by_index.has(index) { last.0 >= 2 }
 
   if (places_of(by_index, index) + 1, index) < last { :taken_from(last.1) } else { none }
 }

@@ -197,6 +197,7 @@ pub fn Sample.resize(edit self, capacity: Capacity) {
 
   plan = Plan { ..@plan, capacity }
   if plan.fills {
+    // A raise gets this far only if nothing was dropped, so the deal already fits it.
     proof deals.drops_show(@bands)
     deals.take_back_places(edit @bands, capacity)
   } else if not @bands.is_empty() {
@@ -289,28 +290,79 @@ fn admit(edit by_index: Map<Int, Band>, plan: Plan, index: Int, picture: Picture
     }
   }
 
-  claim every at, band in by_index {
-    was = (old by_index).get(at) else Band()
-    every kept in band.kept {
-      was.kept.has(kept)
-        or (kept == picture
-          and at == index
-          and was.place_of(picture.rank) < next_share(old by_index, plan, index))
-    }
-  }
+  claim gains_at_most(by_index, old by_index, index, picture, next_share(old by_index, plan, index))
 
   share = next_share(by_index, plan, index)
   if plan.fills {
+    // At most one place changes bands, which gives what a new deal would.
     source = deals.extra_place(by_index, plan.capacity, index)
     deals.free_place(edit by_index, source)
     proof cutting_keeps_samples(old by_index, by_index, plan)
     add_to_band(edit by_index, plan, index, picture, share)
     proof deals.deal_goes_on(old by_index, by_index, plan.capacity, index, source)
   } else {
+    // Only a new band changes the share.
     if not by_index.has(index) { shrink_all(edit by_index, share) }
     proof cutting_keeps_samples(old by_index, by_index, plan)
     add_to_band(edit by_index, plan, index, picture, share)
   }
+}
+
+fn add_to_band(
+  edit by_index: Map<Int, Band>,
+  plan: Plan,
+  index: Int,
+  picture: Picture,
+  share: Share,
+) {
+  proved require plan.destination_of(picture.depth) == :band(index)
+
+  // A band can only gain a place if it has dropped nothing.
+  proved require if by_index.get(index) is some(band) { band.kept.size == min(band.seen, share) }
+
+  claim has_one_more(by_index, old by_index, index, share)
+  claim gains_at_most(by_index, old by_index, index, picture, share)
+  claim every stream: [Picture] {
+    if are_samples_of(old by_index, stream, plan) {
+      are_samples_of(by_index, stream + [picture], plan)
+    }
+  }
+
+  // A band that's new has had no picture of the stream.
+  prove every stream: [Picture] {
+    if are_samples_of(by_index, stream, plan) and not by_index.has(index) {
+      in_band(stream, plan, index) == []
+    }
+  }
+
+  // So, new or not, it's the sample of its pictures with `share` places, as `Band.add` needs.
+  spec target = by_index.get(index) else Band()
+  prove every stream: [Picture] {
+    if are_samples_of(by_index, stream, plan) {
+      target.is_sample_of(in_band(stream, plan, index), share)
+    }
+  }
+
+  by_index.get_or_insert(index, Band()).add(picture, share)
+
+  // It's now the sample of one more picture, and no other band has changed.
+  prove every stream: [Picture] {
+    if are_samples_of(old by_index, stream, plan) {
+      by_index[index].is_sample_of(in_band(stream, plan, index) + [picture], share)
+    }
+  }
+}
+
+fn shrink_all(edit by_index: Map<Int, Band>, share: Share) {
+  claim by_index.keys() == (old by_index).keys()
+  claim deals.total_seen(by_index) == deals.total_seen(old by_index)
+  claim every index, was in old by_index {
+    by_index.get(index) is some(band)
+      and band.seen == was.seen
+      and band.kept == was.kept.first_items(share)
+  }
+
+  for _, edit band in by_index { band.shrink_to(share) }
 }
 
 // Whether just that band has seen one more picture than in `before`, and keeps up to `share`.
@@ -335,61 +387,18 @@ spec fn has_one_more(
     }
 }
 
-fn add_to_band(
-  edit by_index: Map<Int, Band>,
-  plan: Plan,
+// Whether the bands keep nothing new but this picture, in that band, if it ranks within `share`.
+spec fn gains_at_most(
+  by_index: Map<Int, Band>,
+  before: Map<Int, Band>,
   index: Int,
   picture: Picture,
-  share: Share,
-) {
-  proved require plan.destination_of(picture.depth) == :band(index)
-
-  // A band can only gain a place if it has dropped nothing.
-  proved require if by_index.get(index) is some(band) { band.kept.size == min(band.seen, share) }
-
-  claim has_one_more(by_index, old by_index, index, share)
-  claim every stream: [Picture] {
-    if are_samples_of(old by_index, stream, plan) {
-      are_samples_of(by_index, stream + [picture], plan)
-    }
-  }
-
-  claim every at, band in by_index {
-    was = (old by_index).get(at) else Band()
+  share: Int,
+) -> Bool {
+  every at, band in by_index {
+    was = before.get(at) else Band()
     every kept in band.kept {
       was.kept.has(kept) or (kept == picture and at == index and was.place_of(picture.rank) < share)
     }
   }
-
-  spec target = by_index.get(index) else Band()
-  prove every stream: [Picture] {
-    if are_samples_of(by_index, stream, plan) and not by_index.has(index) {
-      in_band(stream, plan, index) == []
-    }
-  }
-
-  prove every stream: [Picture] {
-    if are_samples_of(by_index, stream, plan) {
-      target.is_sample_of(in_band(stream, plan, index), share)
-    }
-  }
-
-  by_index.get_or_insert(index, Band()).add(picture, share)
-  prove every stream: [Picture] {
-    if are_samples_of(old by_index, stream, plan) {
-      by_index[index].is_sample_of(in_band(stream, plan, index) + [picture], share)
-    }
-  }
-}
-
-fn shrink_all(edit by_index: Map<Int, Band>, share: Share) {
-  claim by_index.keys() == (old by_index).keys()
-  claim deals.total_seen(by_index) == deals.total_seen(old by_index)
-  claim every index, was in old by_index {
-    by_index.get(index) is some(band)
-      and band.seen == was.seen
-      and band.kept == was.kept.first_items(share)
-  }
-
-  for _, edit band in by_index { band.shrink_to(share) }
 }

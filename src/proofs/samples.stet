@@ -1,4 +1,4 @@
-// What follows for any stream from the claims in samples.stet.
+// The lemmas of samples.stet: one that `admit` uses, and then what its claims mean for any stream.
 part of samples
 
 // A band that gives up its worst pictures is as it would be had it always had so few places.
