@@ -75,6 +75,7 @@ pub fn Plan.band_of(self, depth: Depth) -> Int {
 pub fn Plan.top_of(self, band: Int) -> Meters { Meters.units(band * @band_width.units) }
 
 // Before they're cut, the borders of a picture's band enclose its depth, and are one band apart.
+// Only this says where a border beyond 11,000 m is, since `borders_are_exact` has no depth there.
 pub proof fn borders_enclose(plan: Plan, depth: Depth) {
   spec band = plan.band_of(depth)
   claim plan.top_of(band) <= depth < plan.top_of(band + 1)
