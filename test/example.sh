@@ -1,6 +1,7 @@
 #!/bin/sh
 # Runs README.md's example, with the example feeder, on the built program, $PROGRAM.
 set -eu
+. "$(dirname "$0")/helpers.sh"
 
 feed() { "$(dirname "$0")/../examples/feed.sh" < tow.log; }
 
@@ -28,9 +29,7 @@ done
 # The feeder sends checksums, so a picture that changes on the way is refused until it comes whole.
 "$PROGRAM" init garbled --seed 7 --capacity 12 --band-width 5
 feed | sed 's/^picture 42$/picture 24/' > garbled.tow
-code=0
-"$PROGRAM" record garbled < garbled.tow 2> err || code=$?
-[ "$code" = 1 ]
-grep -q 'frame 42 .*checksum' err
+expect_exit 1 "$PROGRAM" record garbled < garbled.tow
+expect_message 'frame 42 .*checksum'
 feed | "$PROGRAM" record garbled
 diff -r survey garbled

@@ -2,6 +2,7 @@
 # Records a six-hour tow with limits and filling on the built program, $PROGRAM, with and without
 # real kills, and then resizes it.
 set -eu
+. "$(dirname "$0")/helpers.sh"
 
 # A picture a second: on deck, down through the shallows, over three bands of reef, and on deck
 # again. A few readings are strays, and a few are missing.
@@ -17,9 +18,9 @@ awk 'BEGIN {
   }
 }' > tow
 
-start_survey() { "$PROGRAM" init "$1" --seed 7 --capacity 600 --min-depth 3 --max-depth 30 --fill; }
+start_filling() { "$PROGRAM" init "$1" --seed 7 --capacity "$2" --min-depth 3 --max-depth 30 --fill; }
 
-start_survey calm
+start_filling calm 600
 "$PROGRAM" record calm < tow
 "$PROGRAM" report calm > report
 diff - report <<END
@@ -37,26 +38,19 @@ set aside: 9 with no depth
 END
 
 # Each run is killed soon after its hundredth save, and gets the whole tow again.
-start_survey killed
-mkfifo acknowledgments
-kills=0
-for _ in $(seq 10); do
-  "$PROGRAM" record killed --acknowledge < tow > acknowledgments &
-  recorder=$!
-  { head -n 100 > /dev/null; kill -KILL "$recorder" || true; } < acknowledgments
-  wait "$recorder" 2> /dev/null || kills=$((kills + 1))
-  "$PROGRAM" verify killed > /dev/null
-done
-[ "$kills" -gt 0 ]
+start_filling killed 600
+for _ in $(seq 10); do record_and_kill killed 100; done
+[ "$kills" -gt 0 ] || fail "no run was killed"
 "$PROGRAM" record killed < tow
 diff -r calm killed
 
 # A resize that's killed at any point leaves a whole survey, and ends as if the capacity had always
 # been 100.
-"$PROGRAM" init small --seed 7 --capacity 100 --min-depth 3 --max-depth 30 --fill
+start_filling small 100
 "$PROGRAM" record small < tow
 for delay in 0.001 0.002 0.004 0.008 0.016 0.032; do
-  timeout --foreground --preserve-status -s KILL "$delay" "$PROGRAM" resize killed --capacity 100 || [ $? = 137 ]
+  expect_exit '0 137' timeout --foreground --preserve-status -s KILL "$delay" \
+    "$PROGRAM" resize killed --capacity 100
   "$PROGRAM" verify killed > /dev/null
 done
 "$PROGRAM" resize killed --capacity 100

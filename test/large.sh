@@ -1,6 +1,7 @@
 #!/bin/sh
 # Runs a long tow, and one huge picture, through each command of the built program, $PROGRAM.
 set -eu
+. "$(dirname "$0")/helpers.sh"
 
 "$PROGRAM" init long --seed 1 --capacity 200
 awk 'BEGIN { for (frame = 1; frame <= 1000000; frame++) printf "%d %d 4\nreef", frame, frame % 40 }' |
@@ -40,8 +41,7 @@ diff -r huge checked
 "$PROGRAM" init replaced --seed 1 --capacity 1
 mkdir replaced/pictures
 echo mine > replaced/pictures/00000001.jpg
-code=0
-{ echo 1 5 100000000; head -c 99999999 /dev/zero; } | "$PROGRAM" record replaced 2> /dev/null || code=$?
-[ "$code $(cat replaced/pictures/00000001.jpg)" = '1 mine' ]
+{ echo 1 5 100000000; head -c 99999999 /dev/zero; } | expect_exit 1 "$PROGRAM" record replaced
+[ "$(cat replaced/pictures/00000001.jpg)" = mine ]
 { echo 1 5 100000000; head -c 100000000 /dev/zero; } | "$PROGRAM" record replaced
 diff -r huge replaced
