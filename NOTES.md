@@ -47,7 +47,7 @@
 - Within one run's stream, each frame has to follow the one before it, so a replay needs a new run.
   If a frame is gone for good, the sample so far stands, and the rest of the tow needs a new survey.
 - A picture that's set aside is numbered, checked against its checksum, acknowledged and skipped in a
-  replay like any other.
+  replay like any other. `report` includes it in the total, and has a line for each reason there is.
 - A replay is refused if frame 1, a survivor or the last counted frame differs in size, contents or
   depth, and `?` differs from every number. Other frames aren't remembered, so they aren't compared.
   Nor is frame 1 in a survey that reef's first version began.
@@ -75,9 +75,11 @@
 
 ### Links
 - Removing a link from pictures/ removes only the link.
-- A link that loops counts as one that dangles. A survivor's link that dangles counts as a missing
-  file, and to `verify`, one that leads to anything but a file is damage.
-- A pictures/ link that ends inside the survey's folder works, whatever way it takes.
-- For rule 5, `record` and `resize` also refuse while a survivor is a symbolic link to an unfinished
-  file in pictures/. And they take no survivor that's a symbolic link while a frame's name, or an
-  unfinished one, leads to a folder, since the link might lead through it.
+- Every command that looks at a survivor judges a link by what it leads to. One that dangles or loops
+  counts as missing, and to `verify`, one that leads to anything but a file is damage.
+- A pictures/ link that loops counts as one that dangles. One that ends inside the survey's folder
+  works, whatever way it takes.
+- For rule 5, `record` and `resize` refuse a survivor that's a symbolic link in three cases, and name
+  both files. It leads to the same file as another frame's picture, whether or not either would go.
+  It leads to an unfinished file in pictures/. Or a frame's name, or an unfinished one, leads to a
+  folder, since any link might go through that.

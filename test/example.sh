@@ -22,9 +22,20 @@ depth (m)  seen  kept  each represents
 10 to 15     51     4            12.75
 END
 
-"$PROGRAM" list survey | tail -n +2 | while IFS=, read -r file frame _; do
-  cmp "survey/pictures/$file" "camera/$frame.jpg"
+"$PROGRAM" verify survey > handover
+mkdir labelers
+"$PROGRAM" list survey > labelers/sample.csv
+tail -n +2 labelers/sample.csv | while IFS=, read -r file frame _; do
+  cp "survey/pictures/$file" labelers
+  cmp "labelers/$file" "camera/$frame.jpg"
 done
+head -n 3 labelers/sample.csv >> handover
+diff - handover <<END
+every survivor is intact
+file,frame,depth_m,band_from_m,band_to_m,band_seen,band_kept,represents
+00000004.jpg,4,0.5,0,5,124,4,31
+00000071.jpg,71,2.5,0,5,124,4,31
+END
 
 # The feeder sends checksums, so a picture that changes on the way is refused until it comes whole.
 "$PROGRAM" init garbled --seed 7 --capacity 12 --band-width 5
