@@ -1,4 +1,4 @@
-// A survey's folder, and every change that's made to it.
+// Starts, opens and resizes a survey, and puts the changes to its files in a safe order.
 //
 // A picture joins the sample in three steps, each of them durable before the next begins: its file
 // is stored, the manifest is replaced, and the files that the manifest no longer names are removed.
@@ -261,8 +261,8 @@ fn Survey.losers(self) -> Set<Frame> {
   @stored.difference(@sample.kept_frames()).filter(frame => frame <= @sample.seen())
 }
 
-// Gives a frame a durable file, with the bytes that `fill` passes on. If that fails, it gets none.
-fn Survey.store<E>(edit self, frame: Frame, fill: fn(fn([u8]) fails io.Error) fails E | io.Error) {
+// Gives a frame a durable file, with the bytes that `write` passes on. If that fails, it gets none.
+fn Survey.store<E>(edit self, frame: Frame, write: fn(fn([u8]) fails io.Error) fails E | io.Error) {
   // No survivor's file is ever written over.
   proved require frame > @saved and not @selects(frame)
 
@@ -282,7 +282,7 @@ fn Survey.store<E>(edit self, frame: Frame, fill: fn(fn([u8]) fails io.Error) fa
   }
 
   @folder.check_in_place()
-  io.save_with(picture_path(@folder.path, @sample.plan, frame), fill)
+  io.save_with(picture_path(@folder.path, @sample.plan, frame), write)
   @stored.add(frame)
 }
 
