@@ -305,6 +305,10 @@ fn admit(edit by_index: Map<Int, Band>, plan: Plan, index: Int, picture: Picture
     if not by_index.has(index) { shrink_all(edit by_index, share) }
     proof cutting_keeps_samples(old by_index, by_index, plan)
     add_to_band(edit by_index, plan, index, picture, share)
+
+    // That share is the right one for the bands that there are now, and each of them has it.
+    prove share >= 1 and share == plan.capacity / by_index.size
+    prove every _, band in by_index { band.kept.size == min(band.seen, share) }
   }
 }
 
